@@ -1,0 +1,34 @@
+import ./band { Musician, Slot, band_size }
+
+// The whole band in some order. Nobody is ever left out, and nobody is there twice.
+pub type Lineup { pub readonly musicians: List<Musician> }
+  claim @musicians.size == band_size
+  claim every musician: Musician { @musicians.count(other => other == musician) == 1 }
+
+// Returns none unless the list has each musician just once.
+pub fn Lineup.of(musicians: [Musician]) -> Lineup? {
+  if musicians.size != band_size { return none }
+  if Musician.all.any(musician => musicians.count(other => other == musician) != 1) { return none }
+  Lineup { musicians }
+}
+
+pub fn Lineup.slot_of(self, musician: Musician) -> Slot {
+  claim @musicians[result] == musician
+
+  @musicians.find(musician) else panic("a lineup has every musician")
+}
+
+pub fn Lineup.swap(edit self, a: Slot, b: Slot) {
+  claim @musicians[a] == old @musicians[b] and @musicians[b] == old @musicians[a]
+  claim every slot in 0..band_size {
+    slot == a or slot == b or @musicians[slot] == old @musicians[slot]
+  }
+
+  @musicians.swap(a, b)
+}
+
+// Moves one musician, while those in between each shuffle along by one.
+pub fn Lineup.move(edit self, from: Slot, to: Slot) {
+  for slot in from..to { @swap(slot, slot + 1) }
+  for slot in reverse to..from { @swap(slot, slot + 1) }
+}

@@ -1,0 +1,31 @@
+// Plans that several files' tests share.
+import ./band { Musician, Slot }
+import ./lineup { Lineup }
+import ./plan { Angle, Plan, Spin }
+
+pub fn lineup_of(musicians: [Musician]) -> Lineup {
+  Lineup.of(musicians) else panic("that isn't the whole band")
+}
+
+// From left to right, the seats pull with -140, -150, -180, 135, 175 and 175 kilogram meters.
+pub fn steady_plan() -> Plan {
+  Plan {
+    seating: lineup_of([:piccolo, :trumpet, :tuba, :drum, :accordion, :fiddle]),
+    order: lineup_of([:fiddle, :piccolo, :accordion, :trumpet, :drum, :tuba]),
+    spin: 20,
+    marks: [270; 6],
+  }
+}
+
+// What a test generates in order to get any plan at all, since few random lists are lineups.
+pub data Shuffle { seats: [Slot; 6], turns: [Slot; 6], spin: Spin, marks: [Angle; 6] }
+
+pub fn Shuffle.plan(self) -> Plan {
+  var shuffled = Plan { ..steady_plan(), spin: @spin, marks: @marks }
+  for slot in 0..6 {
+    shuffled.seating.swap(slot, @seats[slot])
+    shuffled.order.swap(slot, @turns[slot])
+  }
+
+  shuffled
+}
