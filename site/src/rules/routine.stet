@@ -1,0 +1,80 @@
+// Works out from a plan when and how each musician leaves the pole.
+import ./band { Musician, Slot, band_size, seat_decimeters }
+import ./flight { Flight }
+import ./plan { Angle, Plan }
+import ./pole { Pole, Whirl }
+import ./vector { Vector }
+
+// Where her hands are before she starts.
+pub const grip = Vector(0.0, 8.0)
+
+const wind_up_degrees = 120
+
+// `whirl` is how the pole was moving up to the moment that this musician let go.
+pub data Departure { musician: Musician, whirl: Whirl, flight: Flight }
+
+pub fn Departure.pole(self) -> Pole { @whirl.pole_at(@flight.since) }
+
+// The flight starts where the musician's own seat is at that moment, and at that seat's velocity.
+pub spec fn keeps_seat_velocity(plan: Plan, departure: Departure) -> Bool {
+  seat = plan.seating.slot_of(departure.musician)
+  identical(departure.flight.start, departure.pole().seat_position(seat))
+    and identical(departure.flight.velocity, departure.pole().seat_velocity(seat))
+}
+
+// The pole is level and still, with everyone aboard.
+pub fn pole_at_rest(plan: Plan) -> Pole {
+  offset = pole.balance_point(plan, 0)
+  Pole { center: grip.plus(Vector(offset, 0.0)), offset, degrees: 0.0, degrees_a_second: 0.0 }
+}
+
+// She brings the pole up to the starting spin before anyone may leave.
+pub fn wind_up(plan: Plan) -> Whirl {
+  acceleration = pole.pace(plan, 0).powi(2) / F64(2 * wind_up_degrees)
+  Whirl { since: 0.0, start: pole_at_rest(plan), acceleration }
+}
+
+// Each musician waits for the one before, and then lets go the next time that their seat comes
+// round to their mark.
+pub fn departures(plan: Plan) -> List<Departure> {
+  claim result.size == band_size
+  claim every turn, departure in result {
+    departure.musician == plan.order.musicians[turn] and keeps_seat_velocity(plan, departure)
+  }
+
+  var found = List<Departure>(), whirl = first_whirl(plan), degrees = wind_up_degrees
+  for turn, musician in plan.order.musicians {
+    seat = plan.seating.slot_of(musician)
+    wait = degrees_until(plan.mark(musician), seat, degrees)
+    time = whirl.since + F64(wait) / whirl.start.degrees_a_second
+    at_release = whirl.pole_at(time)
+    found.push(Departure { musician, whirl, flight: Flight.from_seat(at_release, seat, time) })
+    whirl = Whirl { since: time, start: at_release.rebalanced(plan, turn + 1) }
+    degrees += wait
+  }
+
+  found
+}
+
+fn first_whirl(plan: Plan) -> Whirl {
+  pace = pole.pace(plan, 0)
+  start = Pole { ..pole_at_rest(plan), degrees: F64(wind_up_degrees), degrees_a_second: pace }
+  Whirl { since: F64(2 * wind_up_degrees) / pace, start }
+}
+
+// This counts in whole degrees, so that rounding can never add or lose a turn.
+fn degrees_until(mark: Angle, seat: Slot, pole_degrees: Int) -> Int {
+  claim 1 <= result <= 360
+
+  seat_degrees = if seat_decimeters[seat] < 0 { pole_degrees + 180 } else { pole_degrees }
+  360 - (seat_degrees - mark).floor_mod(360)
+}
+
+// After the last departure she brakes the bare pole, and stops it level.
+pub fn winding_down(plan: Plan, last: Departure, time: F64) -> Pole {
+  start = last.pole().rebalanced(plan, band_size)
+  degrees_left = 300.0 - (start.degrees + 120.0).floor_mod(180.0)
+  seconds = 2.0 * degrees_left / start.degrees_a_second
+  whirl = Whirl { since: last.flight.since, start, acceleration: -start.degrees_a_second / seconds }
+  whirl.pole_at(min(time, whirl.since + seconds))
+}
