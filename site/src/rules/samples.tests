@@ -2,6 +2,7 @@
 import ./band { Musician, Slot }
 import ./lineup { Lineup }
 import ./plan { Angle, Plan, Spin }
+import ./vector { Vector }
 
 pub fn lineup_of(musicians: [Musician]) -> Lineup {
   Lineup.of(musicians) else panic("that isn't the whole band")
@@ -29,3 +30,8 @@ pub fn Shuffle.plan(self) -> Plan {
 
   shuffled
 }
+
+pub const low_cushions = [
+  Vector(-9.0, 1.0), Vector(-6.0, 1.0), Vector(-3.0, 1.0),
+  Vector(3.0, 1.0), Vector(6.0, 1.0), Vector(10.5, 1.0),
+]

@@ -1,0 +1,64 @@
+// What a flight runs into, and who gets a cushion when two people want it.
+import ./flight { Flight }
+import ./vector { Vector }
+
+// From the middle of a cushion to its edge. A cushion is known by the middle of its top.
+pub const cushion_reach = 0.85
+
+// From the middle of the ring to either wall of the tent.
+pub const tent_reach = 12.3
+
+pub type Target = cushion(Int) | floor | wall
+pub data Touch { time: F64, target: Target }
+
+pub type Outcome = seated(cushion: Int) | bumped(cushion: Int) | sawdust | curtains
+
+// The stands are upstage, so a cushion only catches someone who comes down on top of it.
+pub fn first_touch(flight: Flight, cushions: [Vector]) -> Touch {
+  grounded = flight.time_down_to(0.0) else panic("no seat goes below the floor")
+  var first = Touch { time: grounded, target: :floor }
+  if flight.position_at(grounded).x.abs() > tent_reach {
+    gap = tent_reach.copysign(flight.velocity.x) - flight.start.x
+    first = Touch { time: flight.since + gap / flight.velocity.x, target: :wall }
+  }
+
+  for index, cushion in cushions {
+    time = flight.time_down_to(cushion.y) else continue
+    if time < first.time and (flight.position_at(time).x - cushion.x).abs() <= cushion_reach {
+      first = Touch { time, target: :cushion(index) }
+    }
+  }
+
+  first
+}
+
+// A cushion goes to whoever reaches it first, which needn't be whoever left the pole first.
+pub fn outcome(touches: [Touch], turn: Int) -> Outcome {
+  require 0 <= turn < touches.size
+  claim match result {
+    :seated(cushion) => touches[turn].target == :cushion(cushion) and is_first(touches, turn)
+    :bumped(cushion) => touches[turn].target == :cushion(cushion) and not is_first(touches, turn)
+    :sawdust => touches[turn].target == :floor
+    :curtains => touches[turn].target == :wall
+  }
+
+  match touches[turn].target {
+    :cushion(index) => if is_first(touches, turn) { :seated(index) } else { :bumped(index) }
+    :floor => :sawdust
+    :wall => :curtains
+  }
+}
+
+// A dead heat goes to the one who left the pole earlier.
+fn is_first(touches: [Touch], turn: Int) -> Bool {
+  require 0 <= turn < touches.size
+
+  own = touches[turn]
+  for other, rival in touches {
+    if other == turn or rival.target != own.target { continue }
+    is_ahead = if turn < other { own.time <= rival.time } else { own.time < rival.time }
+    if not is_ahead { return false }
+  }
+
+  true
+}

@@ -1,0 +1,60 @@
+import ./samples { Shuffle, low_cushions, steady_plan }
+
+// Many shuffles are refused. Those keep their marks, on a seating and an order that she can hold.
+fn perform(shuffle: Shuffle) -> Performance {
+  steadied =
+    balance.approve(Plan { ..steady_plan(), marks: shuffle.marks }) else panic("it's steady")
+  Performance(balance.approve(shuffle.plan()) else steadied, low_cushions)
+}
+
+// This measures the motion that's drawn, and doesn't use the formula for a seat's velocity.
+test "nobody jumps or swerves as they let go" (shuffle: Shuffle) {
+  act = perform(shuffle)
+  for trip in act.trips {
+    (seat, release) = (act.plan().seating.slot_of(trip.musician), trip.flight.since)
+    before = act.pole_at(release - 1e-6).seat_position(seat)
+    (at, after) = (trip.position_at(release), trip.position_at(release + 1e-6))
+    expect at.minus(before).times(1e6).distance_to(after.minus(at).times(1e6)) < 1e-3
+  }
+}
+
+test "everyone rides, flies and lands, on their cushion or on the floor of the tent" (
+  shuffle: Shuffle,
+) {
+  act = perform(shuffle)
+  for trip in act.trips {
+    places = [0.0, trip.flight.since, act.last_landing()].map(time => trip.place_at(time))
+    expect places == [:on_pole, :in_flight, :landed]
+    end = trip.position_at(1000.0)
+    if trip.outcome is :seated(cushion) {
+      expect end.distance_to(low_cushions[cushion]) <= 0.851
+    } else {
+      expect end.y.abs() < 1e-9 and end.x.abs() <= 12.3
+    }
+  }
+}
+
+test "nobody bounces off an empty cushion" (shuffle: Shuffle) {
+  act = perform(shuffle)
+  for trip in act.trips {
+    :bumped(cushion) = trip.outcome else continue
+    expect act.trips.any(
+      other => other.outcome == :seated(cushion) and other.place_at(trip.touched) == :landed
+    )
+  }
+}
+
+test "the pole never jumps, from the wind-up to the stop" {
+  act = Performance(balance.approve(steady_plan()) else panic("it's steady"), low_cushions)
+  for tick in 0..2000 {
+    (now, next) = (act.pole_at(F64(tick) / 100.0), act.pole_at(F64(tick + 1) / 100.0))
+    expect now.point(3.5).distance_to(next.point(3.5)) < 0.14
+  }
+}
+
+test "Vera's flight ends where the sums say" {
+  // She falls 10.4776 m in 1.4623 s, at 7.2835 m/s.
+  vera = follow(routine.departures(steady_plan()), low_cushions)[0]
+  expect vera.outcome == :seated(5)
+  expect vera.position_at(60.0).distance_to(Vector(10.673, 1.0)) < 1e-3
+}

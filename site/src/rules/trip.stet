@@ -1,0 +1,51 @@
+// One musician's whole story, from the pole to wherever they end up.
+import ./band { Musician }
+import ./bandstand { Outcome }
+import ./flight { Flight }
+import ./vector { Vector }
+
+// `touched` is when the flight first meets something.
+pub data Trip { musician: Musician, flight: Flight, touched: F64, outcome: Outcome }
+
+pub type Place = on_pole | in_flight | landed
+
+pub fn Trip.place_at(self, time: F64) -> Place {
+  if time < @flight.since {
+    :on_pole
+  } else if time < @landing_time() {
+    :in_flight
+  } else {
+    :landed
+  }
+}
+
+// Nobody climbs back on the pole, or takes off again after landing.
+pub proof fn nobody_goes_back(trip: Trip, earlier: F64, later: F64) {
+  require earlier <= later
+  claim Int(trip.place_at(earlier)) <= Int(trip.place_at(later))
+}
+
+// Where the musician is at a time after leaving the pole.
+pub fn Trip.position_at(self, time: F64) -> Vector {
+  leg = if time > @touched { @rebound() else @flight } else { @flight }
+  leg.position_at(min(time, @landing_time()))
+}
+
+pub fn Trip.landing_time(self) -> F64 {
+  rebound = @rebound() else return @touched
+  rebound.time_down_to(0.0) else panic("a rebound starts upward from above the floor")
+}
+
+pub fn Trip.is_seated(self) -> Bool { @outcome is :seated(_) }
+
+// Someone who meets a wall or an occupied cushion bounces off it, and falls in front of the stands.
+fn Trip.rebound(self) -> Flight? {
+  onward = if @flight.velocity.x < 0.0 { -1.0 } else { 1.0 }
+  velocity = match @outcome {
+    :bumped(_) => Vector(0.8 * onward, 4.0)
+    :curtains => Vector(-0.4 * onward, 1.0)
+    :seated(_) | :sawdust => return none
+  }
+
+  Flight { since: @touched, start: @flight.position_at(@touched), velocity }
+}
