@@ -4,6 +4,8 @@ import ./bandstand { Outcome }
 import ./flight { Flight }
 import ./vector { Vector }
 
+const path_steps = 48
+
 // `touched` is when the flight first meets something.
 pub data Trip { musician: Musician, flight: Flight, touched: F64, outcome: Outcome }
 
@@ -29,6 +31,12 @@ pub proof fn nobody_goes_back(trip: Trip, earlier: F64, later: F64) {
 pub fn Trip.position_at(self, time: F64) -> Vector {
   leg = if time > @touched { @rebound() else @flight } else { @flight }
   leg.position_at(min(time, @landing_time()))
+}
+
+// Points along the trip, from the pole up to a time.
+pub fn Trip.path(self, until: F64) -> List<Vector> {
+  step = (until - @flight.since) / F64(path_steps)
+  List.filled_by(path_steps + 1, i => @position_at(@flight.since + F64(i) * step))
 }
 
 pub fn Trip.landing_time(self) -> F64 {

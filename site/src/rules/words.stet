@@ -1,0 +1,62 @@
+// Puts a refusal or a landing into words.
+import ./acts { cushion_letter }
+import ./balance { Refusal }
+import ./bandstand { cushion_reach }
+import ./plan { Plan }
+import ./trip { Trip }
+import ./vector { Vector }
+
+pub fn refusal_reason(plan: Plan, refusal: Refusal) -> Text {
+  moment = if refusal.gone == 0 {
+    "With everyone aboard"
+  } else {
+    "Once {plan.order.musicians[refusal.gone - 1].nickname} lets go"
+  }
+
+  "{moment}, the pole leans {lean(refusal.lean)}. At {plan.spin} rpm, Olga's limit is {refusal.limit}."
+}
+
+pub fn lean(amount: Int) -> Text {
+  if amount == 0 { return "level" }
+  side = if amount < 0 { "left" } else { "right" }
+  "{amount.abs()} kg·m {side}"
+}
+
+// `trips` is the whole band's, since a miss is measured from a cushion that stayed empty.
+pub fn landing(trip: Trip, trips: [Trip], cushions: [Vector]) -> Text {
+  match trip.outcome {
+    :seated(cushion) => "sat on cushion {cushion_letter(cushion)}"
+    :bumped(cushion) => {
+      sitter = occupant(trips, cushion) else panic("nobody bounces off an empty cushion")
+      "bounced off {sitter.musician.nickname} on cushion {cushion_letter(cushion)}"
+    }
+    :curtains => "sailed into the curtains"
+    :sawdust => near_miss(trip, nearest_empty(trip, trips, cushions), cushions)
+  }
+}
+
+fn occupant(trips: [Trip], cushion: Int) -> Trip? {
+  trips.first_where(trip => trip.outcome == :seated(cushion))
+}
+
+fn near_miss(trip: Trip, cushion: Int, cushions: [Vector]) -> Text {
+  (top, letter) = (cushions[cushion], cushion_letter(cushion))
+  time = trip.flight.time_down_to(top.y) else return "flew too low for cushion {letter}"
+  error = trip.flight.position_at(time).x - top.x
+  side = if error < 0.0 { "left" } else { "right" }
+
+  // This rounds up, so that nobody misses by 0.0 m.
+  gap = ((error.abs() - cushion_reach) * 10.0).ceil() / 10.0
+  "fell {gap.to_fixed(1)} m {side} of cushion {letter}"
+}
+
+fn nearest_empty(trip: Trip, trips: [Trip], cushions: [Vector]) -> Int {
+  path = trip.path(trip.touched)
+  empty = List.filled_by(cushions.size, i => i).filter(cushion => occupant(trips, cushion) is none)
+  nearest = empty.min_by(cushion => closest_approach(path, cushions[cushion]))
+  nearest else panic("a miss leaves a cushion empty")
+}
+
+fn closest_approach(path: [Vector], target: Vector) -> F64 {
+  path.map(point => point.distance_to(target)).min() else panic("a path has points")
+}
