@@ -1,5 +1,7 @@
 import browser
 import ./paint/camera
+import ./paint/figure { Figure }
+import ./paint/musicians
 import ./paint/olga
 import ./paint/pen { Pen }
 import ./paint/stands
@@ -11,7 +13,12 @@ fn paint(canvas: HTMLCanvasElement) {
   pen = Pen.on(canvas, camera.whole_stage) else return
   tent.paint_backdrop(pen)
   stands.paint(pen, :rehearsal)
-  olga.paint(pen, routine.pole_at_rest(acts.opening_plan), 0.0)
+  pole = routine.pole_at_rest(acts.opening_plan)
+  olga.paint(pen, pole, 0.0)
+  for seat, musician in acts.opening_plan.seating.musicians {
+    musicians.paint(pen, Figure.riding(musician, pole, seat))
+  }
+
   tent.paint_curtains(pen)
 }
 

@@ -1,5 +1,6 @@
 // What the page tests share, to work the canvas in meters.
 import test_tabs { BrowserTab, css }
+import ./rules/band { Musician }
 
 pub const stage = css("canvas#stage")
 
@@ -13,4 +14,15 @@ pub fn color_at(tab: BrowserTab, x: F64, y: F64) -> Text {
   (left, top) = pixel(tab, x, y)
   color = tab.color_at(stage, left, top)
   "#{color.r.hex(2)}{color.g.hex(2)}{color.b.hex(2)}"
+}
+
+// Whose color the canvas has at a point.
+pub fn owner_at(tab: BrowserTab, x: F64, y: F64) -> Text {
+  color = color_at(tab, x, y)
+  Musician.all.first_where(musician => musician.color == color)?.nickname else "nobody"
+}
+
+// Reads the caps that hang under the resting pole, from left to right.
+pub fn riders(tab: BrowserTab) -> Text {
+  [-3.5, -2.5, -1.5, 1.5, 2.5, 3.5].map(x => owner_at(tab, x + 0.08, 7.72)).join(" ")
 }

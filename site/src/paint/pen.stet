@@ -97,8 +97,8 @@ pub fn Pen.star(self, color: Str) {
 // A pool of warm light.
 pub fn Pen.glow(self, center: Vector, radius: F64, strength: F64) {
   light = @context.create_radial_gradient(center.x, center.y, 0, center.x, center.y, radius)
-  light.add_color_stop(0, "rgb(255 205 130 / {strength})")
-  light.add_color_stop(1, "rgb(255 205 130 / 0)")
+  light.add_color_stop(0, "rgb(255 150 80 / {strength})")
+  light.add_color_stop(1, "rgb(255 150 80 / 0)")
   @context.fill_style = light
   @context.fill_rect(center.x - radius, center.y - radius, 2.0 * radius, 2.0 * radius)
 }

@@ -13,7 +13,7 @@ pub fn paint_backdrop(pen: Pen) {
 
 fn paint_stripes(pen: Pen) {
   pen.box(-14.0, -2.0, 28.0, 17.0, "#1d0f26")
-  for stripe in -9..=9 {
+  for stripe in -14..=14 {
     (left, right) = (F64(stripe) * 3.0 - 0.75, F64(stripe) * 3.0 + 0.75)
     pen.fill("M0 18 Q{left * 0.4} 11 {left} 8 V0 H{right} V8 Q{right * 0.4} 11 0 18", "#31122d")
   }
