@@ -1,5 +1,89 @@
 @import "stet/look";
 
-@palette { color: #f5bf4b }
+@palette { color: #f5bf4b; gray: warm }
 
-#stage { display: block; width: 100%; aspect-ratio: 5 / 3; }
+:root {
+  --font-heading: "Rockwell", "Clarendon", Georgia, "DejaVu Serif", serif;
+  --night: #150a1b;
+  --plum: #24132c;
+  --raised: #321b3b;
+  --edge: #4d2c50;
+  --gold: #f5bf4b;
+  --cream: #fff3dc;
+  --dim: #c3adc0;
+  --alarm: #ff6b7d;
+}
+
+html, body, .circus { background: var(--night); color: var(--cream); }
+
+/* The page is only as wide as lets the stage and its controls fit the window's height. */
+.circus {
+  max-width: max(66rem, (100dvh - 15.5rem) * 5 / 3 + 24rem);
+  margin: 0 auto;
+  padding: 0 1rem 0.75rem;
+}
+
+.circus > header { display: flex; flex-wrap: wrap; align-items: center; gap: 0.25rem 1rem; min-height: 4rem; }
+h1 { font: 700 1.4rem var(--font-heading); color: var(--gold); text-shadow: 0 2px #8f1d38; }
+h2 { font: 700 1.05rem var(--font-heading); color: var(--gold); }
+h2 small { font: 0.8rem var(--font-sans); letter-spacing: 0; }
+small { color: var(--dim); }
+
+main {
+  display: grid;
+  grid-template: "stage aside" auto "under aside" 1fr / minmax(0, 1fr) 21.25rem;
+  gap: 0.75rem;
+}
+
+aside { grid-area: aside; display: flex; flex-direction: column; gap: 0.75rem; }
+.under { grid-area: under; display: flex; gap: 0.75rem; }
+
+.panel {
+  display: flex;
+  flex: 1;
+  flex-direction: column;
+  gap: 0.5rem;
+  min-width: 0;
+  padding: 0.75rem;
+  border: 1px solid var(--edge);
+  border-radius: 0.75rem;
+  background: var(--plum);
+}
+
+.panel h2 { display: flex; flex-wrap: wrap; justify-content: space-between; align-items: baseline; }
+input[type="range"] { width: 100%; margin: 0; --primary: currentColor; --primary-text: currentColor; }
+
+/* The stage */
+
+.stage { grid-area: stage; position: relative; }
+#stage { display: block; width: 100%; aspect-ratio: 5 / 3; border-radius: 0.75rem; }
+.portrait { flex: none; width: 3rem; height: 3rem; }
+
+/* Seats and spin */
+
+.seats ul { display: grid; grid-template-columns: repeat(6, minmax(0, 1fr)); gap: 0.375rem; }
+.seats li, .releases li { gap: 0.125rem; padding: 0.3rem; border: 0; background: var(--raised); }
+.seat { display: grid; flex: 1; justify-items: center; line-height: 1.2; }
+.spin { flex: 0 0 13rem; justify-content: space-between; }
+.spin input { color: var(--gold); }
+.spin output, .spin b { color: var(--cream); }
+.spin p { font-size: 0.85rem; color: var(--dim); }
+
+/* Releases */
+
+.releases ul { gap: 0.3rem; }
+.release { display: grid; flex: 1; grid-template-columns: minmax(0, 1fr) auto; column-gap: 0.6rem; }
+.release input { height: 1.4rem; min-height: 0; }
+.release .lean { grid-area: 1 / 2 / 3; align-self: end; }
+.who { display: flex; align-items: center; gap: 0.4rem; }
+.turn { width: 1.2rem; border-radius: 50%; color: var(--night); font: 700 0.8rem / 1.2rem var(--font-sans); text-align: center; }
+.angle { margin-left: auto; color: var(--cream); font-variant-numeric: tabular-nums; }
+.lift { display: flex; justify-content: space-between; align-items: center; padding: 0.2rem 0.3rem 0 0; font-size: 0.85rem; color: var(--dim); }
+
+.lean { width: 5.5rem; color: #58c7c0; text-align: center; }
+.lean small { font-size: 0.75rem; white-space: nowrap; }
+.lean.over, .lean.over small { color: var(--alarm); }
+.gauge { overflow: hidden; border-radius: 0.25rem; background: linear-gradient(var(--dim) 0 0) center / 1px no-repeat var(--night); }
+.gauge div { height: 0.5rem; background: currentColor; }
+
+.refusal { padding: 0.5rem 0.75rem; border: 1px solid var(--alarm); border-radius: 0.5rem; background: #4a1426; font-size: 0.85rem; }

@@ -1,7 +1,7 @@
 // Draws on a canvas in the rules' own terms, which are meters with y going up.
 import browser
 import math { tau }
-import ./camera { Camera, stage_height, stage_width }
+import ./camera { Camera, stage_width }
 import ../rules/vector { Vector }
 
 pub const ink = "#24101f"
@@ -15,7 +15,7 @@ pub type Pen { context: CanvasRenderingContext2D }
 // Gives the canvas a pixel for each of the screen's, and points the camera at it.
 pub fn Pen.on(canvas: HTMLCanvasElement, camera: Camera) -> Pen? {
   width = (F64(canvas.client_width) * window.device_pixel_ratio).round()
-  height = (width * stage_height / stage_width).round()
+  height = (F64(canvas.client_height) * window.device_pixel_ratio).round()
   if F64(canvas.width) != width or F64(canvas.height) != height {
     canvas.width = width.to_int_clamped()
     canvas.height = height.to_int_clamped()

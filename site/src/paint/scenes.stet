@@ -1,0 +1,38 @@
+// Puts the pieces together into whole pictures.
+import browser
+import ./camera { Camera }
+import ./figure { Figure }
+import ./musicians
+import ./olga
+import ./pen { Pen }
+import ./stands
+import ./tent
+import ../rules/acts { Act }
+import ../rules/balance
+import ../rules/band { Musician }
+import ../rules/plan { Plan }
+import ../rules/routine
+import ../rules/vector { Vector }
+
+pub fn paint_plan(canvas: HTMLCanvasElement, act: Act, plan: Plan) {
+  pen = Pen.on(canvas, camera.whole_stage) else return
+  pole = routine.pole_at_rest(plan)
+  tent.paint_backdrop(pen)
+  olga.paint(pen, pole, strain(plan, 0))
+  stands.paint(pen, act)
+  for seat, musician in plan.seating.musicians {
+    musicians.paint(pen, Figure.riding(musician, pole, seat))
+  }
+
+  tent.paint_curtains(pen)
+}
+
+pub fn paint_portrait(canvas: HTMLCanvasElement, musician: Musician) {
+  close_up = Camera { focus: Vector(0.1, 0.2), zoom: camera.stage_width / 1.6 }
+  pen = Pen.on(canvas, close_up) else return
+  musicians.paint(pen, Figure { musician, posture: :playing, anchor: Vector(0.0, 0.0), drop: 0.0 })
+}
+
+fn strain(plan: Plan, gone: Int) -> F64 {
+  F64(balance.lean(plan, gone).abs()) / F64(balance.limit(plan.spin))
+}

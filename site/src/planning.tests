@@ -1,0 +1,43 @@
+import test_tabs { css, open_tab, role }
+import ./driving { riders }
+
+with test_tabs
+
+test "each release shows its turn, its angle and the lean that it leaves" {
+  tab = open_tab("/")
+  tab.type("Tito's release angle", "97")
+  expect tab.texts(css(".who"))
+    == ["1 Vera 225°", "2 Pip 135°", "3 Ada 262°", "4 Tito 97°", "5 Dot 235°", "6 Bruno 275°"]
+  expect tab.texts(css(".lean")).join(", ")
+    == "15 kg·m right, 160 kg·m left, 20 kg·m left, 195 kg·m left, 45 kg·m left, 180 kg·m left, level"
+}
+
+test "too fast a spin is refused with the reason, until it's slowed" {
+  tab = open_tab("/")
+  tab.type("Starting spin", "27")
+  expect tab.texts(role(:alert)) == [
+    "Olga refuses. Once Ada lets go, the pole leans 195 kg·m left. At 27 rpm, Olga's limit is 180.",
+  ]
+
+  // The later lean of 180 is just what she can hold.
+  expect tab.texts(css(".lean.over")) == ["195 kg·m left"]
+  tab.type("Starting spin", "26")
+  expect tab.count(role(:alert)) == 0 and tab.texts(css(".spin b")) == ["200 kg·m"]
+}
+
+test "moving the tuba to the end of the pole is drawn, and refused" {
+  tab = open_tab("/")
+  tab.drag(css(".seats li", showing: "Bruno"), css(".seats li", showing: "Vera"))
+  expect riders(tab) == "Pip Tito Dot Ada Vera Bruno"
+
+  // The lift is 225 to the right. Vera leaves 100, Pip 240, Ada 135, Tito 285 and Dot 420.
+  expect tab.has_text(role(:alert), "Once Dot lets go, the pole leans 420 kg·m right.")
+}
+
+test "the order of release can be changed by the keys, and each mark goes with its musician" {
+  tab = open_tab("/")
+  tab.focus(css(".releases li:first-child button"))
+  for key in ["space", "down", "space"] { tab.press(key) }
+  expect tab.texts(css(".who"))[..2] == ["1 Pip 135°", "2 Vera 225°"]
+  expect tab.texts(css(".lean"))[1] == "155 kg·m right"
+}

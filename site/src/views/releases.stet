@@ -1,0 +1,67 @@
+// The panel beside the stage, for who lets go when, and what that does to Olga's balance.
+import extra/sortable { Sortable }
+import ../rules/balance
+import ../rules/band { Musician }
+import ../rules/words
+import ../state/planner
+
+pub view Releases() {
+  <section class="panel releases">
+    <h2>"Releases " <small>"Who lets go next, and where"</small></h2>
+    <div class="lift"><span>"Lean with everyone aboard"</span><Lean gone={0}/></div>
+    <Sortable
+      items={planner.current.order.musicians}
+      id={musician => musician}
+      name={musician => "{musician.nickname}'s turn"}
+      label="Releases, from first to last"
+      by_handle_only
+      on.move={planner.move_turn(value.from.index, value.to.index)}
+    >
+      view row(musician) { <Release musician={musician}/> }
+    </Sortable>
+    if planner.refusal is some(refusal) {
+      <p class="refusal" role="alert">
+        <b>"Olga refuses. "</b>{words.refusal_reason(planner.current, refusal)}
+      </p>
+    }
+  </section>
+}
+
+view Release(musician: Musician) {
+  live number = planner.current.order.slot_of(musician) + 1
+  live angle = planner.current.mark(musician)
+
+  <div class="release" style.color={musician.color}>
+    <div class="who">
+      <span class="turn" style.background-color={musician.color}>"{@number}"</span>
+      <b>{musician.nickname}</b>
+      <span class="angle">"{@angle}°"</span>
+    </div>
+    <input
+      type="range"
+      aria-label="{musician.nickname}'s release angle"
+      min="0"
+      max="359"
+      value={@angle}
+      on.input={planner.set_mark(musician, value)}
+    />
+    <Lean gone={@number}/>
+  </div>
+}
+
+// The bar grows from the middle toward the heavier end, and reaches the edge at Olga's limit.
+view Lean(gone: Int) {
+  live lean = balance.lean(planner.current, gone)
+  live limit = balance.limit(planner.current.spin)
+  live width = min(50, 50 * @lean.abs() / @limit)
+
+  <div class="lean" class.over={@lean.abs() > @limit}>
+    <div class="gauge">
+      <div
+        style.width="{@width}%"
+        style.margin-left="{if @lean < 0 { 50 - @width } else { 50 }}%"
+      ></div>
+    </div>
+    <small>{words.lean(@lean)}</small>
+  </div>
+}
