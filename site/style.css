@@ -51,12 +51,13 @@ aside { grid-area: aside; display: flex; flex-direction: column; gap: 0.75rem; }
 }
 
 .panel h2 { display: flex; flex-wrap: wrap; justify-content: space-between; align-items: baseline; }
-input[type="range"] { width: 100%; margin: 0; --primary: currentColor; --primary-text: currentColor; }
+input[type="range"] { width: 100%; margin: 0; }
 
 /* The stage */
 
 .stage { grid-area: stage; position: relative; }
-#stage { display: block; width: 100%; aspect-ratio: 5 / 3; border-radius: 0.75rem; }
+#stage { display: block; width: 100%; aspect-ratio: 5 / 3; border-radius: 0.75rem; touch-action: none; }
+#stage.can-grab { cursor: grab; }
 .portrait { flex: none; width: 3rem; height: 3rem; }
 
 /* Seats and spin */
@@ -65,7 +66,6 @@ input[type="range"] { width: 100%; margin: 0; --primary: currentColor; --primary
 .seats li, .releases li { gap: 0.125rem; padding: 0.3rem; border: 0; background: var(--raised); }
 .seat { display: grid; flex: 1; justify-items: center; line-height: 1.2; }
 .spin { flex: 0 0 13rem; justify-content: space-between; }
-.spin input { color: var(--gold); }
 .spin output, .spin b { color: var(--cream); }
 .spin p { font-size: 0.85rem; color: var(--dim); }
 

@@ -26,3 +26,20 @@ pub fn owner_at(tab: BrowserTab, x: F64, y: F64) -> Text {
 pub fn riders(tab: BrowserTab) -> Text {
   [-3.5, -2.5, -1.5, 1.5, 2.5, 3.5].map(x => owner_at(tab, x + 0.08, 7.72)).join(" ")
 }
+
+pub fn point(tab: BrowserTab, x: F64, y: F64) {
+  (left, top) = pixel(tab, x, y)
+  tab.point_at(stage, left, top)
+}
+
+// Presses at the first point, and moves through the rest without letting go.
+pub fn drag_through(tab: BrowserTab, points: [(F64, F64)]) {
+  for index, place in points {
+    point(tab, place.0, place.1)
+    if index == 0 { tab.pointer_down() }
+  }
+}
+
+// In the opening plan, Vera circles (0.02, 8) at 3.48 m, and her mark is at 225 degrees.
+pub const veras_mark = (-2.437, 10.459)
+pub const top_of_circle = (0.022, 11.478)

@@ -78,6 +78,12 @@ pub fn Pen.line(self, points: [Vector], width: F64, color: Str) {
   @context.stroke()
 }
 
+pub fn Pen.dashed_line(self, points: [Vector], width: F64, color: Str) {
+  @context.set_line_dash([0.16, 0.22])
+  @line(points, width, color)
+  @context.set_line_dash(List<F64>())
+}
+
 // These two take a path in SVG's notation.
 pub fn Pen.fill(self, path: Str, color: Str) {
   @context.fill_style = color

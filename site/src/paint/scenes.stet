@@ -1,6 +1,7 @@
 // Puts the pieces together into whole pictures.
 import browser
 import ./camera { Camera }
+import ./chalk
 import ./figure { Figure }
 import ./musicians
 import ./olga
@@ -14,16 +15,18 @@ import ../rules/plan { Plan }
 import ../rules/routine
 import ../rules/vector { Vector }
 
-pub fn paint_plan(canvas: HTMLCanvasElement, act: Act, plan: Plan) {
+pub fn paint_plan(canvas: HTMLCanvasElement, act: Act, plan: Plan, chosen: Musician) {
   pen = Pen.on(canvas, camera.whole_stage) else return
   pole = routine.pole_at_rest(plan)
   tent.paint_backdrop(pen)
+  chalk.paint_orbit(pen, routine.departure_of(plan, chosen))
   olga.paint(pen, pole, strain(plan, 0))
   stands.paint(pen, act)
   for seat, musician in plan.seating.musicians {
     musicians.paint(pen, Figure.riding(musician, pole, seat))
   }
 
+  chalk.paint(pen, act, plan, chosen)
   tent.paint_curtains(pen)
 }
 

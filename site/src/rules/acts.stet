@@ -5,13 +5,13 @@ import ./plan { Plan }
 import ./trip { Trip }
 import ./vector { Vector }
 
-// `chalk` is the share of each flight's time that's sketched while the player plans.
+// `chalk` is the share of each fall to the floor that's sketched while the player plans.
 pub table Act | title: Str     | chalk: F64 | soloist: Musician | solo_cushion: Slot {
   rehearsal   | "Rehearsal"    | 1.0        | :piccolo          | 0
-  staircase   | "Staircase"    | 0.85       | :trumpet          | 5
-  royal_boxes | "Royal Boxes"  | 0.75       | :accordion        | 0
-  organ_pipes | "Organ Pipes"  | 0.65       | :drum             | 5
-  finale      | "Grand Finale" | 0.55       | :tuba             | 4
+  staircase   | "Staircase"    | 0.8        | :trumpet          | 5
+  royal_boxes | "Royal Boxes"  | 0.7        | :accordion        | 0
+  organ_pipes | "Organ Pipes"  | 0.6        | :drum             | 5
+  finale      | "Grand Finale" | 0.5        | :tuba             | 4
 }
 
 pub fn cushion_letter(cushion: Int) -> Str { ["A", "B", "C", "D", "E", "F"][cushion] }

@@ -15,7 +15,7 @@ pub type Outcome = seated(cushion: Int) | bumped(cushion: Int) | sawdust | curta
 
 // The stands are upstage, so a cushion only catches someone who comes down on top of it.
 pub fn first_touch(flight: Flight, cushions: [Vector]) -> Touch {
-  grounded = flight.time_down_to(0.0) else panic("no seat goes below the floor")
+  grounded = flight.time_at_floor()
   var first = Touch { time: grounded, target: :floor }
   if flight.position_at(grounded).x.abs() > tent_reach {
     gap = tent_reach.copysign(flight.velocity.x) - flight.start.x

@@ -24,3 +24,7 @@ pub fn Flight.time_down_to(self, height: F64) -> F64? {
   seconds = (@velocity.y + squared_speed.sqrt()) / gravity
   if seconds > 0.0 { @since + seconds } else { none }
 }
+
+pub fn Flight.time_at_floor(self) -> F64 {
+  @time_down_to(0.0) else panic("every flight starts above the floor")
+}

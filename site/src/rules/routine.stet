@@ -56,6 +56,10 @@ pub fn departures(plan: Plan) -> List<Departure> {
   found
 }
 
+pub fn departure_of(plan: Plan, musician: Musician) -> Departure {
+  departures(plan)[plan.order.slot_of(musician)]
+}
+
 fn first_whirl(plan: Plan) -> Whirl {
   pace = pole.pace(plan, 0)
   start = Pole { ..pole_at_rest(plan), degrees: F64(wind_up_degrees), degrees_a_second: pace }

@@ -41,7 +41,7 @@ pub fn Trip.path(self, until: F64) -> List<Vector> {
 
 pub fn Trip.landing_time(self) -> F64 {
   rebound = @rebound() else return @touched
-  rebound.time_down_to(0.0) else panic("a rebound starts upward from above the floor")
+  rebound.time_at_floor()
 }
 
 pub fn Trip.is_seated(self) -> Bool { @outcome is :seated(_) }

@@ -43,7 +43,9 @@ view Release(musician: Musician) {
       min="0"
       max="359"
       value={@angle}
-      on.input={planner.set_mark(musician, value)}
+      on.focus={planner.choose(musician)}
+      on.input={planner.try_mark(musician, value)}
+      on.change={planner.settle()}
     />
     <Lean gone={@number}/>
   </div>

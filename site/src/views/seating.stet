@@ -36,7 +36,8 @@ pub view StartingSpin() {
       min={slowest_spin}
       max={fastest_spin}
       value={planner.current.spin}
-      on.input={planner.set_spin(value)}
+      on.input={planner.try_spin(value)}
+      on.change={planner.settle()}
     />
     <p>
       "At this speed, Olga can hold a lean of "
