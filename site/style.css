@@ -87,3 +87,17 @@ input[type="range"] { width: 100%; margin: 0; }
 .gauge div { height: 0.5rem; background: currentColor; }
 
 .refusal { padding: 0.5rem 0.75rem; border: 1px solid var(--alarm); border-radius: 0.5rem; background: #4a1426; font-size: 0.85rem; }
+
+.main-button { height: 3.25rem; border-radius: 0.75rem; font: 700 1.15rem var(--font-heading); }
+
+/* The show */
+
+.roll-call ol { display: grid; gap: 0.3rem; padding: 0; }
+.roll-call li { display: flex; align-items: center; gap: 0.5rem; margin: 0; padding: 0.4rem 0.5rem; border-radius: 0.4rem; background: var(--raised); }
+.roll-call p { flex: 1; }
+.verdict { flex-flow: row wrap; align-items: center; gap: 0.5rem 1.5rem; min-height: 9.5rem; padding-inline: 1.5rem; }
+.verdict > div { flex: 1 1 14rem; }
+.verdict h2 { font-size: 1.75rem; }
+.verdict .stars { font-size: 2.75rem; line-height: 1; }
+.stars { color: #63436a; white-space: nowrap; }
+.stars .earned { color: var(--gold); }

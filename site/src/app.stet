@@ -1,4 +1,8 @@
+import icons { Icon }
+import ./state/planner
+import ./state/theater
 import ./views/releases { Releases }
+import ./views/review { RollCall, Verdict }
 import ./views/seating { Seats, StartingSpin }
 import ./views/stage { Stage }
 
@@ -9,8 +13,41 @@ view Page() {
     </header>
     <main>
       <Stage/>
-      <div class="under"><Seats/><StartingSpin/></div>
-      <aside><Releases/></aside>
+      <div class="under">
+        if theater.showing is some(show) {
+          <Verdict show={show}/>
+        } else {
+          <Seats/>
+          <StartingSpin/>
+        }
+      </div>
+      <aside>
+        if theater.showing is some(show) { <RollCall show={show}/> } else { <Releases/> }
+        <MainButton/>
+      </aside>
     </main>
   </div>
+}
+
+// One button does both jobs, so that it keeps the focus from one try to the next.
+view MainButton() {
+  fn press(event: PointerEvent) {
+    // The second half of a double click would undo the first.
+    if event.click_count > 1 { return }
+    if theater.is_on { theater.leave() } else { theater.start() }
+  }
+
+  <button
+    class="primary main-button"
+    disabled={not theater.is_on and planner.refusal is not none}
+    on.click={press(event)}
+  >
+    if theater.is_on {
+      <Icon name={icons.pencil}/>
+      "Back to the plan"
+    } else {
+      <Icon name={icons.play}/>
+      "Start the act"
+    }
+  </button>
 }

@@ -1,10 +1,16 @@
 // How a musician is posed. None of this bears on where anyone lands.
+import math { tau }
 import ../rules/band { Musician, Slot }
+import ../rules/performance { Performance }
 import ../rules/pole { Pole }
+import ../rules/trip { Trip }
 import ../rules/vector { Vector }
 
 // From a musician's chest up to the hand that holds the pole.
 pub const arm_reach = 1.08
+
+// From a cushion up to the chest of whoever sits on it.
+const sitting_height = 0.48
 
 pub type Posture = hanging | tumbling | playing | dazed
 
@@ -24,3 +30,41 @@ pub fn Figure.riding(musician: Musician, pole: Pole, seat: Slot) -> Figure {
   outward_pull = pole.degrees_a_second.to_radians().powi(2) * (anchor.x - pole.center.x)
   Figure { musician, posture: :hanging, anchor, tilt: 0.7 * (outward_pull / 10.0).atan() }
 }
+
+pub fn Figure.performing(performance: Performance, trip: Trip, time: F64) -> Figure {
+  seat = performance.plan().seating.slot_of(trip.musician)
+  match trip.place_at(time) {
+    :on_pole => Figure.riding(trip.musician, performance.pole_at(time), seat)
+    :in_flight => {
+      last_pole = performance.pole_at(trip.flight.since - 1e-6)
+      Figure.flying(trip, time, Figure.riding(trip.musician, last_pole, seat).tilt)
+    }
+    :landed => Figure.landed(trip, time)
+  }
+}
+
+// A flyer turns one somersault, and comes down upright.
+fn Figure.flying(trip: Trip, time: F64, first_tilt: F64) -> Figure {
+  progress = eased((time - trip.flight.since) / (trip.landing_time() - trip.flight.since))
+  last_tilt = -tau.copysign(trip.flight.velocity.x)
+  Figure {
+    musician: trip.musician,
+    posture: :tumbling,
+    anchor: trip.position_at(time),
+    drop: arm_reach - (arm_reach + sitting_height) * progress,
+    tilt: first_tilt + (last_tilt - first_tilt) * progress,
+  }
+}
+
+fn Figure.landed(trip: Trip, time: F64) -> Figure {
+  seconds = time - trip.landing_time()
+  bounce = 0.4 * (-5.0 * seconds).exp() * (16.0 * seconds).sin()
+  Figure {
+    musician: trip.musician,
+    posture: if trip.is_seated() { :playing } else { :dazed },
+    anchor: trip.position_at(time),
+    drop: bounce - sitting_height,
+  }
+}
+
+fn eased(share: F64) -> F64 { share * share * (3.0 - 2.0 * share) }

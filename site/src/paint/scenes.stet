@@ -1,7 +1,9 @@
 // Puts the pieces together into whole pictures.
 import browser
+import math { pi }
 import ./camera { Camera }
 import ./chalk
+import ./effects
 import ./figure { Figure }
 import ./musicians
 import ./olga
@@ -13,6 +15,7 @@ import ../rules/balance
 import ../rules/band { Musician }
 import ../rules/plan { Plan }
 import ../rules/routine
+import ../rules/show { Show, beat_seconds }
 import ../rules/vector { Vector }
 
 pub fn paint_plan(canvas: HTMLCanvasElement, act: Act, plan: Plan, chosen: Musician) {
@@ -28,6 +31,35 @@ pub fn paint_plan(canvas: HTMLCanvasElement, act: Act, plan: Plan, chosen: Music
 
   chalk.paint(pen, act, plan, chosen)
   tent.paint_curtains(pen)
+}
+
+pub fn paint_show(canvas: HTMLCanvasElement, show: Show) {
+  pen = Pen.on(canvas, camera.whole_stage) else return
+  (performance, time) = (show.performance, show.time)
+  gone = performance.trips.count(trip => trip.place_at(time) != :on_pole)
+  tent.paint_backdrop(pen)
+  for trip in performance.trips { effects.paint_trail(pen, trip, time) }
+  olga.paint(pen, performance.pole_at(time), strain(performance.plan(), gone))
+  stands.paint(pen, show.act)
+  paint_band(pen, show)
+  if show.stars() >= 2 and time > show.tune_start() {
+    effects.paint_confetti(pen, time - show.tune_start())
+  }
+
+  tent.paint_curtains(pen)
+}
+
+fn paint_band(pen: Pen, show: Show) {
+  tune_time = max(0.0, show.time - show.tune_start())
+  beat = (pi * tune_time / beat_seconds).sin()
+  for trip in show.performance.trips {
+    posed = Figure.performing(show.performance, trip, show.time)
+    musicians.paint(pen, Figure { ..posed, beat })
+    effects.paint_impact(pen, trip, show.time)
+    if trip.is_seated() and show.scene == :bandstand {
+      effects.paint_notes(pen, posed.anchor, tune_time, trip.musician.color)
+    }
+  }
 }
 
 pub fn paint_portrait(canvas: HTMLCanvasElement, musician: Musician) {

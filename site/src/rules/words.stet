@@ -1,8 +1,9 @@
-// Puts a refusal or a landing into words.
+// Puts refusals, landings and verdicts into words.
 import ./acts { cushion_letter }
 import ./balance { Refusal }
 import ./bandstand { cushion_reach }
 import ./plan { Plan }
+import ./show { Show }
 import ./trip { Trip }
 import ./vector { Vector }
 
@@ -22,8 +23,26 @@ pub fn lean(amount: Int) -> Text {
   "{amount.abs()} kg·m {side}"
 }
 
+pub fn verdict(show: Show) -> Text {
+  soloist = show.act.soloist.nickname
+  match show.stars() {
+    0 => "The crowd thinks that you're the clowns. Seat four for a star."
+    1 => "That's most of a band! Seat all six for a second star."
+    2 => "A full bandstand! For the third star, give {soloist} the gold cushion."
+    else => "A full bandstand, and {soloist} has the solo. The crowd is on its feet!"
+  }
+}
+
+pub fn whereabouts(show: Show, trip: Trip) -> Text {
+  match trip.place_at(show.time) {
+    :on_pole => "is on the pole"
+    :in_flight => "is in flight"
+    :landed => landing(trip, show.performance.trips, show.act.cushions())
+  }
+}
+
 // `trips` is the whole band's, since a miss is measured from a cushion that stayed empty.
-pub fn landing(trip: Trip, trips: [Trip], cushions: [Vector]) -> Text {
+fn landing(trip: Trip, trips: [Trip], cushions: [Vector]) -> Text {
   match trip.outcome {
     :seated(cushion) => "sat on cushion {cushion_letter(cushion)}"
     :bumped(cushion) => {

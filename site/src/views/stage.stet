@@ -6,6 +6,7 @@ import ../paint/scenes
 import ../rules/gesture { Gesture }
 import ../rules/vector { Vector }
 import ../state/planner
+import ../state/theater
 
 const finger_pixels = 16.0
 
@@ -14,7 +15,7 @@ pub view Stage() {
   var dragging_pointer = 0
 
   task repaint {
-    restart on planner.act, planner.current, planner.chosen
+    restart on planner.act, planner.current, planner.chosen, theater.showing?.time
 
     await next_draw()
     loop {
@@ -45,7 +46,7 @@ pub view Stage() {
     <canvas
       id="stage"
       role="img"
-      aria-label="Olga holds the band up on her pole, above six cushions"
+      aria-label="The ring, with Olga, her pole, the band and six cushions"
       class.can-grab={@is_over_handle}
       on.pointerdown={press(event)}
       on.pointermove={
@@ -59,12 +60,17 @@ pub view Stage() {
 
 fn point_of(event: PointerEvent) -> Vector { whole_stage.point_at(event.x, event.y, event.width) }
 
-// On a small screen, a mark is easier to hit than it looks.
 fn gesture_at(event: PointerEvent) -> Gesture? {
+  if theater.is_on { return none }
+
+  // On a small screen, a mark is easier to hit than it looks.
   reach = max(chalk.mark_radius, finger_pixels * stage_width / event.width)
   Gesture.begin(planner.current, point_of(event), reach)
 }
 
 fn paint(canvas: HTMLCanvasElement) {
-  scenes.paint_plan(canvas, planner.act, planner.current, planner.chosen)
+  match theater.showing {
+    some(show) => scenes.paint_show(canvas, show)
+    none => scenes.paint_plan(canvas, planner.act, planner.current, planner.chosen)
+  }
 }

@@ -1,0 +1,60 @@
+import test_tabs { css, open_tab, wait }
+import ./driving { drag_through, owner_at, top_of_circle, veras_mark }
+
+with test_tabs
+
+const roll_call = css(".roll-call p")
+
+test "the act plays by itself, from the pole to the bandstand" {
+  tab = open_tab("/")
+  tab.set_frame_rate(10)
+  tab.click("Start the act")
+
+  // Vera leaves at 2.875 s from (-2.44, 10.46), at 5.15 m/s each way. She lands 1.91 s later.
+  wait(2.6s)
+  expect tab.texts(roll_call).all(line => line.ends_with("is on the pole"))
+  wait(0.6s)
+  expect tab.texts(roll_call)[..2] == ["Vera is in flight", "Pip is on the pole"]
+  wait(2s)
+  expect tab.texts(roll_call)[0] == "Vera sat on cushion F"
+  wait(10s)
+  expect tab.texts(css(".verdict h2")) == ["2 of 6 seated"]
+  expect tab.name_of(css(".verdict .stars")) == "0 stars"
+  expect owner_at(tab, 7.41, 3.68) == "Vera"
+}
+
+// These landings were worked out apart from this program.
+test "skipping gives the same result at once" {
+  tab = open_tab("/")
+  tab.click("Start the act")
+  tab.click("Skip to the result")
+  expect tab.texts(roll_call) == [
+    "Vera sat on cushion F",
+    "Pip fell 1.5 m left of cushion A",
+    "Ada fell 5.8 m right of cushion D",
+    "Tito fell 0.4 m right of cushion A",
+    "Dot sat on cushion E",
+    "Bruno bounced off Dot on cushion E",
+  ]
+}
+
+test "a refused plan can't be started" {
+  tab = open_tab("/")
+  expect tab.is_enabled("Start the act")
+  tab.type("Starting spin", "28")
+  expect tab.is_disabled("Start the act")
+}
+
+test "the plan can't be touched during the act, and stopping it starts over" {
+  tab = open_tab("/")
+  tab.set_frame_rate(5)
+  tab.double_click("Start the act")
+  wait(4s)
+  drag_through(tab, [veras_mark, top_of_circle])
+  tab.pointer_up()
+  tab.click("Back to the plan")
+  expect tab.value("Vera's release angle") == "225"
+  tab.press("enter")
+  wait(1s)
+  expect tab.texts(roll_call)[0] == "Vera is on the pole"
+}

@@ -1,0 +1,38 @@
+// The show that's on, if there is one.
+import ./planner
+import ../rules/balance
+import ../rules/show { Show }
+
+// A hidden tab gets no frames, and shouldn't miss the act when it comes back.
+const longest_frame_seconds = 0.25
+
+pub var showing: Show? = none
+
+pub live is_on = @showing is not none
+live is_moving = @showing is some(show) and show.scene != :over
+
+task play {
+  run while @is_moving
+
+  var last_frame = await Window.next_frame()
+  loop {
+    now = await Window.next_frame()
+    seconds = min((now - last_frame) / 1000.0, longest_frame_seconds)
+    last_frame = now
+    direct(it => it.advance(seconds))
+  }
+}
+
+pub fn start() {
+  planner.settle()
+  approved = balance.approve(planner.current) else return
+  @showing = Show(planner.act, approved)
+}
+
+pub fn skip() { direct(it => it.skip_to_bandstand()) }
+
+pub fn leave() { @showing = none }
+
+fn direct(step: fn(edit Show)) {
+  if edit @showing is some(show) { step(edit show) }
+}
