@@ -48,12 +48,13 @@ pub fn Trip.is_seated(self) -> Bool { @outcome is :seated(_) }
 
 // Someone who meets a wall or an occupied cushion bounces off it, and falls in front of the stands.
 fn Trip.rebound(self) -> Flight? {
-  onward = if @flight.velocity.x < 0.0 { -1.0 } else { 1.0 }
+  start = @flight.position_at(@touched)
+  inward = if start.x < 0.0 { 1.0 } else { -1.0 }
   velocity = match @outcome {
-    :bumped(_) => Vector(0.8 * onward, 4.0)
-    :curtains => Vector(-0.4 * onward, 1.0)
+    :bumped(_) => Vector(0.8 * inward, 4.0)
+    :curtains => Vector(0.4 * inward, 1.0)
     :seated(_) | :sawdust => return none
   }
 
-  Flight { since: @touched, start: @flight.position_at(@touched), velocity }
+  Flight { since: @touched, start, velocity }
 }
