@@ -27,6 +27,7 @@ html, body, .circus { background: var(--night); color: var(--cream); }
 h1 { font: 700 1.4rem var(--font-heading); color: var(--gold); text-shadow: 0 2px #8f1d38; }
 h2 { font: 700 1.05rem var(--font-heading); color: var(--gold); }
 h2 small { font: 0.8rem var(--font-sans); letter-spacing: 0; }
+p { margin: 0; }
 small { color: var(--dim); }
 
 main {
@@ -51,6 +52,8 @@ aside { grid-area: aside; display: flex; flex-direction: column; gap: 0.75rem; }
 }
 
 .panel h2 { display: flex; flex-wrap: wrap; justify-content: space-between; align-items: baseline; }
+button:not(.primary, .ghost, [role="tab"], ul *) { background: var(--edge); color: var(--cream); }
+button:hover:enabled { filter: brightness(1.15); }
 input[type="range"] { width: 100%; margin: 0; }
 
 /* The stage */
@@ -59,6 +62,22 @@ input[type="range"] { width: 100%; margin: 0; }
 #stage { display: block; width: 100%; aspect-ratio: 5 / 3; border-radius: 0.75rem; touch-action: none; }
 #stage.can-grab { cursor: grab; }
 .portrait { flex: none; width: 3rem; height: 3rem; }
+
+.caption {
+  position: absolute;
+  inset: 0.6rem 0 auto;
+  width: fit-content;
+  max-width: 94%;
+  margin-inline: auto;
+  padding: 0.35rem 1rem;
+  border: 1px solid var(--edge);
+  border-radius: 1.2rem;
+  background: #150a1be6;
+  text-align: center;
+  pointer-events: none;
+}
+
+.caption b { margin-right: 0.25rem; font-family: var(--font-heading); color: var(--gold); }
 
 /* Seats and spin */
 
@@ -92,8 +111,11 @@ input[type="range"] { width: 100%; margin: 0; }
 
 /* The show */
 
-.roll-call ol { display: grid; gap: 0.3rem; padding: 0; }
+.roll-call ol { display: grid; flex: 1; gap: 0.3rem; padding: 0; }
 .roll-call li { display: flex; align-items: center; gap: 0.5rem; margin: 0; padding: 0.4rem 0.5rem; border-radius: 0.4rem; background: var(--raised); }
+.roll-call .replaying { outline: 2px solid var(--gold); }
+.roll-call li > svg { margin-inline: 0.5rem; color: #8fe388; }
+.roll-call .portrait { width: 3.75rem; height: 3.75rem; }
 .roll-call p { flex: 1; }
 .verdict { flex-flow: row wrap; align-items: center; gap: 0.5rem 1.5rem; min-height: 9.5rem; padding-inline: 1.5rem; }
 .verdict > div { flex: 1 1 14rem; }

@@ -58,3 +58,22 @@ test "the plan can't be touched during the act, and stopping it starts over" {
   wait(1s)
   expect tab.texts(roll_call)[0] == "Vera is on the pole"
 }
+
+test "the misses are replayed after the tune, and again on request" {
+  tab = open_tab("/")
+  tab.set_frame_rate(5)
+  tab.click("Start the act")
+  tab.click("Skip to the result")
+  results = tab.texts(roll_call)
+  wait(6s)
+  expect tab.texts(css(".caption")) == ["Slow replay Pip fell 1.5 m left of cushion A"]
+  expect tab.texts(roll_call) == results
+  tab.click("Replay Bruno's miss")
+  expect tab.texts(css(".caption")) == ["Slow replay Bruno bounced off Dot on cushion E"]
+  wait(10s)
+  expect tab.count(css(".caption")) == 0
+
+  // It ends on the bandstand, with Vera and Dot on their cushions and Pip in the sawdust.
+  expect owner_at(tab, 7.41, 3.68) == "Vera" and owner_at(tab, 5.29, 2.98) == "Dot"
+  expect owner_at(tab, -11.03, 1.28) == "Pip"
+}

@@ -67,4 +67,5 @@ fn Figure.landed(trip: Trip, time: F64) -> Figure {
   }
 }
 
-fn eased(share: F64) -> F64 { share * share * (3.0 - 2.0 * share) }
+// Goes from 0 to 1 as `share` does, but starts and ends gently.
+pub fn eased(share: F64) -> F64 { share * share * (3.0 - 2.0 * share) }

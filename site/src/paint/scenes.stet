@@ -15,7 +15,7 @@ import ../rules/balance
 import ../rules/band { Musician }
 import ../rules/plan { Plan }
 import ../rules/routine
-import ../rules/show { Show, beat_seconds }
+import ../rules/show { Show, beat_seconds, replay_margin }
 import ../rules/vector { Vector }
 
 pub fn paint_plan(canvas: HTMLCanvasElement, act: Act, plan: Plan, chosen: Musician) {
@@ -34,7 +34,7 @@ pub fn paint_plan(canvas: HTMLCanvasElement, act: Act, plan: Plan, chosen: Music
 }
 
 pub fn paint_show(canvas: HTMLCanvasElement, show: Show) {
-  pen = Pen.on(canvas, camera.whole_stage) else return
+  pen = Pen.on(canvas, camera_for(show)) else return
   (performance, time) = (show.performance, show.time)
   gone = performance.trips.count(trip => trip.place_at(time) != :on_pole)
   tent.paint_backdrop(pen)
@@ -49,11 +49,20 @@ pub fn paint_show(canvas: HTMLCanvasElement, show: Show) {
   tent.paint_curtains(pen)
 }
 
+// A replay moves in on the flyer before the release, and holds that to the end.
+fn camera_for(show: Show) -> Camera {
+  :replay(trip) = show.scene else return camera.whole_stage
+  closeness = (1.0 + (show.time - trip.flight.since) / replay_margin).clamp(0.0, 1.0)
+  flyer = Figure.performing(show.performance, trip, show.time)
+  Camera.following(flyer.anchor, 1.0 + 0.7 * figure.eased(closeness))
+}
+
 fn paint_band(pen: Pen, show: Show) {
   tune_time = max(0.0, show.time - show.tune_start())
   beat = (pi * tune_time / beat_seconds).sin()
   for trip in show.performance.trips {
     posed = Figure.performing(show.performance, trip, show.time)
+    if show.scene == :replay(trip) { pen.glow(posed.anchor, 2.6, 0.5) }
     musicians.paint(pen, Figure { ..posed, beat })
     effects.paint_impact(pen, trip, show.time)
     if trip.is_seated() and show.scene == :bandstand {

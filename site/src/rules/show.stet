@@ -1,25 +1,33 @@
-// The running of a show, which goes by itself from the act to the band's tune.
+// The running of a show, which goes by itself from the act to the band's tune, and then through a
+// slow replay of each miss.
 import ./acts { Act, Stars }
 import ./balance { Approved }
 import ./performance { Performance }
+import ./trip { Trip }
 
 // The band gets its breath back, and then plays a tune of sixteen beats.
 const breath_seconds = 0.7
 pub const beat_seconds = 0.3
 const tune_seconds = 16.0 * beat_seconds
 
-pub type Scene = flying | bandstand | over
+const replay_speed = 0.4
 
-// `time` is the moment of the performance that's on the screen.
+// A replay runs from this long before the release to this long after the landing.
+pub const replay_margin = 0.45
+
+pub type Scene = flying | bandstand | replay(Trip) | over
+
+// `time` is the moment of the performance that's on the screen, so a replay winds it back.
 pub type Show {
   pub readonly act: Act,
   pub readonly performance: Performance,
-  pub readonly scene: Scene,
-  pub readonly time: F64,
+  pub readonly scene: Scene = :flying,
+  pub readonly time: F64 = 0.0,
+  replays_to_come: List<Trip> = [],
 }
 
 pub fn Show.new(act: Act, approved: Approved) -> Show {
-  Show { act, performance: Performance(approved, act.cushions()), scene: :flying, time: 0.0 }
+  Show { act, performance: Performance(approved, act.cushions()) }
 }
 
 pub fn Show.advance(edit self, seconds: F64) {
@@ -32,7 +40,11 @@ pub fn Show.advance(edit self, seconds: F64) {
     }
     :bandstand => {
       @time += seconds
-      if @time >= @tune_end() { @scene = :over }
+      if @time >= @tune_end() { @start_next_replay() }
+    }
+    :replay(trip) => {
+      @time += seconds * replay_speed
+      if @time >= trip.landing_time() + replay_margin { @start_next_replay() }
     }
     :over => {}
   }
@@ -41,7 +53,27 @@ pub fn Show.advance(edit self, seconds: F64) {
 pub fn Show.skip_to_bandstand(edit self) {
   @scene = :bandstand
   @time = @tune_start()
+  @replays_to_come = @performance.misses()
 }
+
+// Replays just this trip, in place of whatever was still to come.
+pub fn Show.replay(edit self, trip: Trip) {
+  @replays_to_come = [trip]
+  @start_next_replay()
+}
+
+fn Show.start_next_replay(edit self) {
+  if @replays_to_come.is_empty() {
+    @scene = :over
+    @time = @tune_end()
+  } else {
+    trip = @replays_to_come.remove(0)
+    @scene = :replay(trip)
+    @time = trip.flight.since - replay_margin
+  }
+}
+
+pub fn Show.has_result(self) -> Bool { @scene != :flying }
 
 pub fn Show.stars(self) -> Stars { @act.stars(@performance.trips) }
 

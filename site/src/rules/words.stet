@@ -4,7 +4,7 @@ import ./balance { Refusal }
 import ./bandstand { cushion_reach }
 import ./plan { Plan }
 import ./show { Show }
-import ./trip { Trip }
+import ./trip { Place, Trip }
 import ./vector { Vector }
 
 pub fn refusal_reason(plan: Plan, refusal: Refusal) -> Text {
@@ -34,7 +34,8 @@ pub fn verdict(show: Show) -> Text {
 }
 
 pub fn whereabouts(show: Show, trip: Trip) -> Text {
-  match trip.place_at(show.time) {
+  place = if show.has_result() { Place.landed } else { trip.place_at(show.time) }
+  match place {
     :on_pole => "is on the pole"
     :in_flight => "is in flight"
     :landed => landing(trip, show.performance.trips, show.act.cushions())

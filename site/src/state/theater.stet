@@ -2,6 +2,7 @@
 import ./planner
 import ../rules/balance
 import ../rules/show { Show }
+import ../rules/trip { Trip }
 
 // A hidden tab gets no frames, and shouldn't miss the act when it comes back.
 const longest_frame_seconds = 0.25
@@ -30,6 +31,8 @@ pub fn start() {
 }
 
 pub fn skip() { direct(it => it.skip_to_bandstand()) }
+
+pub fn replay(trip: Trip) { direct(it => it.replay(trip)) }
 
 pub fn leave() { @showing = none }
 

@@ -1,4 +1,5 @@
 // What takes the place of the controls while a show is on.
+import icons { Icon }
 import ./portrait { Portrait }
 import ../rules/acts { Stars }
 import ../rules/band { band_size }
@@ -11,12 +12,23 @@ pub view RollCall(show: Show) {
     <h2>"The band"</h2>
     <ol>
       for trip in show.performance.trips key trip.musician {
-        <li>
+        <li class.replaying={show.scene == :replay(trip)}>
           <Portrait musician={trip.musician}/>
           <p>
             <b style.color={trip.musician.color}>{trip.musician.nickname}</b>
             " {words.whereabouts(show, trip)}"
           </p>
+          if show.has_result() and trip.is_seated() {
+            <Icon name={icons.check}/>
+          } else if show.has_result() {
+            <button
+              class="icon"
+              aria-label="Replay {trip.musician.nickname}'s miss"
+              on.click={theater.replay(trip)}
+            >
+              <Icon name={icons.rotate_ccw}/>
+            </button>
+          }
         </li>
       }
     </ol>
@@ -26,7 +38,7 @@ pub view RollCall(show: Show) {
 pub view Verdict(show: Show) {
   <section class="panel verdict">
     <div role="status">
-      if show.scene == :flying {
+      if not show.has_result() {
         <h2>"Silence, please!"</h2>
         <p>"It's in Olga's hands now."</p>
       } else {
@@ -34,7 +46,7 @@ pub view Verdict(show: Show) {
         <p>{words.verdict(show)}</p>
       }
     </div>
-    if show.scene == :flying {
+    if not show.has_result() {
       <button on.click={theater.skip()}>"Skip to the result"</button>
     } else {
       <StarRating stars={show.stars()}/>

@@ -5,6 +5,7 @@ import ../paint/chalk
 import ../paint/scenes
 import ../rules/gesture { Gesture }
 import ../rules/vector { Vector }
+import ../rules/words
 import ../state/planner
 import ../state/theater
 
@@ -55,6 +56,11 @@ pub view Stage() {
       on.pointerup={if is_dragging(event) { planner.settle() }}
       on.pointercancel={if is_dragging(event) { planner.drop_draft() }}
     ></canvas>
+    if theater.showing is some(show) and show.scene is :replay(trip) {
+      <p class="caption">
+        <b>"Slow replay"</b> " {trip.musician.nickname} {words.whereabouts(show, trip)}"
+      </p>
+    }
   </div>
 }
 
