@@ -30,10 +30,15 @@ h2 small { font: 0.8rem var(--font-sans); letter-spacing: 0; }
 p { margin: 0; }
 small { color: var(--dim); }
 
-main {
+[role="tablist"] { margin-inline: auto; gap: 0.25rem; border: 0; box-shadow: none; }
+[role="tab"] { flex-direction: column; gap: 0; height: auto; padding: 0.3rem 0.7rem; line-height: 1.25; }
+
+.act {
   display: grid;
-  grid-template: "stage aside" auto "under aside" 1fr / minmax(0, 1fr) 21.25rem;
+  grid-template: "stage aside" auto "under aside" 1fr "under go" auto / minmax(0, 1fr) 21.25rem;
   gap: 0.75rem;
+  margin: 0;
+  padding: 0;
 }
 
 aside { grid-area: aside; display: flex; flex-direction: column; gap: 0.75rem; }
@@ -90,6 +95,8 @@ input[type="range"] { width: 100%; margin: 0; }
 
 /* Releases */
 
+.briefing { flex: none; gap: 0.25rem; }
+.solo { color: var(--gold); }
 .releases ul { gap: 0.3rem; }
 .release { display: grid; flex: 1; grid-template-columns: minmax(0, 1fr) auto; column-gap: 0.6rem; }
 .release input { height: 1.4rem; min-height: 0; }
@@ -107,7 +114,7 @@ input[type="range"] { width: 100%; margin: 0; }
 
 .refusal { padding: 0.5rem 0.75rem; border: 1px solid var(--alarm); border-radius: 0.5rem; background: #4a1426; font-size: 0.85rem; }
 
-.main-button { height: 3.25rem; border-radius: 0.75rem; font: 700 1.15rem var(--font-heading); }
+.main-button { grid-area: go; height: 3.25rem; border-radius: 0.75rem; font: 700 1.15rem var(--font-heading); }
 
 /* The show */
 

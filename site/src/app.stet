@@ -1,6 +1,8 @@
 import icons { Icon }
+import widgets/tabs
 import ./state/planner
 import ./state/theater
+import ./views/bill { ActTabs, Briefing }
 import ./views/releases { Releases }
 import ./views/review { RollCall, Verdict }
 import ./views/seating { Seats, StartingSpin }
@@ -10,21 +12,20 @@ view Page() {
   <div class="circus dark">
     <header>
       <h1>"The Strongwoman's Band"</h1>
+      <ActTabs/>
     </header>
     <main>
-      <Stage/>
-      <div class="under">
+      <tabs.Panel id="acts" class="act">
+        <Stage/>
         if theater.showing is some(show) {
-          <Verdict show={show}/>
+          <div class="under"><Verdict show={show}/></div>
+          <aside><RollCall show={show}/></aside>
         } else {
-          <Seats/>
-          <StartingSpin/>
+          <div class="under"><Seats/><StartingSpin/></div>
+          <aside><Briefing/><Releases/></aside>
         }
-      </div>
-      <aside>
-        if theater.showing is some(show) { <RollCall show={show}/> } else { <Releases/> }
         <MainButton/>
-      </aside>
+      </tabs.Panel>
     </main>
   </div>
 }

@@ -43,3 +43,18 @@ pub fn drag_through(tab: BrowserTab, points: [(F64, F64)]) {
 // In the opening plan, Vera circles (0.02, 8) at 3.48 m, and her mark is at 225 degrees.
 pub const veras_mark = (-2.437, 10.459)
 pub const top_of_circle = (0.022, 11.478)
+
+pub fn open_act(tab: BrowserTab, title: Str) { tab.click(css("[role=tab]", showing: title)) }
+
+pub fn best_stars(tab: BrowserTab, act_number: Int) -> Text {
+  tab.name_of(css("[role=tab]:nth-of-type({act_number}) .stars"))
+}
+
+pub fn set_marks(tab: BrowserTab, marks: [(Str, Int)]) {
+  for (name, angle) in marks { tab.type("{name}'s release angle", "{angle}") }
+}
+
+pub fn perform(tab: BrowserTab) {
+  tab.click("Start the act")
+  tab.click("Skip to the result")
+}

@@ -26,6 +26,17 @@ pub fn paint(pen: Pen, act: Act, plan: Plan, chosen: Musician) {
   }
 }
 
+pub fn paint_last_try(pen: Pen, trips: [Trip]) {
+  for trip in trips {
+    color = trip.musician.color
+    pen.faded(0.3, () => pen.line(trip.path(trip.touched), 0.05, color))
+    pen.at(
+      trip.position_at(trip.touched),
+      () => pen.stroke("M-0.14 -0.14 L0.14 0.14 M-0.14 0.14 L0.14 -0.14", 0.08, color),
+    )
+  }
+}
+
 // The circle that a musician is on by the time they leave. It goes behind the performers.
 pub fn paint_orbit(pen: Pen, departure: Departure) {
   center = departure.pole().center

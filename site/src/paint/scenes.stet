@@ -17,14 +17,22 @@ import ../rules/plan { Plan }
 import ../rules/routine
 import ../rules/show { Show, beat_seconds, replay_margin }
 import ../rules/vector { Vector }
+import ../rules/trip { Trip }
 
-pub fn paint_plan(canvas: HTMLCanvasElement, act: Act, plan: Plan, chosen: Musician) {
+pub fn paint_plan(
+  canvas: HTMLCanvasElement,
+  act: Act,
+  plan: Plan,
+  chosen: Musician,
+  last_try: [Trip],
+) {
   pen = Pen.on(canvas, camera.whole_stage) else return
   pole = routine.pole_at_rest(plan)
   tent.paint_backdrop(pen)
   chalk.paint_orbit(pen, routine.departure_of(plan, chosen))
   olga.paint(pen, pole, strain(plan, 0))
   stands.paint(pen, act)
+  chalk.paint_last_try(pen, last_try)
   for seat, musician in plan.seating.musicians {
     musicians.paint(pen, Figure.riding(musician, pole, seat))
   }

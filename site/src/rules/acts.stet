@@ -1,4 +1,5 @@
 // The five acts on the bill.
+import json { Json }
 import ./band { Musician, Slot, band_size }
 import ./lineup { Lineup }
 import ./plan { Plan }
@@ -13,6 +14,8 @@ pub table Act | title: Str     | chalk: F64 | soloist: Musician | solo_cushion: 
   organ_pipes | "Organ Pipes"  | 0.6        | :drum             | 5
   finale      | "Grand Finale" | 0.5        | :tuba             | 4
 }
+
+pub Act is Json
 
 pub fn cushion_letter(cushion: Int) -> Str { ["A", "B", "C", "D", "E", "F"][cushion] }
 

@@ -1,4 +1,5 @@
 // The six musicians, and the six seats that they hang from.
+import json { Json }
 
 pub const band_size = 6
 
@@ -11,6 +12,8 @@ pub table Musician | nickname: Str | kilograms: Int | color: Literal {
   drum             | "Dot"         | 90             | "#ff9457"
   tuba             | "Bruno"       | 120            | "#ffdc52"
 }
+
+pub Musician is Json
 
 // A place in a row of six, such as a seat or a turn to leave.
 pub type Slot = Int where 0 <= it < band_size

@@ -1,9 +1,13 @@
+import json { Json }
 import ./band { Musician, Slot, band_size }
 
 // The whole band in some order. Nobody is ever left out, and nobody is there twice.
 pub type Lineup { pub readonly musicians: List<Musician> }
   claim @musicians.size == band_size
-  claim every musician: Musician { @musicians.count(other => other == musician) == 1 }
+  // This goes over a list, and not over the type, so that it can be tested as a saved plan is read.
+  claim every musician in Musician.all { @musicians.count(other => other == musician) == 1 }
+
+pub Lineup is Json
 
 // Returns none unless the list has each musician just once.
 pub fn Lineup.of(musicians: [Musician]) -> Lineup? {

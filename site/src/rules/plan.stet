@@ -1,3 +1,4 @@
+import json { Json }
 import ./band { Musician, band_size }
 import ./lineup { Lineup }
 
@@ -21,6 +22,8 @@ pub data Plan {
   // The release angles, in the order of `Musician.all`.
   marks: [Angle; band_size],
 }
+
+pub Plan is Json
 
 pub fn Plan.mark(self, musician: Musician) -> Angle { @marks[Int(musician)] }
 

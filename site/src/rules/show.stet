@@ -73,7 +73,7 @@ fn Show.start_next_replay(edit self) {
   }
 }
 
-pub fn Show.has_result(self) -> Bool { @scene != :flying }
+pub fn Show.has_result(self) -> Bool { @scene != :flying or @time >= @performance.last_landing() }
 
 pub fn Show.stars(self) -> Stars { @act.stars(@performance.trips) }
 

@@ -1,17 +1,22 @@
 // The act that's being planned, and the changes that a player can make to its plan.
-import ../rules/acts { Act }
+import storage
+import ../rules/acts { Act, Stars }
 import ../rules/balance
 import ../rules/band { Musician, Slot }
 import ../rules/gesture { Gesture }
 import ../rules/plan { Angle, Plan, Spin }
+import ../rules/progress { Progress }
 import ../rules/vector { Vector }
 
-pub var act = Act.rehearsal
+live saved = storage.slot("progress", Progress {})
+
+// Each browser tab keeps to its own act.
+pub var act = @saved.value.last_act
 
 // The musician whose circle is drawn.
 pub var chosen = Musician.fiddle
 
-var settled = acts.opening_plan
+live settled = @saved.value.plan(@act)
 
 // This is the plan partway through a drag or a slide. It's settled when that ends.
 var draft: Plan? = none
@@ -19,6 +24,16 @@ pub var held: Gesture? = none
 
 pub live current = @draft else @settled
 pub live refusal = balance.find_refusal(@current)
+
+pub fn open(next: Act) {
+  settle()
+  @act = next
+  @saved.change(it => it.last_act = next)
+}
+
+pub fn best_stars(of: Act) -> Stars { @saved.value.stars(of) }
+
+pub fn award(performed: Act, stars: Stars) { @saved.change(it => it.award(performed, stars)) }
 
 pub fn choose(musician: Musician) { @chosen = musician }
 
@@ -44,13 +59,18 @@ pub fn drag_to(point: Vector) {
 }
 
 pub fn settle() {
-  @settled = @current
+  if @current != @settled { save(@current) }
   drop_draft()
 }
 
 pub fn drop_draft() {
   @draft = none
   @held = none
+}
+
+fn save(revised: Plan) {
+  planned = @act
+  @saved.change(it => it.plans[planned] = revised)
 }
 
 fn change(make_change: fn(edit Plan)) {

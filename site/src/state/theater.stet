@@ -1,5 +1,6 @@
 // The show that's on, if there is one.
 import ./planner
+import ../rules/acts { Act }
 import ../rules/balance
 import ../rules/show { Show }
 import ../rules/trip { Trip }
@@ -8,6 +9,9 @@ import ../rules/trip { Trip }
 const longest_frame_seconds = 0.25
 
 pub var showing: Show? = none
+
+// The flights of the latest finished try at this act, which help with aiming the next.
+pub var last_try: List<Trip> = []
 
 pub live is_on = @showing is not none
 live is_moving = @showing is some(show) and show.scene != :over
@@ -36,6 +40,22 @@ pub fn replay(trip: Trip) { direct(it => it.replay(trip)) }
 
 pub fn leave() { @showing = none }
 
+pub fn go_to(act: Act) {
+  if act == planner.act { return }
+  leave()
+  @last_try = []
+  planner.open(act)
+}
+
+// Moves the show on, and notes its result as soon as it has one.
 fn direct(step: fn(edit Show)) {
-  if edit @showing is some(show) { step(edit show) }
+  before = @showing else return
+  var after = before
+  step(edit after)
+  if after.has_result() and not before.has_result() {
+    @last_try = after.performance.trips
+    planner.award(after.act, after.stars())
+  }
+
+  @showing = after
 }

@@ -77,6 +77,7 @@ fn gesture_at(event: PointerEvent) -> Gesture? {
 fn paint(canvas: HTMLCanvasElement) {
   match theater.showing {
     some(show) => scenes.paint_show(canvas, show)
-    none => scenes.paint_plan(canvas, planner.act, planner.current, planner.chosen)
+    none =>
+      scenes.paint_plan(canvas, planner.act, planner.current, planner.chosen, theater.last_try)
   }
 }

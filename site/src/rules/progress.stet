@@ -1,0 +1,24 @@
+// What's kept between visits.
+import json { Json }
+import ./acts { Act, Stars }
+import ./plan { Plan }
+
+pub data Progress {
+  last_act: Act = :rehearsal,
+  plans: Map<Act, Plan> = Map(),
+  best_stars: Map<Act, Stars> = Map(),
+}
+
+pub Progress is Json
+
+pub fn Progress.plan(self, act: Act) -> Plan { @plans.get(act) else acts.opening_plan }
+
+pub fn Progress.stars(self, act: Act) -> Stars { @best_stars.get(act) else 0 }
+
+pub fn Progress.award(edit self, act: Act, stars: Stars) {
+  // A bad night never costs a star that has been earned.
+  claim every other: Act { @stars(other) >= (old self).stars(other) }
+  claim @stars(act) == max(stars, old @stars(act))
+
+  @best_stars[act] = max(stars, @stars(act))
+}

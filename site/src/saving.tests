@@ -1,0 +1,65 @@
+import test_tabs { css, open_tab }
+import ./driving { best_stars, color_at, open_act, owner_at, perform, riders, set_marks }
+
+with test_tabs
+
+// These win the rehearsal from the opening seats, order and spin.
+const winning_marks = [
+  ("Vera", 86), ("Pip", 103), ("Ada", 264), ("Tito", 221), ("Dot", 67), ("Bruno", 224),
+]
+
+test "three stars outlast a worse try and a reload, and lead on to the next act" {
+  tab = open_tab("/")
+  set_marks(tab, winning_marks)
+  perform(tab)
+  expect tab.texts(css(".verdict h2")) == ["6 of 6 seated"]
+    and tab.has_text(css(".verdict"), "Pip has the solo")
+  tab.click("Back to the plan")
+  set_marks(tab, [("Bruno", 180)])
+  perform(tab)
+  expect tab.count(css(".verdict .earned")) == 1
+  tab.click("Next act")
+  tab.reload()
+  expect best_stars(tab, 1) == "3 stars" and best_stars(tab, 2) == "0 stars"
+  expect tab.texts(css(".solo")) == ["★ Tito wants the gold cushion."]
+  expect color_at(tab, 11.0, 5.4) == "#f5bf4b"
+}
+
+test "an act that's stopped early earns nothing" {
+  tab = open_tab("/")
+  set_marks(tab, winning_marks)
+  tab.click("Start the act")
+  tab.click("Back to the plan")
+  expect best_stars(tab, 1) == "0 stars"
+}
+
+test "each act keeps its own plan, even with two tabs at work" {
+  (one, other) = (open_tab("/"), open_tab("/"))
+  open_act(other, "Staircase")
+  one.type("Starting spin", "16")
+  other.type("Starting spin", "24")
+  expect one.value("Starting spin") == "16"
+  one.reload()
+  expect one.value("Starting spin") == "24"
+  open_act(one, "Rehearsal")
+  expect one.value("Starting spin") == "16"
+}
+
+test "a cross shows where the last try landed, until the act changes" {
+  tab = open_tab("/")
+  perform(tab)
+  tab.click("Back to the plan")
+  set_marks(tab, [("Pip", 180)])
+  expect owner_at(tab, -11.034, 0.0) == "Pip"
+  open_act(tab, "Staircase")
+  expect owner_at(tab, -11.034, 0.0) == "nobody"
+}
+
+test "a saved plan with two tubas isn't loaded" {
+  tab = open_tab("/")
+  tab.type("Starting spin", "16")
+  saved = tab.stored(:local, "progress") else panic("nothing was saved")
+  tab.store(:local, "progress", saved.replace("piccolo", "tuba"))
+  tab.reload()
+  expect tab.value("Starting spin") == "20" and riders(tab) == "Pip Tito Bruno Dot Ada Vera"
+}

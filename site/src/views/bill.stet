@@ -1,0 +1,40 @@
+// The acts to choose from, and what the chosen one asks for.
+import widgets/tabs
+import ./review { StarRating }
+import ../rules/acts { Act }
+import ../state/planner
+import ../state/theater
+
+table introduction(act: Act) -> Str {
+  :rehearsal   => "Drag the numbered marks to aim each musician at a cushion of their own. Start with 1, since each departure moves the later flights."
+  :staircase   => "The chalk now stops short, so judge the rest by eye. The top steps will take more spin."
+  :royal_boxes => "Only a fast, outer seat reaches the boxes. The pole speeds up as it empties, so try leaving late."
+  :organ_pipes => "Three tall pipes need a lot of spin, and that leaves Olga little to spare for balance."
+  :finale      => "There's only half the chalk, and the poster promises a flying tuba."
+}
+
+pub view ActTabs() {
+  <tabs.Tabs
+    id="acts"
+    aria-label="Acts"
+    items={Act.all}
+    selected={planner.act}
+    on.select={theater.go_to(value)}
+  >
+    view label(act) {
+      <span>{act.title}</span>
+      <StarRating stars={planner.best_stars(act)}/>
+    }
+  </tabs.Tabs>
+}
+
+pub view Briefing() {
+  <section class="panel briefing">
+    <p>{introduction(planner.act)}</p>
+    <p class="solo">
+      "★ "
+      <b style.color={planner.act.soloist.color}>{planner.act.soloist.nickname}</b>
+      " wants the gold cushion."
+    </p>
+  </section>
+}
