@@ -83,6 +83,7 @@ input[type="range"] { width: 100%; margin: 0; }
 }
 
 .caption b { margin-right: 0.25rem; font-family: var(--font-heading); color: var(--gold); }
+.refusal { border-color: var(--alarm); background: #5a1028; }
 
 /* Seats and spin */
 
@@ -97,10 +98,10 @@ input[type="range"] { width: 100%; margin: 0; }
 
 .briefing { flex: none; gap: 0.25rem; }
 .solo { color: var(--gold); }
-.releases ul { gap: 0.3rem; }
+.releases ul { display: grid; flex: 1; gap: 0.3rem; }
 .release { display: grid; flex: 1; grid-template-columns: minmax(0, 1fr) auto; column-gap: 0.6rem; }
 .release input { height: 1.4rem; min-height: 0; }
-.release .lean { grid-area: 1 / 2 / 3; align-self: end; }
+.release .lean { grid-area: 1 / 2 / 3; align-self: center; }
 .who { display: flex; align-items: center; gap: 0.4rem; }
 .turn { width: 1.2rem; border-radius: 50%; color: var(--night); font: 700 0.8rem / 1.2rem var(--font-sans); text-align: center; }
 .angle { margin-left: auto; color: var(--cream); font-variant-numeric: tabular-nums; }
@@ -112,7 +113,9 @@ input[type="range"] { width: 100%; margin: 0; }
 .gauge { overflow: hidden; border-radius: 0.25rem; background: linear-gradient(var(--dim) 0 0) center / 1px no-repeat var(--night); }
 .gauge div { height: 0.5rem; background: currentColor; }
 
-.refusal { padding: 0.5rem 0.75rem; border: 1px solid var(--alarm); border-radius: 0.5rem; background: #4a1426; font-size: 0.85rem; }
+.tools { display: flex; gap: 0.375rem; }
+.tools button { flex: auto; }
+.toasts { --toasts-inset: auto auto 1rem 1rem; }
 
 .main-button { grid-area: go; height: 3.25rem; border-radius: 0.75rem; font: 700 1.15rem var(--font-heading); }
 

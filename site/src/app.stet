@@ -1,5 +1,6 @@
 import icons { Icon }
 import widgets/tabs
+import widgets/toasts
 import ./state/planner
 import ./state/theater
 import ./views/bill { ActTabs, Briefing }
@@ -27,6 +28,7 @@ view Page() {
         <MainButton/>
       </tabs.Panel>
     </main>
+    <toasts.ToastList/>
   </div>
 }
 

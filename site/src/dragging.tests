@@ -16,6 +16,16 @@ test "a mark is dragged round its circle, and its sketch ends where the flight w
   expect owner_at(tab, 11.17, -0.14) == "Vera"
 }
 
+test "a whole drag is one step to undo" {
+  tab = open_tab("/")
+  drag_through(tab, [veras_mark, (5.0, 3.0), top_of_circle])
+  tab.pointer_up()
+  tab.click("Undo")
+  expect tab.value("Vera's release angle") == "225" and tab.is_disabled("Undo")
+  tab.click("Redo")
+  expect tab.value("Vera's release angle") == "270" and tab.is_disabled("Redo")
+}
+
 test "a press on the edge of a mark doesn't move it, and nor does a drag on nothing" {
   tab = open_tab("/")
   drag_through(tab, [(-2.2, 10.7), (-2.2, 10.71)])

@@ -1,5 +1,5 @@
 import test_tabs { css, open_tab, role }
-import ./driving { riders }
+import ./driving { open_act, riders }
 
 with test_tabs
 
@@ -40,4 +40,22 @@ test "the order of release can be changed by the keys, and each mark goes with i
   for key in ["space", "down", "space"] { tab.press(key) }
   expect tab.texts(css(".who"))[..2] == ["1 Pip 135°", "2 Vera 225°"]
   expect tab.texts(css(".lean"))[1] == "155 kg·m right"
+}
+
+test "Olga's advice leaves the marks alone, and can be undone" {
+  tab = open_tab("/")
+  tab.type("Vera's release angle", "10")
+  tab.double_click("Ask Olga")
+  expect tab.texts(css(".seat b")).join(" ") == "Pip Ada Bruno Tito Dot Vera"
+  expect tab.value("Starting spin") == "14" and tab.texts(css(".who"))[5] == "6 Vera 10°"
+  tab.click("Undo")
+  expect tab.value("Starting spin") == "20" and tab.texts(css(".who"))[0] == "1 Vera 10°"
+}
+
+test "Undo never brings one act's plan into another" {
+  tab = open_tab("/")
+  tab.type("Starting spin", "15")
+  expect tab.is_enabled("Undo")
+  open_act(tab, "Staircase")
+  expect tab.is_disabled("Undo") and tab.value("Starting spin") == "20"
 }

@@ -63,3 +63,12 @@ test "a saved plan with two tubas isn't loaded" {
   tab.reload()
   expect tab.value("Starting spin") == "20" and riders(tab) == "Pip Tito Bruno Dot Ada Vera"
 }
+
+test "planning goes on when nothing can be saved" {
+  tab = open_tab("/")
+  tab.set_storage_full(true)
+  set_marks(tab, winning_marks)
+  tab.press_in("Start the act", "enter")
+  tab.press_in("Skip to the result", "enter")
+  expect tab.texts(css(".verdict h2")) == ["6 of 6 seated"]
+}

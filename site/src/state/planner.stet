@@ -1,5 +1,6 @@
 // The act that's being planned, and the changes that a player can make to its plan.
 import storage
+import extra/undo
 import ../rules/acts { Act, Stars }
 import ../rules/balance
 import ../rules/band { Musician, Slot }
@@ -8,7 +9,9 @@ import ../rules/plan { Angle, Plan, Spin }
 import ../rules/progress { Progress }
 import ../rules/vector { Vector }
 
-live saved = storage.slot("progress", Progress {})
+// Undo is forgotten when another browser tab saves, since it could erase that tab's work.
+var history = undo.History<Plan>.new()
+live saved = storage.slot("progress", Progress {}, on.outside_change: @history.clear())
 
 // Each browser tab keeps to its own act.
 pub var act = @saved.value.last_act
@@ -24,9 +27,12 @@ pub var held: Gesture? = none
 
 pub live current = @draft else @settled
 pub live refusal = balance.find_refusal(@current)
+pub live can_undo = @history.can_undo() or @current != @settled
+pub live can_redo = @history.can_redo()
 
 pub fn open(next: Act) {
   settle()
+  @history.clear()
   @act = next
   @saved.change(it => it.last_act = next)
 }
@@ -48,6 +54,24 @@ pub fn try_mark(musician: Musician, angle: Angle) {
   revise(it => it.set_mark(musician, angle))
 }
 
+// She sets the seats, the order and the spin, and leaves the aiming to the player.
+pub fn take_advice() {
+  advice = Plan { ..@act.solution(), marks: @current.marks }
+  change(it => it = advice)
+}
+
+pub fn step_back() {
+  settle()
+  var restored = copy @settled
+  if @history.undo(edit restored) { save(restored) }
+}
+
+pub fn step_forward() {
+  settle()
+  var restored = copy @settled
+  if @history.redo(edit restored) { save(restored) }
+}
+
 pub fn grab(gesture: Gesture) {
   settle()
   @held = gesture
@@ -59,7 +83,11 @@ pub fn drag_to(point: Vector) {
 }
 
 pub fn settle() {
-  if @current != @settled { save(@current) }
+  if @current != @settled {
+    @history.record(@settled)
+    save(@current)
+  }
+
   drop_draft()
 }
 

@@ -1,5 +1,7 @@
 // The panel beside the stage, for who lets go when, and what that does to Olga's balance.
+import icons { Icon }
 import extra/sortable { Sortable }
+import widgets/toasts
 import ../rules/balance
 import ../rules/band { Musician }
 import ../rules/words
@@ -19,12 +21,25 @@ pub view Releases() {
     >
       view row(musician) { <Release musician={musician}/> }
     </Sortable>
-    if planner.refusal is some(refusal) {
-      <p class="refusal" role="alert">
-        <b>"Olga refuses. "</b>{words.refusal_reason(planner.current, refusal)}
-      </p>
-    }
+    <Tools/>
   </section>
+}
+
+view Tools() {
+  fn ask_olga() {
+    planner.take_advice()
+    toasts.show("Olga has set the seats, the order and the spin. The aiming is up to you.")
+  }
+
+  <div class="tools">
+    <button disabled={not planner.can_undo} on.click={planner.step_back()}>
+      <Icon name={icons.undo_2}/>"Undo"
+    </button>
+    <button disabled={not planner.can_redo} on.click={planner.step_forward()}>
+      <Icon name={icons.redo_2}/>"Redo"
+    </button>
+    <button on.click={ask_olga()}><Icon name={icons.lightbulb}/>"Ask Olga"</button>
+  </div>
 }
 
 view Release(musician: Musician) {

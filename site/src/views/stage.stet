@@ -56,12 +56,23 @@ pub view Stage() {
       on.pointerup={if is_dragging(event) { planner.settle() }}
       on.pointercancel={if is_dragging(event) { planner.drop_draft() }}
     ></canvas>
-    if theater.showing is some(show) and show.scene is :replay(trip) {
-      <p class="caption">
-        <b>"Slow replay"</b> " {trip.musician.nickname} {words.whereabouts(show, trip)}"
-      </p>
-    }
+    <Caption/>
   </div>
+}
+
+view Caption() {
+  if theater.showing is some(show) {
+    :replay(trip) = show.scene else return
+    <p class="caption">
+      <b>"Slow replay"</b>
+      " {trip.musician.nickname} {words.whereabouts(show, trip)}"
+    </p>
+  } else if planner.refusal is some(refusal) {
+    <p class="caption refusal" role="alert">
+      <b>"Olga refuses."</b>
+      " {words.refusal_reason(planner.current, refusal)}"
+    </p>
+  }
 }
 
 fn point_of(event: PointerEvent) -> Vector { whole_stage.point_at(event.x, event.y, event.width) }
