@@ -133,3 +133,11 @@ input[type="range"] { width: 100%; margin: 0; }
 .verdict .stars { font-size: 2.75rem; line-height: 1; }
 .stars { color: #63436a; white-space: nowrap; }
 .stars .earned { color: var(--gold); }
+
+/* Help */
+
+.help { width: min(36rem, 100vw - 2rem); border: 1px solid var(--edge); background: var(--plum); color: var(--cream); }
+.help[open] { display: grid; gap: 0.9rem; }
+.help > * { margin: 0; }
+.help h2 { font-size: 1.4rem; outline: 0; }
+.help b { color: var(--gold); }

@@ -1,19 +1,28 @@
 import icons { Icon }
+import widgets/shortcuts
 import widgets/tabs
 import widgets/toasts
+import ./state/commands
 import ./state/planner
 import ./state/theater
 import ./views/bill { ActTabs, Briefing }
+import ./views/help { Help }
 import ./views/releases { Releases }
 import ./views/review { RollCall, Verdict }
 import ./views/seating { Seats, StartingSpin }
 import ./views/stage { Stage }
 
 view Page() {
-  <div class="circus dark">
+  var keys = shortcuts.Listener()
+
+  <div
+    class="circus dark"
+    on.keydown={if @keys.press(event, commands.available) is some(id) { commands.run(id) }}
+  >
     <header>
       <h1>"The Strongwoman's Band"</h1>
       <ActTabs/>
+      <div class="extras"><Help/></div>
     </header>
     <main>
       <tabs.Panel id="acts" class="act">

@@ -1,4 +1,4 @@
-import test_tabs { open_tab }
+import test_tabs { css, open_tab, role }
 import ./driving { color_at, riders }
 
 with test_tabs
@@ -12,4 +12,31 @@ test "the cushions are drawn where they catch, and the soloist's is gold" {
 
 test "the band hangs from the pole as it's seated" {
   expect riders(open_tab("/")) == "Pip Tito Bruno Dot Ada Vera"
+}
+
+test "the shortcuts start and stop the act, and don't undo during it" {
+  tab = open_tab("/")
+  tab.press_in("Vera's release angle", "right")
+  tab.press("s")
+  expect tab.is_visible("Silence, please!")
+  for key in ["ctrl+z", "escape"] { tab.press(key) }
+  expect tab.value("Vera's release angle") == "226"
+  tab.press("ctrl+z")
+  expect tab.value("Vera's release angle") == "225"
+}
+
+test "the shortcut can't start a plan that's refused" {
+  tab = open_tab("/")
+  tab.type("Starting spin", "28")
+  tab.press("s")
+  expect tab.count(css(".verdict")) == 0 and tab.has_text(role(:alert), "Olga refuses.")
+}
+
+test "the help opens, keeps the keys to itself, and closes" {
+  tab = open_tab("/")
+  tab.click("How to play")
+  expect tab.has_text(role(:dialog), "Six musicians, six cushions")
+  tab.press("s")
+  tab.click("On with the show")
+  expect tab.count(role(:dialog)) == 0 and tab.is_enabled("Start the act")
 }

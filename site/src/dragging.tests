@@ -56,3 +56,12 @@ test "a second finger is ignored, and an interrupted drag puts the mark back" {
   expect tab.value("Vera's release angle") == "225"
   expect riders(tab) == "Pip Tito Bruno Dot Ada Vera"
 }
+
+test "Escape cancels a drag, even if the pointer goes on moving" {
+  tab = open_tab("/")
+  drag_through(tab, [veras_mark, top_of_circle])
+  tab.press("escape")
+  point(tab, 5.0, 3.0)
+  tab.pointer_up()
+  expect tab.value("Vera's release angle") == "225" and tab.is_disabled("Undo")
+}
