@@ -30,6 +30,7 @@ h2 small { font: 0.8rem var(--font-sans); letter-spacing: 0; }
 p { margin: 0; }
 small { color: var(--dim); }
 
+.extras { display: flex; }
 [role="tablist"] { margin-inline: auto; gap: 0.25rem; border: 0; box-shadow: none; }
 [role="tab"] { flex-direction: column; gap: 0; height: auto; padding: 0.3rem 0.7rem; line-height: 1.25; }
 

@@ -2,6 +2,7 @@ import icons { Icon }
 import widgets/shortcuts
 import widgets/tabs
 import widgets/toasts
+import ./sound/speaker
 import ./state/commands
 import ./state/planner
 import ./state/theater
@@ -22,7 +23,7 @@ view Page() {
     <header>
       <h1>"The Strongwoman's Band"</h1>
       <ActTabs/>
-      <div class="extras"><Help/></div>
+      <div class="extras"><MuteButton/><Help/></div>
     </header>
     <main>
       <tabs.Panel id="acts" class="act">
@@ -39,6 +40,17 @@ view Page() {
     </main>
     <toasts.ToastList/>
   </div>
+}
+
+view MuteButton() {
+  <button
+    class="ghost icon"
+    aria-label="Mute"
+    aria-pressed={speaker.is_muted}
+    on.click={speaker.toggle()}
+  >
+    <Icon name={if speaker.is_muted { icons.volume_x } else { icons.volume_2 }}/>
+  </button>
 }
 
 // One button does both jobs, so that it keeps the focus from one try to the next.

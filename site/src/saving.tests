@@ -72,3 +72,11 @@ test "planning goes on when nothing can be saved" {
   tab.press_in("Skip to the result", "enter")
   expect tab.texts(css(".verdict h2")) == ["6 of 6 seated"]
 }
+
+test "muting is remembered" {
+  tab = open_tab("/")
+  expect tab.attribute("Mute", "aria-pressed") == "false"
+  tab.click("Mute")
+  tab.reload()
+  expect tab.attribute("Mute", "aria-pressed") == "true"
+}

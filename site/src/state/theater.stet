@@ -4,6 +4,8 @@ import ../rules/acts { Act }
 import ../rules/balance
 import ../rules/show { Show }
 import ../rules/trip { Trip }
+import ../sound/score
+import ../sound/speaker
 
 // A hidden tab gets no frames, and shouldn't miss the act when it comes back.
 const longest_frame_seconds = 0.25
@@ -31,6 +33,7 @@ task play {
 pub fn start() {
   planner.settle()
   approved = balance.approve(planner.current) else return
+  speaker.wake()
   @showing = Show(planner.act, approved)
 }
 
@@ -47,7 +50,7 @@ pub fn go_to(act: Act) {
   planner.open(act)
 }
 
-// Moves the show on, and notes its result as soon as it has one.
+// Moves the show on with its sounds, and notes its result as soon as it has one.
 fn direct(step: fn(edit Show)) {
   before = @showing else return
   var after = before
@@ -57,5 +60,6 @@ fn direct(step: fn(edit Show)) {
     planner.award(after.act, after.stars())
   }
 
+  speaker.play(score.between(before, after), before.time)
   @showing = after
 }
