@@ -23,16 +23,30 @@ html, body, .circus { background: var(--night); color: var(--cream); }
   padding: 0 1rem 0.75rem;
 }
 
-.circus > header { display: flex; flex-wrap: wrap; align-items: center; gap: 0.25rem 1rem; min-height: 4rem; }
+.circus > header {
+  display: flex;
+  flex-wrap: wrap;
+  align-items: center;
+  gap: 0.25rem 1rem;
+  min-height: 4rem;
+}
+
 h1 { font: 700 1.4rem var(--font-heading); color: var(--gold); text-shadow: 0 2px #8f1d38; }
 h2 { font: 700 1.05rem var(--font-heading); color: var(--gold); }
 h2 small { font: 0.8rem var(--font-sans); letter-spacing: 0; }
-p { margin: 0; }
+h1, p { margin: 0; }
 small { color: var(--dim); }
 
 .extras { display: flex; }
 [role="tablist"] { margin-inline: auto; gap: 0.25rem; border: 0; box-shadow: none; }
-[role="tab"] { flex-direction: column; gap: 0; height: auto; padding: 0.3rem 0.7rem; line-height: 1.25; }
+
+[role="tab"] {
+  flex-direction: column;
+  gap: 0;
+  height: auto;
+  padding: 0.3rem 0.7rem;
+  line-height: 1.25;
+}
 
 .act {
   display: grid;
@@ -65,7 +79,15 @@ input[type="range"] { width: 100%; margin: 0; }
 /* The stage */
 
 .stage { grid-area: stage; position: relative; }
-#stage { display: block; width: 100%; aspect-ratio: 5 / 3; border-radius: 0.75rem; touch-action: none; }
+
+#stage {
+  display: block;
+  width: 100%;
+  aspect-ratio: 5 / 3;
+  border-radius: 0.75rem;
+  touch-action: none;
+}
+
 #stage.can-grab { cursor: grab; }
 .portrait { flex: none; width: 3rem; height: 3rem; }
 
@@ -80,6 +102,7 @@ input[type="range"] { width: 100%; margin: 0; }
   border-radius: 1.2rem;
   background: #150a1be6;
   text-align: center;
+  text-wrap: balance;
   pointer-events: none;
 }
 
@@ -88,12 +111,24 @@ input[type="range"] { width: 100%; margin: 0; }
 
 /* Seats and spin */
 
-.seats ul { display: grid; grid-template-columns: repeat(6, minmax(0, 1fr)); gap: 0.375rem; }
+.seats { container-type: inline-size; }
+
+.seats ul {
+  flex: 1;
+  display: grid;
+  grid-template-columns: repeat(6, minmax(0, 1fr));
+  gap: 0.375rem;
+}
+
 .seats li, .releases li { gap: 0.125rem; padding: 0.3rem; border: 0; background: var(--raised); }
-.seat { display: grid; flex: 1; justify-items: center; line-height: 1.2; }
+.seat { display: grid; align-content: center; flex: 1; justify-items: center; line-height: 1.2; }
 .spin { flex: 0 0 13rem; justify-content: space-between; }
 .spin output, .spin b { color: var(--cream); }
 .spin p { font-size: 0.85rem; color: var(--dim); }
+
+@container (max-width: 35rem) {
+  .seats li { flex-direction: column-reverse; padding-inline: 0; }
+}
 
 /* Releases */
 
@@ -104,31 +139,82 @@ input[type="range"] { width: 100%; margin: 0; }
 .release input { height: 1.4rem; min-height: 0; }
 .release .lean { grid-area: 1 / 2 / 3; align-self: center; }
 .who { display: flex; align-items: center; gap: 0.4rem; }
-.turn { width: 1.2rem; border-radius: 50%; color: var(--night); font: 700 0.8rem / 1.2rem var(--font-sans); text-align: center; }
+
+.turn {
+  width: 1.2rem;
+  border-radius: 50%;
+  color: var(--night);
+  font: 700 0.8rem / 1.2rem var(--font-sans);
+  text-align: center;
+}
+
 .angle { margin-left: auto; color: var(--cream); font-variant-numeric: tabular-nums; }
-.lift { display: flex; justify-content: space-between; align-items: center; padding: 0.2rem 0.3rem 0 0; font-size: 0.85rem; color: var(--dim); }
+
+.lift {
+  display: flex;
+  justify-content: space-between;
+  align-items: center;
+  padding: 0.2rem 0.3rem 0 0;
+  font-size: 0.85rem;
+  color: var(--dim);
+}
 
 .lean { width: 5.5rem; color: #58c7c0; text-align: center; }
 .lean small { font-size: 0.75rem; white-space: nowrap; }
 .lean.over, .lean.over small { color: var(--alarm); }
-.gauge { overflow: hidden; border-radius: 0.25rem; background: linear-gradient(var(--dim) 0 0) center / 1px no-repeat var(--night); }
+
+.gauge {
+  overflow: hidden;
+  border-radius: 0.25rem;
+  background: linear-gradient(var(--dim) 0 0) center / 1px no-repeat var(--night);
+}
+
 .gauge div { height: 0.5rem; background: currentColor; }
 
 .tools { display: flex; gap: 0.375rem; }
 .tools button { flex: auto; }
+.toast { background: var(--edge); }
 .toasts { --toasts-inset: auto auto 1rem 1rem; }
 
-.main-button { grid-area: go; height: 3.25rem; border-radius: 0.75rem; font: 700 1.15rem var(--font-heading); }
+.main-button {
+  grid-area: go;
+  position: sticky;
+  bottom: 0.5rem;
+  z-index: 2;
+  height: 3.25rem;
+  border-radius: 0.75rem;
+  font: 700 1.15rem var(--font-heading);
+}
+
+.main-button:disabled { opacity: 1; filter: brightness(0.5); }
 
 /* The show */
 
 .roll-call ol { display: grid; flex: 1; gap: 0.3rem; padding: 0; }
-.roll-call li { display: flex; align-items: center; gap: 0.5rem; margin: 0; padding: 0.4rem 0.5rem; border-radius: 0.4rem; background: var(--raised); }
+
+.roll-call li {
+  display: flex;
+  align-items: center;
+  gap: 0.5rem;
+  margin: 0;
+  padding: 0.4rem 0.5rem;
+  border-radius: 0.4rem;
+  background: var(--raised);
+}
+
 .roll-call .replaying { outline: 2px solid var(--gold); }
 .roll-call li > svg { margin-inline: 0.5rem; color: #8fe388; }
 .roll-call .portrait { width: 3.75rem; height: 3.75rem; }
 .roll-call p { flex: 1; }
-.verdict { flex-flow: row wrap; align-items: center; gap: 0.5rem 1.5rem; min-height: 9.5rem; padding-inline: 1.5rem; }
+
+.verdict {
+  flex-flow: row wrap;
+  align-items: center;
+  gap: 0.5rem 1.5rem;
+  min-height: 9.5rem;
+  padding-inline: 1.5rem;
+}
+
 .verdict > div { flex: 1 1 14rem; }
 .verdict h2 { font-size: 1.75rem; }
 .verdict .stars { font-size: 2.75rem; line-height: 1; }
@@ -137,8 +223,41 @@ input[type="range"] { width: 100%; margin: 0; }
 
 /* Help */
 
-.help { width: min(36rem, 100vw - 2rem); border: 1px solid var(--edge); background: var(--plum); color: var(--cream); }
+.help {
+  width: min(36rem, 100vw - 2rem);
+  border: 1px solid var(--edge);
+  background: var(--plum);
+  color: var(--cream);
+}
+
 .help[open] { display: grid; gap: 0.9rem; }
 .help > * { margin: 0; }
 .help h2 { font-size: 1.4rem; outline: 0; }
+.help li + li { margin-top: 0.4rem; }
 .help b { color: var(--gold); }
+
+@media (min-width: 60rem) and (max-height: 46rem) {
+  html { font-size: 90%; }
+}
+
+/* On a narrow screen everything is in one column. */
+@media (max-width: 60rem) {
+  .circus { padding-inline: 0.5rem; }
+  .circus > header { justify-content: space-between; column-gap: 0; padding-block: 0.5rem; }
+  [role="tablist"] { order: 1; width: 100%; gap: 0; }
+  [role="tab"] { flex: auto; }
+  .act { display: flex; flex-direction: column; }
+  aside { display: contents; }
+  .stage, .briefing { order: -1; }
+}
+
+/* On an upright phone the stage stays in view too, so that the sliders' effect can be seen. */
+@media (max-width: 40rem) and (orientation: portrait) {
+  h1 { font-size: 1.15rem; }
+  [role="tab"] { padding-inline: 0.1rem; font-size: 0.72rem; }
+  .stage { position: sticky; top: 0; z-index: 2; }
+  .caption { font-size: 0.75rem; }
+  .under { flex-direction: column; }
+  .spin { flex: none; }
+  .roll-call .portrait { width: 2.5rem; height: 2.5rem; }
+}

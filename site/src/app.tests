@@ -1,5 +1,5 @@
 import test_tabs { css, open_tab, role }
-import ./driving { color_at, riders }
+import ./driving { color_at, perform, riders }
 
 with test_tabs
 
@@ -39,4 +39,19 @@ test "the help opens, keeps the keys to itself, and closes" {
   tab.press("s")
   tab.click("On with the show")
   expect tab.count(role(:dialog)) == 0 and tab.is_enabled("Start the act")
+}
+
+test "the page fits a phone, a tablet and a laptop" {
+  tab = open_tab("/")
+  tab.resize(each(360, 700, 1024), 760)
+  expect not tab.overflows_horizontally(css("html, .seats li, .tools"))
+  perform(tab)
+  expect not tab.overflows_horizontally(css("html"))
+}
+
+test "random use never breaks the page" {
+  set_time_limit(120s)
+  tab = open_tab("/")
+  tab.set_frame_rate(4)
+  tab.run_random_steps(80)
 }

@@ -49,10 +49,10 @@ pub view Verdict(show: Show) {
     if not show.has_result() {
       <button on.click={theater.skip()}>"Skip to the result"</button>
     } else {
-      <StarRating stars={show.stars()}/>
       if show.stars() > 0 and show.act.next() is some(next) {
         <button on.click={theater.go_to(next)}>"Next act" <Icon name={icons.arrow_right}/></button>
       }
+      <StarRating stars={show.stars()}/>
     }
   </section>
 }
