@@ -8,12 +8,21 @@ pub fn limit(spin: Spin) -> Int { 720 - 20 * spin }
 // How lopsided the pole is once `gone` musicians have left, in kilogram meters. It's negative if
 // the end that started on the left is the heavier.
 pub fn lean(plan: Plan, gone: Int) -> Int {
+  require 0 <= gone <= band_size
+  claim 10 * result == range_list(0, band_size).sum(seat => pull(plan, seat, gone))
+
   var total = 0
   for seat, musician in plan.seating.musicians {
     if plan.is_aboard(musician, gone) { total += musician.kilograms * seat_decimeters[seat] / 10 }
   }
 
   total
+}
+
+// A seat pulls with its rider's weight times its distance, until that rider has left.
+spec fn pull(plan: Plan, seat: Int, gone: Int) -> Int {
+  rider = plan.seating.musicians.get(seat) else return 0
+  if plan.order.musicians[..gone].has(rider) { 0 } else { rider.kilograms * seat_decimeters[seat] }
 }
 
 // The first moment at which a plan is too much for her.

@@ -1,5 +1,5 @@
 // How the pole moves. It always turns about its balance point, which depends on who is aboard.
-import ./balance
+import ./balance { Approved }
 import ./band { Slot, seat_meters }
 import ./plan { Plan }
 import ./vector { Vector }
@@ -40,6 +40,12 @@ pub fn Pole.rebalanced(self, plan: Plan, gone: Int) -> Pole {
 
 pub fn balance_point(plan: Plan, gone: Int) -> F64 {
   F64(balance.lean(plan, gone)) / F64(kilograms(plan, gone))
+}
+
+// In a plan that she accepts, the balance point never gets as far as the inner seats, 1.5 m out. If
+// it passed one, that rider would be thrown the opposite way from where they were aimed.
+pub proof fn nobody_is_thrown_backward(approved: Approved, gone: Slot) {
+  claim 2 * balance.lean(approved.plan, gone).abs() < 3 * kilograms(approved.plan, gone)
 }
 
 // In degrees a second. She keeps the same energy in the spin, so a lighter pole turns faster.

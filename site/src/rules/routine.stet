@@ -69,6 +69,8 @@ fn first_whirl(plan: Plan) -> Whirl {
 // This counts in whole degrees, so that rounding can never add or lose a turn.
 fn degrees_until(mark: Angle, seat: Slot, pole_degrees: Int) -> Int {
   claim 1 <= result <= 360
+  claim (pole_degrees + result - mark) % 360 == 0 or seat < 3
+  claim (pole_degrees + result + 180 - mark) % 360 == 0 or seat >= 3
 
   seat_degrees = if seat_decimeters[seat] < 0 { pole_degrees + 180 } else { pole_degrees }
   360 - (seat_degrees - mark).floor_mod(360)
