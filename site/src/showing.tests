@@ -1,5 +1,5 @@
 import test_tabs { css, open_tab, wait }
-import ./driving { drag_through, owner_at, top_of_circle, veras_mark }
+import ./driving { drag_through, open_act, owner_at, top_of_circle, veras_mark }
 
 with test_tabs
 
@@ -76,4 +76,23 @@ test "the misses are replayed after the tune, and again on request" {
   // It ends on the bandstand, with Vera and Dot on their cushions and Pip in the sawdust.
   expect owner_at(tab, 7.41, 3.68) == "Vera" and owner_at(tab, 5.29, 2.98) == "Dot"
   expect owner_at(tab, -11.03, 1.28) == "Pip"
+}
+
+test "choosing another act ends the show" {
+  tab = open_tab("/")
+  tab.click("Start the act")
+  open_act(tab, "Staircase")
+  expect tab.count(roll_call) == 0 and tab.is_enabled("Start the act")
+}
+
+test "the act waits while its tab is hidden" {
+  tab = open_tab("/")
+  tab.set_frame_rate(5)
+  tab.click("Start the act")
+  wait(1s)
+  tab.hide()
+  wait(1m)
+  tab.show()
+  wait(1s)
+  expect tab.texts(roll_call)[0] == "Vera is on the pole"
 }
