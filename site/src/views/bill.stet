@@ -8,7 +8,7 @@ import ../state/theater
 table introduction(act: Act) -> Str {
   :rehearsal   => "Drag the numbered marks to aim each musician at a cushion of their own. Start with 1, since each departure moves the later flights."
   :staircase   => "The chalk now stops short, so judge the rest by eye. The top steps will take more spin."
-  :royal_boxes => "Only a fast, outer seat reaches the boxes. The pole speeds up as it empties, so try leaving late."
+  :royal_boxes => "It takes a fast seat to reach the boxes. The pole speeds up as it empties, so try leaving late."
   :organ_pipes => "Three tall pipes need a lot of spin, and that leaves Olga little to spare for balance."
   :finale      => "There's only half the chalk, and the poster promises a flying tuba."
 }
