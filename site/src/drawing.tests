@@ -47,6 +47,9 @@ test "the finale's chalk stops halfway" {
 
   // Half of her 1.53 s fall takes her to (5.6, 8.61).
   expect owner_at(tab, 5.6, 8.61) == "Vera" and not is_near(tab, "Vera", 7.3, 6.6)
+
+  // A whole sketch would end in a ring here.
+  expect owner_at(tab, 11.17, -0.14) == "nobody"
 }
 
 test "a gauge fills toward the heavier end, by its share of the limit" {
