@@ -27,7 +27,7 @@ sets seats, an order and a spin that can win. Plans and stars are saved in the b
 | Rule | Proved | Only tested |
 |-|-|-|
 | Each musician is always on the pole, in flight or landed. | Everyone has just one seat, one turn and one trip. As the act's time goes on, nobody goes back to an earlier one of those three places. | That everyone does land, inside the tent, and is drawn where they are. |
-| A cushion holds only one. | No two musicians are seated on the same cushion. Given when each flight meets a cushion, the first to arrive gets it. | Finding which cushion a flight meets, and when. |
+| A cushion holds only one. | No two musicians are seated on the same cushion. Nobody is bounced off one in favor of someone who arrived later. | Finding which cushion a flight meets and when, and that nobody bounces off an empty one. |
 | A released musician keeps the velocity of that seat. | Each flight starts with the position and velocity that are worked out for that musician's seat at that moment. | That this velocity agrees with how the seat is seen to move, and that the moment is the marked angle. |
 | A plan over the balance limit is refused with the reason. | A plan is refused just when its lean is over the limit, at the lift or after any departure, and a refused plan can't be performed. The refusal has the first such moment, its lean and the limit. The lean is the sum of weight times distance for those aboard. In an accepted plan, it never puts the balance point as far out as a seat. | The limit's own figures, and the wording of the reason. |
 

@@ -22,12 +22,23 @@ pub type Performance {
       and identical(trip.flight, @departures[turn].flight)
       and routine.keeps_seat_velocity(@approved.plan, @departures[turn])
   }
-  claim no_cushion_is_shared(@trips)
+  claim no_cushion_is_shared(@trips) and nobody_is_unseated(@trips)
 
 spec fn no_cushion_is_shared(trips: [Trip]) -> Bool {
   every i, one in trips {
     every j, other in trips {
       i == j or not one.is_seated() or one.outcome != other.outcome
+    }
+  }
+}
+
+// Nobody loses a cushion to someone who reached it later.
+spec fn nobody_is_unseated(trips: [Trip]) -> Bool {
+  every sitter in trips {
+    if sitter.outcome is :seated(cushion) {
+      every rival in trips {
+        rival.outcome != :bumped(cushion) or sitter.touched <= rival.touched
+      }
     }
   }
 }
@@ -39,7 +50,7 @@ pub fn Performance.new(approved: Approved, cushions: [Vector]) -> Performance {
 
 // Follows each departure to its end.
 pub fn follow(departures: [Departure], cushions: [Vector]) -> List<Trip> {
-  claim no_cushion_is_shared(result)
+  claim no_cushion_is_shared(result) and nobody_is_unseated(result)
 
   touches = departures.map(departure => bandstand.first_touch(departure.flight, cushions))
   List.filled_by(departures.size, turn => Trip {
