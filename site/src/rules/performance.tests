@@ -1,15 +1,12 @@
+import ./acts { Act }
 import ./samples { Shuffle, low_cushions, steady_plan }
 
-// Many shuffles are refused. Those keep their marks, on a seating and an order that she can hold.
-fn perform(shuffle: Shuffle) -> Performance {
-  steadied =
-    balance.approve(Plan { ..steady_plan(), marks: shuffle.marks }) else panic("it's steady")
-  Performance(balance.approve(shuffle.plan()) else steadied, low_cushions)
-}
+// The five acts' own bandstands, and a low one.
+fn bandstands() -> List<List<Vector>> { Act.all.map(act => act.cushions()) + [low_cushions] }
 
 // This measures the motion that's drawn, and doesn't use the formula for a seat's velocity.
 test "nobody jumps or swerves as they let go" (shuffle: Shuffle) {
-  act = perform(shuffle)
+  act = Performance(shuffle.accepted(), each(bandstands()))
   for trip in act.trips {
     (seat, release) = (act.plan().seating.slot_of(trip.musician), trip.flight.since)
     before = act.pole_at(release - 1e-6).seat_position(seat)
@@ -21,13 +18,15 @@ test "nobody jumps or swerves as they let go" (shuffle: Shuffle) {
 test "everyone rides, flies and lands, on their cushion or on the floor of the tent" (
   shuffle: Shuffle,
 ) {
-  act = perform(shuffle)
+  cushions = each(bandstands())
+  act = Performance(shuffle.accepted(), cushions)
   for trip in act.trips {
     places = [0.0, trip.flight.since, act.last_landing()].map(time => trip.place_at(time))
     expect places == [:on_pole, :in_flight, :landed]
     end = trip.position_at(1000.0)
     if trip.outcome is :seated(cushion) {
-      expect end.distance_to(low_cushions[cushion]) <= 0.851
+      expect end.distance_to(cushions[cushion]) <= 0.851
+        and end.y.is_near(cushions[cushion].y, 1e-9)
     } else {
       expect end.y.abs() < 1e-9 and end.x.abs() <= 12.3
     }
@@ -35,7 +34,7 @@ test "everyone rides, flies and lands, on their cushion or on the floor of the t
 }
 
 test "nobody bounces off an empty cushion" (shuffle: Shuffle) {
-  act = perform(shuffle)
+  act = Performance(shuffle.accepted(), each(bandstands()))
   for trip in act.trips {
     :bumped(cushion) = trip.outcome else continue
     expect act.trips.any(

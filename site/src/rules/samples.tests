@@ -1,4 +1,6 @@
 // Plans that several files' tests share.
+import random
+import ./balance { Approved }
 import ./band { Musician, Slot }
 import ./lineup { Lineup }
 import ./plan { Angle, Plan, Spin }
@@ -29,6 +31,19 @@ pub fn Shuffle.plan(self) -> Plan {
   }
 
   shuffled
+}
+
+// Most shuffles are refused. This keeps the spin and the marks, and goes on swapping seats and turns
+// until she accepts them.
+pub fn Shuffle.accepted(self) -> Approved {
+  var shuffled = @plan(), rng = random.new(1)
+  for _ in 0..100_000 {
+    if balance.approve(shuffled) is some(approved) { return approved }
+    shuffled.seating.swap(rng.below(6), rng.below(6))
+    shuffled.order.swap(rng.below(6), rng.below(6))
+  }
+
+  panic("she refuses everything at {@spin} rpm")
 }
 
 pub const low_cushions = [

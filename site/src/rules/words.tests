@@ -1,5 +1,6 @@
+import ./acts { Act }
 import ./flight { Flight }
-import ./samples { steady_plan }
+import ./samples { Shuffle, steady_plan }
 
 expect refusal_reason(steady_plan(), Refusal { gone: 0, lean: 395, limit: 320 })
   == "With everyone aboard, the pole leans 395 kg·m right. At 20 rpm, Olga's limit is 320."
@@ -26,3 +27,48 @@ test "a miss is measured from the edge of the nearest cushion that's empty" {
 expect landing(pip, [pip], [Vector(3.0, 21.0)]) == "flew too low for cushion A"
 expect landing(bruno, [bruno], []) == "sat on cushion B"
 expect landing(Trip { ..pip, outcome: :bumped(1) }, [bruno], []) == "bounced off Bruno on cushion B"
+
+expect landing(Trip { ..pip, outcome: :curtains }, [], []) == "sailed into the curtains"
+
+fn cushion_named(letter: Str) -> Int { "ABCDEF".find(letter[0]) else panic("that's no cushion") }
+
+fn is_caught(flight: Flight, top: Vector) -> Bool {
+  time = flight.time_down_to(top.y) else return false
+  (flight.position_at(time).x - top.x).abs() <= 0.85
+}
+
+test "the words for a landing are true of it, in any act" (shuffle: Shuffle) {
+  var show = Show(each(Act.all), shuffle.accepted())
+  show.skip_to_bandstand()
+  (trips, tops) = (show.performance.trips, show.act.cushions())
+  for trip in trips {
+    said = whereabouts(show, trip)
+    match said.words().list() {
+      ["sat", "on", "cushion", letter] => expect trip.outcome == :seated(cushion_named(letter))
+      ["sailed", "into", "the", "curtains"] => expect trip.outcome == :curtains
+      ["bounced", "off", name, "on", "cushion", letter] => {
+        cushion = cushion_named(letter)
+        expect trip.outcome == :bumped(cushion)
+        expect trips.any(
+          other => other.musician.nickname == name and other.outcome == :seated(cushion)
+        )
+      }
+      ["flew", "too", "low", "for", "cushion", letter] => {
+        cushion = cushion_named(letter)
+        expect trip.outcome == :sawdust and trips.all(other => other.outcome != :seated(cushion))
+        expect trip.path(trip.touched).all(point => point.y <= tops[cushion].y)
+      }
+      ["fell", figure, "m", side, "of", "cushion", letter] => {
+        cushion = cushion_named(letter)
+        expect trip.outcome == :sawdust and trips.all(other => other.outcome != :seated(cushion))
+
+        // Moving the cushion that far would have made the catch, and 0.1 m less wouldn't.
+        meters = figure.to_float() else panic("that's no distance")
+        way = Vector(if side == "left" { -1.0 } else { 1.0 }, 0.0)
+        expect meters > 0.0 and is_caught(trip.flight, tops[cushion].plus(way.times(meters)))
+        expect not is_caught(trip.flight, tops[cushion].plus(way.times(meters - 0.1)))
+      }
+      else => panic("nobody is known to have {said}")
+    }
+  }
+}
