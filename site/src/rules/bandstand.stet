@@ -13,8 +13,45 @@ pub data Touch { time: F64, target: Target }
 
 pub type Outcome = seated(cushion: Int) | bumped(cushion: Int) | sawdust | curtains
 
+// When a flight would meet a target if no cushion stopped it first, or none if it never would.
+spec fn meeting_time(flight: Flight, cushions: [Vector], target: Target) -> F64? {
+  grounded = try flight.time_down_to(0.0)
+  overshoots = flight.position_at(grounded).x.abs() > tent_reach
+  match target {
+    :cushion(index) => {
+      top = try cushions.get(index)
+      time = try flight.time_down_to(top.y)
+      if (flight.position_at(time).x - top.x).abs() <= cushion_reach { time } else { none }
+    }
+    :floor => if overshoots { none } else { grounded }
+    :wall => {
+      gap = tent_reach.copysign(flight.velocity.x) - flight.start.x
+      if overshoots { flight.since + gap / flight.velocity.x } else { none }
+    }
+  }
+}
+
+// The flight meets this target at this time, and no target any sooner.
+pub spec fn is_first_touch(flight: Flight, cushions: [Vector], touch: Touch) -> Bool {
+  identical(meeting_time(flight, cushions, touch.target), some(touch.time))
+    and every target: Target {
+      if meeting_time(flight, cushions, target) is some(time) { not (time < touch.time) }
+    }
+}
+
+pub spec fn Outcome.target(self) -> Target {
+  match self {
+    :seated(cushion) | :bumped(cushion) => :cushion(cushion)
+    :sawdust => :floor
+    :curtains => :wall
+  }
+}
+
 // The stands are upstage, so a cushion only catches someone who comes down on top of it.
 pub fn first_touch(flight: Flight, cushions: [Vector]) -> Touch {
+  claim is_first_touch(flight, cushions, result)
+  claim if result.target is :cushion(_) { not result.time.is_nan() }
+
   grounded = flight.time_at_floor()
   var first = Touch { time: grounded, target: :floor }
   if flight.position_at(grounded).x.abs() > tent_reach {
@@ -61,4 +98,20 @@ fn is_first(touches: [Touch], turn: Int) -> Bool {
   }
 
   true
+}
+
+// The turn of whoever gets a cushion. Its claim shows that every race has a winner.
+pub spec fn winner(touches: [Touch], cushion: Int) -> Int? {
+  require every touch in touches { touch.target != :cushion(cushion) or not touch.time.is_nan() }
+  claim match result {
+    none => every touch in touches { touch.target != :cushion(cushion) }
+    some(turn) => 0 <= turn < touches.size
+      and touches[turn].target == :cushion(cushion)
+      and is_first(touches, turn)
+  }
+
+  last = try touches.last()
+  leader = winner(touches[..touches.size - 1], cushion)
+  if last.target != :cushion(cushion) { return leader }
+  if leader is some(turn) and touches[turn].time <= last.time { turn } else { touches.size - 1 }
 }

@@ -2,7 +2,7 @@
 // at some time, so neither the frame rate nor a replay can change how it ends.
 import ./balance { Approved }
 import ./band { band_size }
-import ./bandstand
+import ./bandstand { Touch }
 import ./plan { Plan }
 import ./pole { Pole }
 import ./routine { Departure }
@@ -11,6 +11,7 @@ import ./vector { Vector }
 
 pub type Performance {
   approved: Approved,
+  cushions: List<Vector>,
   departures: List<Departure>,
   pub readonly trips: List<Trip>,
 }
@@ -23,6 +24,7 @@ pub type Performance {
       and routine.keeps_seat_velocity(@approved.plan, @departures[turn])
   }
   claim no_cushion_is_shared(@trips) and nobody_is_unseated(@trips)
+  claim each_ends_at_its_first_touch(@trips, @cushions) and only_a_taken_cushion_bumps(@trips)
 
 spec fn no_cushion_is_shared(trips: [Trip]) -> Bool {
   every i, one in trips {
@@ -43,22 +45,51 @@ spec fn nobody_is_unseated(trips: [Trip]) -> Bool {
   }
 }
 
+// A trip's outcome is about the first thing that its flight meets.
+spec fn each_ends_at_its_first_touch(trips: [Trip], cushions: [Vector]) -> Bool {
+  every trip in trips {
+    touch = Touch { time: trip.touched, target: trip.outcome.target() }
+    bandstand.is_first_touch(trip.flight, cushions, touch)
+  }
+}
+
+// Whoever comes down on an empty cushion is seated.
+spec fn only_a_taken_cushion_bumps(trips: [Trip]) -> Bool {
+  every trip in trips {
+    if trip.outcome is :bumped(cushion) {
+      any sitter in trips {
+        sitter.outcome == :seated(cushion) and sitter.touched <= trip.touched
+      }
+    }
+  }
+}
+
 pub fn Performance.new(approved: Approved, cushions: [Vector]) -> Performance {
   departures = routine.departures(approved.plan)
-  Performance { approved, trips: follow(departures, cushions), departures }
+  Performance { approved, cushions, trips: follow(departures, cushions), departures }
 }
 
 // Follows each departure to its end.
 pub fn follow(departures: [Departure], cushions: [Vector]) -> List<Trip> {
   claim no_cushion_is_shared(result) and nobody_is_unseated(result)
+  claim each_ends_at_its_first_touch(result, cushions)
+  claim only_a_taken_cushion_bumps(result)
 
   touches = departures.map(departure => bandstand.first_touch(departure.flight, cushions))
-  List.filled_by(departures.size, turn => Trip {
+  trips = List.filled_by(departures.size, turn => Trip {
     musician: departures[turn].musician,
     flight: departures[turn].flight,
     touched: touches[turn].time,
     outcome: bandstand.outcome(touches, turn),
   })
+
+  prove every trip in trips {
+    if trip.outcome is :bumped(cushion) {
+      bandstand.winner(touches, cushion) is some(turn) and trips[turn].outcome == :seated(cushion)
+    }
+  }
+
+  trips
 }
 
 pub fn Performance.plan(self) -> Plan { @approved.plan }

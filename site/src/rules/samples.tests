@@ -33,8 +33,8 @@ pub fn Shuffle.plan(self) -> Plan {
   shuffled
 }
 
-// Most shuffles are refused. This keeps the spin and the marks, and goes on swapping seats and turns
-// until she accepts them.
+// Most shuffles are refused. This keeps the spin and the marks, and goes on swapping seats and
+// turns until she accepts them.
 pub fn Shuffle.accepted(self) -> Approved {
   var shuffled = @plan(), rng = random.new(1)
   for _ in 0..100_000 {
