@@ -10,6 +10,7 @@ pub fn limit(spin: Spin) -> Int { 720 - 20 * spin }
 pub fn lean(plan: Plan, gone: Int) -> Int {
   require 0 <= gone <= band_size
   claim 10 * result == range_list(0, band_size).sum(seat => pull(plan, seat, gone))
+  claim -1800 <= result <= 1800
 
   var total = 0
   for seat, musician in plan.seating.musicians {

@@ -23,6 +23,12 @@ pub type Performance {
       and identical(trip.flight, @departures[turn].flight)
       and routine.keeps_seat_velocity(@approved.plan, @departures[turn])
   }
+  // Each whirl follows from the departure before, and lasts for some time.
+  claim every turn, departure in @departures {
+    routine.is_next_whirl(@approved.plan, @departures[..turn], departure.whirl)
+      and routine.turns_about_balance_point(@approved.plan, turn, departure.whirl)
+      and routine.is_timely(departure)
+  }
   claim no_cushion_is_shared(@trips) and nobody_is_unseated(@trips)
   claim each_ends_at_its_first_touch(@trips, @cushions) and only_a_taken_cushion_bumps(@trips)
 
@@ -95,6 +101,13 @@ pub fn follow(departures: [Departure], cushions: [Vector]) -> List<Trip> {
 pub fn Performance.plan(self) -> Plan { @approved.plan }
 
 pub fn Performance.pole_at(self, time: F64) -> Pole {
+  // Right up to each release, the pole that's shown is the one whose seat the flight starts from.
+  claim every departure in @departures {
+    if departure.whirl.since <= time < departure.flight.since {
+      identical(result, departure.whirl.pole_at(time))
+    }
+  }
+
   if time < @departures[0].whirl.since { return routine.wind_up(@approved.plan).pole_at(time) }
   match @departures.first_where(departure => time < departure.flight.since) {
     some(next) => next.whirl.pole_at(time)

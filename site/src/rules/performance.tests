@@ -51,6 +51,16 @@ test "the pole never jumps, from the wind-up to the stop" {
   }
 }
 
+test "the pole doesn't jump as the wind-up ends, or as anyone leaves" (shuffle: Shuffle) {
+  act = Performance(shuffle.accepted(), low_cushions)
+  for time in act.departures.flat_map(it => [it.whirl.since, it.flight.since]) {
+    (before, after) = (act.pole_at(time - 1e-9), act.pole_at(time))
+    for end in [-3.5, 3.5] {
+      expect before.point(end).distance_to(after.point(end)) < 1e-7
+    }
+  }
+}
+
 test "Vera's flight ends where the sums say" {
   // She falls 10.4776 m in 1.4623 s, at 7.2835 m/s.
   vera = follow(routine.departures(steady_plan()), low_cushions)[0]

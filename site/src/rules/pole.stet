@@ -1,6 +1,6 @@
 // How the pole moves. It always turns about its balance point, which depends on who is aboard.
 import ./balance { Approved }
-import ./band { Slot, seat_meters }
+import ./band { Musician, Slot, band_size, seat_meters }
 import ./plan { Plan }
 import ./vector { Vector }
 
@@ -39,6 +39,12 @@ pub fn Pole.rebalanced(self, plan: Plan, gone: Int) -> Pole {
 }
 
 pub fn balance_point(plan: Plan, gone: Int) -> F64 {
+  require 0 <= gone <= band_size
+
+  // All of the weight, hung at this point, would lean as the pole does.
+  claim (result * F64(kilograms(plan, gone)) - F64(balance.lean(plan, gone))).abs() <= 1e-9
+  claim result.abs() <= 7.6
+
   F64(balance.lean(plan, gone)) / F64(kilograms(plan, gone))
 }
 
@@ -50,19 +56,37 @@ pub proof fn nobody_is_thrown_backward(approved: Approved, gone: Slot) {
 
 // In degrees a second. She keeps the same energy in the spin, so a lighter pole turns faster.
 pub fn pace(plan: Plan, gone: Int) -> F64 {
+  require 0 <= gone <= band_size
+
+  // These bounds are loose. They only have to show that each wait takes some time, and ends.
+  claim 10.0 <= result <= 1300.0
+
   F64(plan.spin) * 6.0 * (inertia(plan, 0) / inertia(plan, gone)).sqrt()
 }
 
 fn kilograms(plan: Plan, gone: Int) -> Int {
+  require 0 <= gone <= band_size
+  claim result == bare_kilograms + plan.seating.musicians.sum(rider => load(plan, rider, gone))
+  claim bare_kilograms <= result <= 960
+
   riders = plan.seating.musicians.filter(musician => plan.is_aboard(musician, gone))
   bare_kilograms + riders.sum(musician => musician.kilograms)
 }
 
+spec fn load(plan: Plan, rider: Musician, gone: Int) -> Int {
+  if plan.order.musicians[..gone].has(rider) { 0 } else { rider.kilograms }
+}
+
 // The moment of inertia about the balance point.
 fn inertia(plan: Plan, gone: Int) -> F64 {
+  require 0 <= gone <= band_size
+  claim bare_inertia <= result <= 110_000.0
+
   offset = balance_point(plan, gone)
   var total = bare_inertia + F64(bare_kilograms) * offset.powi(2)
   for seat, musician in plan.seating.musicians {
+    invariant bare_inertia <= total <= 16_000.0 + 15_000.0 * F64(seat)
+
     if not plan.is_aboard(musician, gone) { continue }
     total += F64(musician.kilograms) * (seat_meters(seat) - offset).powi(2)
   }
@@ -73,6 +97,18 @@ fn inertia(plan: Plan, gone: Int) -> F64 {
 // A stretch of the act in which nobody leaves. It begins at `since` seconds, with the pole at
 // `start`.
 pub data Whirl { since: F64, start: Pole, acceleration: F64 = 0.0 }
+
+// When a steady whirl will have turned this far.
+pub fn Whirl.time_to_turn(self, degrees: Int) -> F64 {
+  proved require 1 <= degrees <= 360 and identical(@acceleration, 0.0)
+  proved require 0.0 <= @since <= 300.0 and 10.0 <= @start.degrees_a_second <= 1300.0
+  claim @since < result <= @since + 37.0
+  claim if 0.0 <= @start.degrees <= 3000.0 {
+    (@pole_at(result).degrees - @start.degrees - F64(degrees)).abs() <= 1e-8
+  }
+
+  @since + F64(degrees) / @start.degrees_a_second
+}
 
 pub fn Whirl.pole_at(self, time: F64) -> Pole {
   seconds = time - @since

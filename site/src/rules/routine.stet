@@ -22,6 +22,33 @@ pub spec fn keeps_seat_velocity(plan: Plan, departure: Departure) -> Bool {
     and identical(departure.flight.velocity, departure.pole().seat_velocity(seat))
 }
 
+// Until a departure, the pole turns steadily about the balance point of those who are still aboard.
+pub spec fn turns_about_balance_point(plan: Plan, gone: Int, whirl: Whirl) -> Bool {
+  identical(whirl.start.offset, pole.balance_point(plan, gone))
+    and identical(whirl.start.degrees_a_second, pole.pace(plan, gone))
+    and identical(whirl.acceleration, 0.0)
+}
+
+// The whirl takes the pole up when and where this departure left it, with a center that lies on it.
+spec fn follows_from(before: Departure, whirl: Whirl) -> Bool {
+  identical(whirl.since, before.flight.since)
+    and identical(whirl.start.degrees, before.pole().degrees)
+    and identical(whirl.start.center, before.pole().point(whirl.start.offset))
+}
+
+// The first whirl follows the wind-up, and each other one follows the departure before it.
+pub spec fn is_next_whirl(plan: Plan, earlier: [Departure], whirl: Whirl) -> Bool {
+  match earlier.last() {
+    some(before) => follows_from(before, whirl)
+    none => identical(whirl, first_whirl(plan))
+  }
+}
+
+// Nobody leaves at the same moment as the one before, and nobody waits for ever.
+pub spec fn is_timely(departure: Departure) -> Bool {
+  0.0 < departure.whirl.since < departure.flight.since <= 300.0
+}
+
 // The pole is level and still, with everyone aboard.
 pub fn pole_at_rest(plan: Plan) -> Pole {
   offset = pole.balance_point(plan, 0)
@@ -42,11 +69,22 @@ pub fn departures(plan: Plan) -> List<Departure> {
     departure.musician == plan.order.musicians[turn] and keeps_seat_velocity(plan, departure)
   }
 
+  claim every turn, departure in result {
+    is_next_whirl(plan, result[..turn], departure.whirl)
+      and turns_about_balance_point(plan, turn, departure.whirl)
+  }
+
+  claim every departure in result { is_timely(departure) }
+
   var found = List<Departure>(), whirl = first_whirl(plan), degrees = wind_up_degrees
   for turn, musician in plan.order.musicians {
+    invariant is_next_whirl(plan, found, whirl) and turns_about_balance_point(plan, turn, whirl)
+    invariant 0.0 < whirl.since <= 30.0 + 40.0 * F64(turn)
+    invariant every departure in found { is_timely(departure) }
+
     seat = plan.seating.slot_of(musician)
     wait = degrees_until(plan.mark(musician), seat, degrees)
-    time = whirl.since + F64(wait) / whirl.start.degrees_a_second
+    time = whirl.time_to_turn(wait)
     at_release = whirl.pole_at(time)
     found.push(Departure { musician, whirl, flight: Flight.from_seat(at_release, seat, time) })
     whirl = Whirl { since: time, start: at_release.rebalanced(plan, turn + 1) }
