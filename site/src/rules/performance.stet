@@ -15,20 +15,17 @@ pub type Performance {
   departures: List<Departure>,
   pub readonly trips: List<Trip>,
 }
-  // Each musician makes one trip, which starts with the velocity of their seat.
+  // Each musician makes one trip, which starts at their mark with the velocity of their seat.
   claim @trips.size == band_size and @departures.size == band_size
   claim every turn, trip in @trips {
     trip.musician == @approved.plan.order.musicians[turn]
       and trip.musician == @departures[turn].musician
       and identical(trip.flight, @departures[turn].flight)
-      and routine.keeps_seat_velocity(@approved.plan, @departures[turn])
   }
-  // Each whirl follows from the departure before, and lasts for some time.
   claim every turn, departure in @departures {
-    routine.is_next_whirl(@approved.plan, @departures[..turn], departure.whirl)
-      and routine.turns_about_balance_point(@approved.plan, turn, departure.whirl)
-      and routine.is_timely(departure)
+    routine.is_as_planned(@approved.plan, turn, departure)
   }
+  claim routine.is_unbroken(@approved.plan, @departures)
   claim no_cushion_is_shared(@trips) and nobody_is_unseated(@trips)
   claim each_ends_at_its_first_touch(@trips, @cushions) and only_a_taken_cushion_bumps(@trips)
 
@@ -108,6 +105,7 @@ pub fn Performance.pole_at(self, time: F64) -> Pole {
     }
   }
 
+  proof routine.departures_are_in_order(@approved.plan, @departures)
   if time < @departures[0].whirl.since { return routine.wind_up(@approved.plan).pole_at(time) }
   match @departures.first_where(departure => time < departure.flight.since) {
     some(next) => next.whirl.pole_at(time)

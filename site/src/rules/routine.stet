@@ -5,6 +5,8 @@ import ./plan { Angle, Plan }
 import ./pole { Pole, Whirl }
 import ./vector { Vector }
 
+part proofs/routine
+
 // Where her hands are before she starts.
 pub const grip = Vector(0.0, 8.0)
 
@@ -15,38 +17,71 @@ pub data Departure { musician: Musician, whirl: Whirl, flight: Flight }
 
 pub fn Departure.pole(self) -> Pole { @whirl.pole_at(@flight.since) }
 
+// All that a plan says about the departure that has this turn.
+pub spec fn is_as_planned(plan: Plan, turn: Int, departure: Departure) -> Bool {
+  opaque
+
+  plan.order.musicians.get(turn) == departure.musician
+    and keeps_seat_velocity(plan, departure)
+    and turns_about_balance_point(plan, turn, departure.whirl)
+    and is_at_mark(plan, departure)
+    and is_timely(departure)
+}
+
 // The flight starts where the musician's own seat is at that moment, and at that seat's velocity.
-pub spec fn keeps_seat_velocity(plan: Plan, departure: Departure) -> Bool {
+spec fn keeps_seat_velocity(plan: Plan, departure: Departure) -> Bool {
   seat = plan.seating.slot_of(departure.musician)
   identical(departure.flight.start, departure.pole().seat_position(seat))
     and identical(departure.flight.velocity, departure.pole().seat_velocity(seat))
 }
 
 // Until a departure, the pole turns steadily about the balance point of those who are still aboard.
-pub spec fn turns_about_balance_point(plan: Plan, gone: Int, whirl: Whirl) -> Bool {
+spec fn turns_about_balance_point(plan: Plan, gone: Int, whirl: Whirl) -> Bool {
   identical(whirl.start.offset, pole.balance_point(plan, gone))
     and identical(whirl.start.degrees_a_second, pole.pace(plan, gone))
     and identical(whirl.acceleration, 0.0)
 }
 
-// The whirl takes the pole up when and where this departure left it, with a center that lies on it.
-spec fn follows_from(before: Departure, whirl: Whirl) -> Bool {
-  identical(whirl.since, before.flight.since)
-    and identical(whirl.start.degrees, before.pole().degrees)
-    and identical(whirl.start.center, before.pole().point(whirl.start.offset))
-}
+// The seat has come round to its mark, for the first time since the whirl began.
+spec fn is_at_mark(plan: Plan, departure: Departure) -> Bool {
+  opaque
 
-// The first whirl follows the wind-up, and each other one follows the departure before it.
-pub spec fn is_next_whirl(plan: Plan, earlier: [Departure], whirl: Whirl) -> Bool {
-  match earlier.last() {
-    some(before) => follows_from(before, whirl)
-    none => identical(whirl, first_whirl(plan))
+  reached = departure.pole().degrees
+  0.5 < reached - departure.whirl.start.degrees < 360.5 and any whole in 0..3000 {
+    (reached - F64(whole)).abs() <= 1e-6 and points_at_mark(plan, departure.musician, whole)
   }
 }
 
+spec fn points_at_mark(plan: Plan, musician: Musician, pole_degrees: Int) -> Bool {
+  half_turn = if plan.seating.slot_of(musician) < 3 { 180 } else { 0 }
+  (pole_degrees + half_turn - plan.mark(musician)) % 360 == 0
+}
+
 // Nobody leaves at the same moment as the one before, and nobody waits for ever.
-pub spec fn is_timely(departure: Departure) -> Bool {
+spec fn is_timely(departure: Departure) -> Bool {
+  opaque
+
   0.0 < departure.whirl.since < departure.flight.since <= 300.0
+}
+
+// The first whirl follows the wind-up, and each other one follows the departure before it.
+pub spec fn is_unbroken(plan: Plan, chain: [Departure]) -> Bool {
+  every turn, departure in chain {
+    if turn == 0 {
+      identical(departure.whirl, first_whirl(plan))
+    } else {
+      follows_from(chain[turn - 1], departure.whirl)
+    }
+  }
+}
+
+// The whirl takes the pole up when and where this departure left it, with a center that lies on it.
+spec fn follows_from(before: Departure, whirl: Whirl) -> Bool {
+  opaque
+
+  identical(whirl.since, before.flight.since)
+    and identical(whirl.start.degrees, before.pole().degrees)
+    and identical(whirl.start.center, before.pole().point(whirl.start.offset))
 }
 
 // The pole is level and still, with everyone aboard.
@@ -65,28 +100,34 @@ pub fn wind_up(plan: Plan) -> Whirl {
 // round to their mark.
 pub fn departures(plan: Plan) -> List<Departure> {
   claim result.size == band_size
-  claim every turn, departure in result {
-    departure.musician == plan.order.musicians[turn] and keeps_seat_velocity(plan, departure)
-  }
-
-  claim every turn, departure in result {
-    is_next_whirl(plan, result[..turn], departure.whirl)
-      and turns_about_balance_point(plan, turn, departure.whirl)
-  }
-
-  claim every departure in result { is_timely(departure) }
+  claim every turn, departure in result { is_as_planned(plan, turn, departure) }
+  claim is_unbroken(plan, result)
 
   var found = List<Departure>(), whirl = first_whirl(plan), degrees = wind_up_degrees
   for turn, musician in plan.order.musicians {
-    invariant is_next_whirl(plan, found, whirl) and turns_about_balance_point(plan, turn, whirl)
+    invariant found.size == turn and every i, done in found { is_as_planned(plan, i, done) }
+    invariant is_unbroken(plan, found)
+    invariant if turn == 0 {
+      identical(whirl, first_whirl(plan))
+    } else {
+      follows_from(found[turn - 1], whirl)
+    }
+
+    invariant turns_about_balance_point(plan, turn, whirl)
     invariant 0.0 < whirl.since <= 30.0 + 40.0 * F64(turn)
-    invariant every departure in found { is_timely(departure) }
+    invariant wind_up_degrees <= degrees <= wind_up_degrees + 360 * turn
+    invariant is_in_step(whirl.start.degrees, degrees, turn)
 
     seat = plan.seating.slot_of(musician)
     wait = degrees_until(plan.mark(musician), seat, degrees)
     time = whirl.time_to_turn(wait)
     at_release = whirl.pole_at(time)
-    found.push(Departure { musician, whirl, flight: Flight.from_seat(at_release, seat, time) })
+    departure = Departure { musician, whirl, flight: Flight.from_seat(at_release, seat, time) }
+    proof errors_add_up(whirl.start.degrees, at_release.degrees, degrees, wait, turn)
+    proof reaches_mark(plan, departure, degrees + wait)
+    proof waits_add_up(departure, turn)
+    prove is_as_planned(plan, turn, departure)
+    found.push(departure)
     whirl = Whirl { since: time, start: at_release.rebalanced(plan, turn + 1) }
     degrees += wait
   }
