@@ -2,6 +2,8 @@
 import ./flight { Flight }
 import ./vector { Vector }
 
+part proofs/bandstand
+
 // From the middle of a cushion to its edge. A cushion is known by the middle of its top.
 pub const cushion_reach = 0.85
 
@@ -25,8 +27,8 @@ spec fn meeting_time(flight: Flight, cushions: [Vector], target: Target) -> F64?
     }
     :floor => if overshoots { none } else { grounded }
     :wall => {
-      gap = tent_reach.copysign(flight.velocity.x) - flight.start.x
-      if overshoots { flight.since + gap / flight.velocity.x } else { none }
+      wall = if flight.velocity.x < 0.0 { -tent_reach } else { tent_reach }
+      if overshoots { flight.time_across_to(wall) } else { none }
     }
   }
 }
@@ -55,8 +57,8 @@ pub fn first_touch(flight: Flight, cushions: [Vector]) -> Touch {
   grounded = flight.time_at_floor()
   var first = Touch { time: grounded, target: :floor }
   if flight.position_at(grounded).x.abs() > tent_reach {
-    gap = tent_reach.copysign(flight.velocity.x) - flight.start.x
-    first = Touch { time: flight.since + gap / flight.velocity.x, target: :wall }
+    wall = if flight.velocity.x < 0.0 { -tent_reach } else { tent_reach }
+    first = Touch { time: flight.time_across_to(wall), target: :wall }
   }
 
   for index, cushion in cushions {
@@ -98,20 +100,4 @@ fn is_first(touches: [Touch], turn: Int) -> Bool {
   }
 
   true
-}
-
-// The turn of whoever gets a cushion. Its claim shows that every race has a winner.
-pub spec fn winner(touches: [Touch], cushion: Int) -> Int? {
-  require every touch in touches { touch.target != :cushion(cushion) or not touch.time.is_nan() }
-  claim match result {
-    none => every touch in touches { touch.target != :cushion(cushion) }
-    some(turn) => 0 <= turn < touches.size
-      and touches[turn].target == :cushion(cushion)
-      and is_first(touches, turn)
-  }
-
-  last = try touches.last()
-  leader = winner(touches[..touches.size - 1], cushion)
-  if last.target != :cushion(cushion) { return leader }
-  if leader is some(turn) and touches[turn].time <= last.time { turn } else { touches.size - 1 }
 }

@@ -11,3 +11,7 @@ test "a flight doesn't come down through a height that it never reaches" {
   expect lob.time_down_to(10.0) is none
   expect Flight { ..lob, velocity: Vector(0.0, -9.8) }.time_down_to(6.0) is none
 }
+
+test "a height that's too close to take any time isn't met at the moment of release" {
+  expect Flight { ..lob, velocity: Vector(0.0, -9.8) }.time_down_to(5.0 - 4e-15) != lob.since
+}

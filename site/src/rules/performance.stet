@@ -1,13 +1,15 @@
 // A whole act, worked out before it's shown. Playing it, slowly or not, only asks where things are
 // at some time, so neither the frame rate nor a replay can change how it ends.
 import ./balance { Approved }
-import ./band { band_size }
+import ./band { Slot, band_size }
 import ./bandstand { Touch }
 import ./plan { Plan }
 import ./pole { Pole }
 import ./routine { Departure }
 import ./trip { Trip }
 import ./vector { Vector }
+
+part proofs/performance
 
 pub type Performance {
   approved: Approved,
@@ -114,6 +116,16 @@ pub fn Performance.pole_at(self, time: F64) -> Pole {
 }
 
 pub fn Performance.last_landing(self) -> F64 {
+  // Everyone is on the pole at the start, in flight as they let go, and landed by the end.
+  claim every trip in @trips {
+    trip.place_at(0.0) == :on_pole
+      and trip.place_at(trip.flight.since) == :in_flight
+      and trip.place_at(result) == :landed
+  }
+
+  claim 0.0 < result <= 340.0 and any trip in @trips { result == trip.landing_time() }
+
+  proof @everyone_flies_and_lands()
   @trips.map(trip => trip.landing_time()).max() else panic("there are six trips")
 }
 

@@ -12,8 +12,11 @@ pub const grip = Vector(0.0, 8.0)
 
 const wind_up_degrees = 120
 
-// `whirl` is how the pole was moving up to the moment that this musician let go.
+// `whirl` is how the pole was moving up to the moment that this musician let go. The prover
+// can't follow a sine, so the `where` is checked at run time. routine.tests shows that no plan
+// fails it.
 pub data Departure { musician: Musician, whirl: Whirl, flight: Flight }
+  where flight.starts_in_midair()
 
 pub fn Departure.pole(self) -> Pole { @whirl.pole_at(@flight.since) }
 

@@ -1,3 +1,4 @@
+import ./plan { fastest_spin }
 import ./samples { Shuffle, lineup_of, steady_plan }
 
 test "the first departure, worked out by hand" {
@@ -36,4 +37,53 @@ test "sending the tuba first changes the flight of everyone else" {
 test "the bare pole comes to rest level" (shuffle: Shuffle) {
   still = winding_down(shuffle.plan(), departures(shuffle.plan())[5], 100.0)
   expect still.degrees_a_second.abs() < 1e-9 and Vector.toward(still.degrees).y.abs() < 1e-9
+}
+
+fn seatings(musicians: [Musician]) -> List<List<Musician>> {
+  if musicians.is_empty() { return [[]] }
+  musicians.flat_map(
+    first => seatings(musicians.filter(it => it != first)).map(rest => [first] + rest)
+  )
+}
+
+// A bit of `gone` is set for each musician who has left.
+fn has_left(gone: Int, musician: Musician) -> Bool { (gone & (1 << Int(musician))) != 0 }
+
+// Refused plans count too, since they're sketched. The pole depends on who has left and not on
+// their order, and the worst that marks can do is to put every shift of the center in one
+// direction.
+test "no plan at all takes a seat 6 m from her grip, or throws anyone at 16 m/s" {
+  set_time_limit(120s)
+  expect seatings(Musician.all).size == 720
+  for seating in seatings(Musician.all) {
+    plans = List.filled_by(64, gone => Plan {
+      ..steady_plan(),
+      seating: lineup_of(seating),
+      order: lineup_of(seating.sorted_by(musician => not has_left(gone, musician))),
+      spin: fastest_spin,
+    })
+
+    counts = List.filled_by(64, gone => seating.count(musician => has_left(gone, musician)))
+    offsets = List.filled_by(64, gone => pole.balance_point(plans[gone], counts[gone]))
+    var drifts = List.filled(64, offsets[0].abs())
+    for gone in 0..64 {
+      rate = pole.pace(plans[gone], counts[gone]).to_radians()
+      for seat, musician in seating {
+        if has_left(gone, musician) { continue }
+        radius = (band.seat_meters(seat) - offsets[gone]).abs()
+        expect drifts[gone] + radius < 6.0 and radius * rate < 16.0
+        next = gone | (1 << Int(musician))
+        drifts[next] = max(drifts[next], drifts[gone] + (offsets[next] - offsets[gone]).abs())
+      }
+    }
+  }
+}
+
+test "a flight within those limits counts as starting in midair" {
+  way = Vector(each(-1.0, 1.0), each(-1.0, 1.0))
+  expect Flight {
+    since: 0.0,
+    start: grip.plus(way.times(6.0)),
+    velocity: way.times(16.0),
+  }.starts_in_midair()
 }

@@ -27,6 +27,14 @@ pub proof fn nobody_goes_back(trip: Trip, earlier: F64, later: F64) {
   claim Int(trip.place_at(earlier)) <= Int(trip.place_at(later))
 }
 
+pub proof fn Trip.comes_down(self) {
+  require 0.0 <= @touched <= 320.0 and -0.01 <= @flight.position_at(@touched).y <= 400.0
+  claim @landing_time() returns _
+  claim @touched <= @landing_time() <= 340.0
+
+  if @rebound() is some(bounce) { bounce.bounce_comes_down() }
+}
+
 // Where the musician is at a time after leaving the pole.
 pub fn Trip.position_at(self, time: F64) -> Vector {
   leg = if time > @touched { @rebound() else @flight } else { @flight }
