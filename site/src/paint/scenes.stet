@@ -44,7 +44,7 @@ pub fn paint_plan(
 pub fn paint_show(canvas: HTMLCanvasElement, show: Show) {
   pen = Pen.on(canvas, camera_for(show)) else return
   (performance, time) = (show.performance, show.time)
-  gone = performance.trips.count(trip => trip.place_at(time) != :on_pole)
+  gone = performance.gone_at(time)
   tent.paint_backdrop(pen)
   for trip in performance.trips { effects.paint_trail(pen, trip, time) }
   olga.paint(pen, performance.pole_at(time), strain(performance.plan(), gone))

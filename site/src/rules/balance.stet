@@ -11,6 +11,7 @@ pub fn lean(plan: Plan, gone: Int) -> Int {
   require 0 <= gone <= band_size
   claim 10 * result == range_list(0, band_size).sum(seat => pull(plan, seat, gone))
   claim -1800 <= result <= 1800
+  claim if gone == band_size { result == 0 }
 
   var total = 0
   for seat, musician in plan.seating.musicians {

@@ -22,6 +22,16 @@ pub fn Lineup.slot_of(self, musician: Musician) -> Slot {
   @musicians.find(musician) else panic("a lineup has every musician")
 }
 
+pub proof fn Lineup.has_one_slot_each(self, slot: Slot) {
+  claim @slot_of(@musicians[slot]) == slot
+
+  musician = @musicians[slot]
+  prove Musician.all.has(musician)
+  prove @musicians.count(other => other == musician) == 1
+  prove @musicians[slot..].count(other => other == musician) >= 1
+  prove @musicians[..slot].count(other => other == musician) == 0
+}
+
 pub fn Lineup.swap(edit self, a: Slot, b: Slot) {
   claim @musicians[a] == old @musicians[b] and @musicians[b] == old @musicians[a]
   claim every slot in 0..band_size {

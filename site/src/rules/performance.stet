@@ -99,6 +99,55 @@ pub fn follow(departures: [Departure], cushions: [Vector]) -> List<Trip> {
 
 pub fn Performance.plan(self) -> Plan { @approved.plan }
 
+// How many have left the pole by a time.
+pub fn Performance.gone_at(self, time: F64) -> Int {
+  claim 0 <= result <= band_size
+
+  // Those on the pole are just those whom the lean counts as aboard.
+  claim every trip in @trips {
+    (trip.place_at(time) == :on_pole) == @approved.plan.is_aboard(trip.musician, result)
+  }
+
+  gone = @trips.count(trip => not trip.is_on_pole(time))
+  proof @first_turns_leave_first(time, gone)
+  proof @everyone_flies_and_lands()
+  gone
+}
+
+// At every moment, she can hold those who are on the pole, and they circle their own balance point.
+pub proof fn Performance.is_always_balanced(self, time: F64) {
+  claim balance.lean(@plan(), @gone_at(time)).abs() <= balance.limit(@plan().spin)
+  claim identical(@pole_at(time).offset, pole.balance_point(@plan(), @gone_at(time)))
+
+  @first_turns_leave_first(time, @gone_at(time))
+  routine.departures_are_in_order(@approved.plan, @departures)
+  gone = @gone_at(time)
+  if gone > 0 { prove not @trips[gone - 1].is_on_pole(time) }
+  if gone < band_size {
+    prove @trips[gone].is_on_pole(time) and time < @departures[gone].flight.since
+    prove routine.is_as_planned(@approved.plan, gone, @departures[gone])
+    prove identical(@departures[gone].whirl.start.offset, pole.balance_point(@plan(), gone))
+    if gone > 0 { prove @departures[gone].whirl.since <= time }
+  } else {
+    prove every turn, departure in @departures {
+      not @trips[turn].is_on_pole(time) and not (time < departure.flight.since)
+    }
+  }
+}
+
+// Whoever is seated comes to rest on top of that cushion, and stays there.
+pub proof fn Performance.sitter_stays_on_cushion(self, turn: Slot, time: F64) {
+  spec trip = @trips[turn]
+  claim if trip.outcome is :seated(cushion) and time >= trip.touched {
+    @cushions.get(cushion) is some(top)
+      and (trip.position_at(time).x - top.x).abs() <= bandstand.cushion_reach
+      and if 0.0 <= top.y <= 15.0 { (trip.position_at(time).y - top.y).abs() <= 1e-6 }
+  }
+
+  @flies_and_lands(turn)
+  prove routine.is_as_planned(@approved.plan, turn, @departures[turn])
+}
+
 pub fn Performance.pole_at(self, time: F64) -> Pole {
   // Right up to each release, the pole that's shown is the one whose seat the flight starts from.
   claim every departure in @departures {

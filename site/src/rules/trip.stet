@@ -11,14 +11,10 @@ pub data Trip { musician: Musician, flight: Flight, touched: F64, outcome: Outco
 
 pub type Place = on_pole | in_flight | landed
 
+pub fn Trip.is_on_pole(self, time: F64) -> Bool { time < @flight.since }
+
 pub fn Trip.place_at(self, time: F64) -> Place {
-  if time < @flight.since {
-    :on_pole
-  } else if time < @landing_time() {
-    :in_flight
-  } else {
-    :landed
-  }
+  if @is_on_pole(time) { :on_pole } else if time < @landing_time() { :in_flight } else { :landed }
 }
 
 // Nobody climbs back on the pole, or takes off again after landing.

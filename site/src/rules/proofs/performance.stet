@@ -21,3 +21,25 @@ proof fn Performance.flies_and_lands(self, turn: Slot) {
   bandstand.touch_is_in_flight(trip.flight, @cushions, touch)
   trip.comes_down()
 }
+
+proof fn Performance.first_turns_leave_first(self, time: F64, gone: Int) {
+  require gone == @trips.count(trip => not trip.is_on_pole(time))
+  claim every turn, trip in @trips { trip.is_on_pole(time) == (turn >= gone) }
+  claim every turn, trip in @trips { @approved.plan.order.slot_of(trip.musician) == turn }
+
+  routine.departures_are_in_order(@approved.plan, @departures)
+  prove every turn in 1..band_size { @trips[turn - 1].flight.since < @trips[turn].flight.since }
+  leavers_come_first(@trips, time)
+  prove every turn, trip in @trips { @approved.plan.order.slot_of(trip.musician) == turn } by {
+    @approved.plan.order.has_one_slot_each(turn)
+  }
+}
+
+proof fn leavers_come_first(trips: [Trip], time: F64) {
+  require every turn in 1..trips.size { trips[turn - 1].flight.since < trips[turn].flight.since }
+  claim every turn, trip in trips {
+    trip.is_on_pole(time) == (turn >= trips.count(it => not it.is_on_pole(time)))
+  }
+
+  if trips.size > 0 { leavers_come_first(trips[..trips.size - 1], time) }
+}
