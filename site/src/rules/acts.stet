@@ -20,6 +20,8 @@ pub Act is Json
 pub fn cushion_letter(cushion: Int) -> Str { ["A", "B", "C", "D", "E", "F"][cushion] }
 
 pub fn Act.cushions(self) -> List<Vector> {
+  claim result.size == band_size
+
   tops = match self {
     :rehearsal => [(-7.5, 2.4), (-5.0, 1.7), (-2.5, 1.0), (2.5, 1.0), (5.0, 1.7), (7.5, 2.4)]
     :staircase => [(-2.0, 1.0), (1.0, 1.4), (4.0, 2.0), (6.4, 3.2), (8.7, 4.4), (11.0, 5.6)]
@@ -38,6 +40,15 @@ pub type Stars = Int where 0 <= it <= 3
 // One star is for seating four, two for all six, and three if the soloist also has the gold
 // cushion.
 pub fn Act.stars(self, trips: [Trip]) -> Stars {
+  proved require trips.size == band_size
+  spec is_full = every trip in trips { trip.outcome is :seated(_) }
+  claim (result >= 1) == (trips.count(trip => trip.outcome is :seated(_)) >= 4)
+  claim (result >= 2) == is_full
+  claim (result == 3)
+    == (is_full and any trip in trips {
+      trip.musician == @soloist and trip.outcome == :seated(@solo_cushion)
+    })
+
   seated = trips.count(trip => trip.is_seated())
   has_solo = trips.any(trip => trip.musician == @soloist and trip.outcome == :seated(@solo_cushion))
   if seated < 4 { return 0 }

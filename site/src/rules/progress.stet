@@ -19,6 +19,8 @@ pub fn Progress.award(edit self, act: Act, stars: Stars) {
   // A bad night never costs a star that has been earned.
   claim every other: Act { @stars(other) >= (old self).stars(other) }
   claim @stars(act) == max(stars, old @stars(act))
+  claim every other: Act { other == act or @stars(other) == (old self).stars(other) }
+  claim identical(@plans, old @plans)
 
   @best_stars[act] = max(stars, @stars(act))
 }
