@@ -13,7 +13,7 @@ part proofs/performance
 
 pub type Performance {
   approved: Approved,
-  cushions: List<Vector>,
+  pub readonly cushions: List<Vector>,
   departures: List<Departure>,
   pub readonly trips: List<Trip>,
 }

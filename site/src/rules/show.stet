@@ -25,13 +25,68 @@ pub type Show {
   pub readonly time: F64 = 0.0,
   replays_to_come: List<Trip> = [],
 }
+  claim identical(@performance.cushions, @act.cushions())
+  // Playing, skipping and replaying never change how the act went.
+  claim every method {
+    @act == old @act and identical(@performance, old @performance)
+  }
+
+// The scene that's on, and then those still to come.
+spec fn Show.running_order(self) -> [Scene] {
+  match @scene {
+    :flying => [Scene.flying] + from_the_bandstand(@performance.trips)
+    :bandstand | :replay(_) => [@scene] + replays(@replays_to_come) + [Scene.over]
+    :over => [Scene.over]
+  }
+}
+
+spec fn from_the_bandstand(trips: [Trip]) -> [Scene] {
+  [Scene.bandstand] + replays(trips.filter(trip => trip.outcome is not :seated(_))) + [Scene.over]
+}
+
+spec fn replays(trips: [Trip]) -> [Scene] { trips.map(trip => Scene.replay(trip)) }
 
 pub fn Show.new(act: Act, approved: Approved) -> Show {
+  claim result.act == act and identical(result.performance.plan(), approved.plan)
+  claim result.time == 0.0
+  claim identical(
+    result.running_order(),
+    [Scene.flying] + from_the_bandstand(result.performance.trips),
+  )
+
   Show { act, performance: Performance(approved, act.cushions()) }
 }
 
+// A replay runs at two fifths of the speed.
+spec fn Show.time_after(self, seconds: F64) -> F64 {
+  match @scene {
+    :flying | :bandstand => @time + seconds
+    :replay(_) => @time + seconds * 0.4
+    :over => @time
+  }
+}
+
+spec fn Show.scene_end(self) -> F64? {
+  match @scene {
+    :flying => @tune_start()
+    :bandstand => @tune_end()
+    :replay(trip) => trip.landing_time() + replay_margin
+    :over => none
+  }
+}
+
+spec fn Show.ends_scene(self, seconds: F64) -> Bool {
+  @scene_end() is some(end) and @time_after(seconds) >= end
+}
+
 pub fn Show.advance(edit self, seconds: F64) {
-  claim identical(@performance, old @performance)
+  // A frame stays in its scene or goes on to the next, so none is skipped, added or repeated.
+  claim if (old self).ends_scene(seconds) {
+    identical(@running_order(), (old self).running_order()[1..])
+  } else {
+    identical(@running_order(), (old self).running_order())
+      and identical(@time, (old self).time_after(seconds))
+  }
 
   match @scene {
     :flying => {
@@ -51,6 +106,8 @@ pub fn Show.advance(edit self, seconds: F64) {
 }
 
 pub fn Show.skip_to_bandstand(edit self) {
+  claim identical(@running_order(), from_the_bandstand(@performance.trips))
+
   @scene = :bandstand
   @time = @tune_start()
   @replays_to_come = @performance.misses()
@@ -58,6 +115,8 @@ pub fn Show.skip_to_bandstand(edit self) {
 
 // Replays just this trip, in place of whatever was still to come.
 pub fn Show.replay(edit self, trip: Trip) {
+  claim identical(@running_order(), [Scene.replay(trip), Scene.over])
+
   @replays_to_come = [trip]
   @start_next_replay()
 }
