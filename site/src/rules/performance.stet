@@ -178,4 +178,9 @@ pub fn Performance.last_landing(self) -> F64 {
   @trips.map(trip => trip.landing_time()).max() else panic("there are six trips")
 }
 
-pub fn Performance.misses(self) -> List<Trip> { @trips.filter(trip => not trip.is_seated()) }
+pub fn Performance.misses(self) -> List<Trip> {
+  claim every trip in result { trip.flies_and_lands() }
+
+  proof @everyone_flies_and_lands()
+  @trips.filter(trip => not trip.is_seated())
+}

@@ -5,6 +5,8 @@ import ./balance { Approved }
 import ./performance { Performance }
 import ./trip { Trip }
 
+part proofs/show
+
 // The band gets its breath back, and then plays a tune of sixteen beats.
 const breath_seconds = 0.7
 pub const beat_seconds = 0.3
@@ -80,6 +82,10 @@ spec fn Show.ends_scene(self, seconds: F64) -> Bool {
 }
 
 pub fn Show.advance(edit self, seconds: F64) {
+  claim if (old self).replays_all_land() {
+    @replays_all_land() and if (old self).ends_scene(seconds) { -1.0 <= @time <= 350.0 }
+  }
+
   // A frame stays in its scene or goes on to the next, so none is skipped, added or repeated.
   claim if (old self).ends_scene(seconds) {
     identical(@running_order(), (old self).running_order()[1..])
@@ -122,6 +128,8 @@ pub fn Show.replay(edit self, trip: Trip) {
 }
 
 fn Show.start_next_replay(edit self) {
+  claim if (old self).replays_all_land() { @replays_all_land() and -1.0 <= @time <= 350.0 }
+
   if @replays_to_come.is_empty() {
     @scene = :over
     @time = @tune_end()
@@ -136,6 +144,14 @@ pub fn Show.has_result(self) -> Bool { @scene != :flying or @time >= @performanc
 
 pub fn Show.stars(self) -> Stars { @act.stars(@performance.trips) }
 
-pub fn Show.tune_start(self) -> F64 { @performance.last_landing() + breath_seconds }
+pub fn Show.tune_start(self) -> F64 {
+  claim 0.0 < @performance.last_landing() < result <= 342.0
 
-fn Show.tune_end(self) -> F64 { @tune_start() + tune_seconds }
+  @performance.last_landing() + breath_seconds
+}
+
+fn Show.tune_end(self) -> F64 {
+  claim 0.0 < @tune_start() < result <= 350.0
+
+  @tune_start() + tune_seconds
+}

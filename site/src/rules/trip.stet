@@ -23,6 +23,11 @@ pub proof fn nobody_goes_back(trip: Trip, earlier: F64, later: F64) {
   claim Int(trip.place_at(earlier)) <= Int(trip.place_at(later))
 }
 
+// The bound is loose, and only says that the landing comes.
+pub spec fn Trip.flies_and_lands(self) -> Bool {
+  @landing_time() returns _ and 0.0 < @flight.since < @landing_time() <= 340.0
+}
+
 pub proof fn Trip.comes_down(self) {
   require 0.0 <= @touched <= 320.0 and -0.01 <= @flight.position_at(@touched).y <= 400.0
   claim @landing_time() returns _
