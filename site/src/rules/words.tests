@@ -8,6 +8,31 @@ expect refusal_reason(steady_plan(), Refusal { gone: 0, lean: 395, limit: 320 })
 expect refusal_reason(steady_plan(), Refusal { gone: 2, lean: -345, limit: 320 })
   == "Once Pip lets go, the pole leans 345 kg·m left. At 20 rpm, Olga's limit is 320."
 
+test "a refusal names the first departure that's too much, with the right figures" (
+  shuffle: Shuffle,
+) {
+  drawn = shuffle.plan()
+  most = 720 - 20 * drawn.spin
+  pulls = drawn.order.musicians.map(
+    it => it.kilograms * [-7, -5, -3, 3, 5, 7][drawn.seating.slot_of(it)] / 2
+  )
+  var total = pulls.sum(), moment = "With everyone aboard"
+  for turn, musician in drawn.order.musicians {
+    if total.abs() > most { break }
+    total -= pulls[turn]
+    moment = "Once {musician.nickname} lets go"
+  }
+
+  said = balance.find_refusal(drawn).map(refusal => refusal_reason(drawn, refusal))
+  if total == 0 {
+    expect said is none
+  } else {
+    side = if total > 0 { "right" } else { "left" }
+    expect said
+      == "{moment}, the pole leans {total.abs()} kg·m {side}. At {drawn.spin} rpm, Olga's limit is {most}."
+  }
+}
+
 // He passes (4, 14.7) after a second, and reaches the floor at x = 8.
 const pip = Trip {
   musician: :piccolo,

@@ -1,5 +1,6 @@
-import ../rules/acts
+import ../rules/acts { Act }
 import ../rules/balance
+import ../rules/samples { Shuffle }
 
 fn opening_show() -> Show {
   Show(:rehearsal, balance.approve(acts.opening_plan) else panic("it's balanced"))
@@ -13,6 +14,26 @@ test "only those on cushions play the tune" {
   notes = between(before, after)
   players = Musician.all.filter(musician => notes.any(note => note.voice == :instrument(musician)))
   expect players == [:fiddle, :drum]
+}
+
+test "in any act, each sitter plays their whole part once, and nobody else plays" (
+  shuffle: Shuffle,
+  act: Act,
+) {
+  var show = Show(act, shuffle.accepted()), heard = List<Note>()
+  show.skip_to_bandstand()
+  while show.scene == :bandstand {
+    before = copy show
+    show.advance(0.25)
+    heard.append(between(before, show))
+  }
+
+  for trip in show.performance.trips {
+    // The melody has 19 notes, and the oom and the pah have 15 each.
+    whole_part = if trip.musician is :piccolo | :trumpet | :fiddle { 19 } else { 15 }
+    expect heard.count(note => note.voice == :instrument(trip.musician))
+      == if trip.outcome is :seated(_) { whole_part } else { 0 }
+  }
 }
 
 test "each departure whistles once" {
