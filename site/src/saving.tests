@@ -1,4 +1,4 @@
-import test_tabs { css, open_tab }
+import test_tabs { becomes_true, css, open_tab, role, wait }
 import ./driving { best_stars, color_at, open_act, owner_at, perform, riders, set_marks }
 
 with test_tabs
@@ -23,6 +23,36 @@ test "three stars outlast a worse try and a reload, and lead on to the next act"
   expect best_stars(tab, 1) == "3 stars" and best_stars(tab, 2) == "0 stars"
   expect tab.texts(css(".solo")) == ["★ Tito wants the gold cushion."]
   expect color_at(tab, 11.0, 5.4) == "#f5bf4b"
+}
+
+test "an act that's left to play earns its stars once the last one lands" {
+  tab = open_tab("/")
+  tab.set_frame_rate(4)
+
+  // These seat all six, but not Pip on the gold cushion.
+  set_marks(tab, [
+    ("Pip", 340), ("Vera", 307), ("Tito", 136), ("Ada", 81), ("Dot", 345), ("Bruno", 70),
+  ])
+  tab.click("Start the act")
+  expect becomes_true(30s, () => tab.texts(css(".roll-call p"))[5] == "Bruno is in flight")
+  expect best_stars(tab, 1) == "0 stars"
+  wait(3s)
+  expect tab.texts(css(".verdict p"))
+    == ["A full bandstand! For the third star, give Pip the gold cushion."]
+  tab.reload()
+  expect best_stars(tab, 1) == "2 stars"
+}
+
+test "stars go to the act that was performed" {
+  tab = open_tab("/")
+  open_act(tab, "Grand Finale")
+  tab.click("Ask Olga")
+  set_marks(tab, [
+    ("Pip", 135), ("Vera", 264), ("Tito", 90), ("Ada", 222), ("Dot", 145), ("Bruno", 244),
+  ])
+  perform(tab)
+  expect [1, 2, 3, 4, 5].map(act => best_stars(tab, act))
+    == ["0 stars", "0 stars", "0 stars", "0 stars", "3 stars"]
 }
 
 test "an act that's stopped early earns nothing" {
@@ -63,6 +93,29 @@ test "a saved plan with two tubas isn't loaded" {
   tab.store(:local, "progress", saved.replace("piccolo", "tuba"))
   tab.reload()
   expect tab.value("Starting spin") == "20" and riders(tab) == "Pip Tito Bruno Dot Ada Vera"
+}
+
+test "a saved spin, mark or count of stars that's out of range isn't loaded" {
+  tab = open_tab("/")
+  tab.type("Starting spin", "16")
+  perform(tab)
+  saved = tab.stored(:local, "progress") else panic("nothing was saved")
+  for (fair, damaged) in [
+    (`"spin":16`, `"spin":0`),
+    ("[135,", "[360,"),
+    (`"rehearsal",0`, `"rehearsal",4`),
+  ] {
+    tab.store(:local, "progress", saved.replace(fair, damaged))
+    tab.reload()
+    expect tab.value("Starting spin") == "20" and best_stars(tab, 1) == "0 stars"
+  }
+}
+
+test "a refused plan is still refused after a reload" {
+  tab = open_tab("/")
+  tab.type("Starting spin", "28")
+  tab.reload()
+  expect tab.is_disabled("Start the act") and tab.has_text(role(:alert), "Olga's limit is 160.")
 }
 
 test "planning goes on when nothing can be saved" {

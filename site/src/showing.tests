@@ -78,6 +78,21 @@ test "the misses are replayed after the tune, and again on request" {
   expect owner_at(tab, -11.03, 1.28) == "Pip"
 }
 
+test "with nobody at the controls, each miss is replayed once and the show ends" {
+  set_time_limit(120s)
+  tab = open_tab("/")
+  tab.set_frame_rate(4)
+  tab.click("Start the act")
+  var spotlit: List<Text> = [""]
+  for _ in 0..35 {
+    wait(2s)
+    name = tab.texts(css(".replaying b")).join(" ")
+    if spotlit.last() != name { spotlit.push(name) }
+  }
+
+  expect spotlit == ["", "Pip", "Ada", "Tito", "Bruno", ""]
+}
+
 test "choosing another act ends the show" {
   tab = open_tab("/")
   tab.click("Start the act")
