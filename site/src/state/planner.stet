@@ -7,6 +7,7 @@ import ../rules/band { Musician, Slot }
 import ../rules/gesture { Gesture }
 import ../rules/plan { Angle, Plan, Spin }
 import ../rules/progress { Progress }
+import ../rules/show { Show }
 import ../rules/vector { Vector }
 
 // Undo is forgotten when another browser tab saves, since it could erase that tab's work.
@@ -39,7 +40,12 @@ pub fn open(next: Act) {
 
 pub fn best_stars(of: Act) -> Stars { @saved.value.stars(of) }
 
-pub fn award(performed: Act, stars: Stars) { @saved.change(it => it.award(performed, stars)) }
+// Stars can only come from a show that has its result, and only go to that show's act.
+pub fn award(show: Show) {
+  proved require show.has_result()
+
+  @saved.change(it => it.award(show.act, show.stars()))
+}
 
 pub fn choose(musician: Musician) { @chosen = musician }
 

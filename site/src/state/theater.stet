@@ -57,7 +57,7 @@ fn direct(step: fn(edit Show)) {
   step(edit after)
   if after.has_result() and not before.has_result() {
     @last_try = after.performance.trips
-    planner.award(after.act, after.stars())
+    planner.award(after)
   }
 
   speaker.play(score.between(before, after), before.time)
