@@ -26,10 +26,7 @@ pub proof fn Lineup.has_one_slot_each(self, slot: Slot) {
   claim @slot_of(@musicians[slot]) == slot
 
   musician = @musicians[slot]
-  prove Musician.all.has(musician)
   prove @musicians.count(other => other == musician) == 1
-  prove @musicians[slot..].count(other => other == musician) >= 1
-  prove @musicians[..slot].count(other => other == musician) == 0
 }
 
 pub fn Lineup.swap(edit self, a: Slot, b: Slot) {

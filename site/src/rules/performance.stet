@@ -88,6 +88,7 @@ pub fn follow(departures: [Departure], cushions: [Vector]) -> List<Trip> {
     outcome: bandstand.outcome(touches, turn),
   })
 
+  // Whoever bounces has lost a race, and its winner is the sitter.
   prove every trip in trips {
     if trip.outcome is :bumped(cushion) {
       bandstand.winner(touches, cushion) is some(turn) and trips[turn].outcome == :seated(cushion)
@@ -122,16 +123,8 @@ pub proof fn Performance.is_always_balanced(self, time: F64) {
   @first_turns_leave_first(time, @gone_at(time))
   routine.departures_are_in_order(@approved.plan, @departures)
   gone = @gone_at(time)
-  if gone > 0 { prove not @trips[gone - 1].is_on_pole(time) }
   if gone < band_size {
-    prove @trips[gone].is_on_pole(time) and time < @departures[gone].flight.since
-    prove routine.is_as_planned(@approved.plan, gone, @departures[gone])
     prove identical(@departures[gone].whirl.start.offset, pole.balance_point(@plan(), gone))
-    if gone > 0 { prove @departures[gone].whirl.since <= time }
-  } else {
-    prove every turn, departure in @departures {
-      not @trips[turn].is_on_pole(time) and not (time < departure.flight.since)
-    }
   }
 }
 

@@ -25,13 +25,6 @@ proof fn wall_is_met(flight: Flight, grounded: F64, wall: F64) {
   claim flight.time_across_to(wall) <= grounded + 1e-6
 
   prove 0.0 <= grounded <= 311.0
-  prove 0.0 <= grounded - flight.since <= 10.1
-
-  if flight.position_at(grounded).x > 0.0 {
-    prove flight.velocity.x >= 0.5
-  } else {
-    prove flight.velocity.x <= -0.5
-  }
 }
 
 // A flight takes some time to meet anything, and it's not under the floor when it does.
@@ -41,6 +34,7 @@ pub proof fn touch_is_in_flight(flight: Flight, cushions: [Vector], touch: Touch
   claim flight.since < touch.time <= 320.0
   claim -0.01 <= flight.position_at(touch.time).y <= 400.0
 
+  // The floor or a wall is always met, so the first touch can be no later than that.
   flight.floor_is_met()
   grounded = flight.time_down_to(0.0) else return
   if flight.position_at(grounded).x.abs() > tent_reach {
@@ -51,8 +45,6 @@ pub proof fn touch_is_in_flight(flight: Flight, cushions: [Vector], touch: Touch
     prove identical(meeting_time(flight, cushions, :floor), some(grounded))
   }
 
-  prove 0.0 <= grounded <= 311.0
   prove grounded <= grounded + 1e-6 <= 320.0
-  prove flight.since < touch.time <= grounded + 1e-6
   flight.stays_up(touch.time)
 }

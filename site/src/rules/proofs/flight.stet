@@ -5,13 +5,7 @@ pub proof fn Flight.floor_is_met(self) {
   claim @time_down_to(0.0) is some(time) and @since < time <= @since + 10.0
 
   squared_speed = @velocity.y.powi(2) + 2.0 * gravity * (@start.y - 0.0)
-  prove 19.0 <= squared_speed <= 1200.0
   speed = squared_speed.sqrt()
-  prove 4.0 <= speed <= 35.0
-  prove speed * speed >= @velocity.y * @velocity.y + 19.0
-  prove (speed + @velocity.y) * (speed - @velocity.y) >= 18.0
-  prove 0.2 <= @velocity.y + speed <= 66.0
-  prove 0.02 <= (@velocity.y + speed) / gravity <= 7.0
   prove @since < @since + (@velocity.y + speed) / gravity <= @since + 10.0
 }
 
@@ -21,11 +15,10 @@ pub proof fn Flight.bounce_comes_down(self) {
   claim @time_down_to(0.0) is some(time) and @since < time <= 340.0
 
   squared_speed = @velocity.y.powi(2) + 2.0 * gravity * (@start.y - 0.0)
-  prove 0.5 <= squared_speed <= 9000.0
-  prove 0.1 <= (@velocity.y + squared_speed.sqrt()) / gravity <= 15.0
   prove @since < @since + (@velocity.y + squared_speed.sqrt()) / gravity <= 340.0
 }
 
+// A flight is above the floor for as long as it's falling more slowly than it will hit it.
 pub proof fn Flight.stays_up(self, time: F64) {
   require @starts_in_midair() and 0.0 <= @since <= 300.0
   require @time_down_to(0.0) is some(grounded)

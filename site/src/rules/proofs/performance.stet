@@ -22,7 +22,6 @@ proof fn Performance.first_turns_leave_first(self, time: F64, gone: Int) {
   claim every turn, trip in @trips { @approved.plan.order.slot_of(trip.musician) == turn }
 
   routine.departures_are_in_order(@approved.plan, @departures)
-  prove every turn in 1..band_size { @trips[turn - 1].flight.since < @trips[turn].flight.since }
   leavers_come_first(@trips, time)
   prove every turn, trip in @trips { @approved.plan.order.slot_of(trip.musician) == turn } by {
     @approved.plan.order.has_one_slot_each(turn)

@@ -13,17 +13,12 @@ proof fn errors_add_up(from: F64, to: F64, whole: Int, wait: Int, turn: Int) {
   require if 0.0 <= from <= 3000.0 { (to - from - F64(wait)).abs() <= 1e-8 }
   claim is_in_step(to, whole + wait, turn + 1)
   claim (to - F64(whole + wait)).abs() <= 1e-6 and 0.5 < to - from < 360.5
-
-  prove 0.0 <= from <= 3000.0
-  prove 0.0 <= to <= 4000.0
 }
 
 proof fn waits_add_up(departure: Departure, turn: Slot) {
   require 0.0 < departure.whirl.since <= 30.0 + 40.0 * F64(turn)
   require departure.whirl.since < departure.flight.since <= departure.whirl.since + 37.0
   claim is_timely(departure) and 0.0 < departure.flight.since <= 30.0 + 40.0 * F64(turn + 1)
-
-  prove departure.flight.since <= 300.0
 }
 
 proof fn reaches_mark(plan: Plan, departure: Departure, whole: Int) {
@@ -41,7 +36,4 @@ pub proof fn departures_are_in_order(plan: Plan, chain: [Departure]) {
   claim every later in 0..band_size {
     every earlier in 0..later { chain[earlier].flight.since <= chain[later].whirl.since }
   }
-
-  prove every departure in chain { 0.0 < departure.whirl.since < departure.flight.since }
-  prove every turn in 1..band_size { chain[turn - 1].flight.since <= chain[turn].whirl.since }
 }

@@ -10,9 +10,11 @@ pub fn run_unattended(act: Act, approved: Approved, frames: [FrameSeconds]) -> S
   var show = Show(act, approved)
   spec var ticks = 0
   for i, seconds in frames {
+    // There are at most nine scenes, and each has an end.
     invariant show.replays_all_land() and 1 <= show.running_order().size <= 9
-    invariant 0 <= ticks < frames_a_scene
-    invariant show.scene == :over or has_run_for(show.time, ticks)
+
+    // Each of this scene's frames has moved the clock toward that end.
+    invariant 0 <= ticks < frames_a_scene and (show.scene == :over or has_run_for(show.time, ticks))
     invariant show.scene == :over or i <= (9 - show.running_order().size) * frames_a_scene + ticks
 
     spec before = show
@@ -56,8 +58,4 @@ proof fn clock_ticks(before: F64, after: F64, ticks: Int) {
   require 0 <= ticks < frames_a_scene and has_run_for(before, ticks)
   require -1.0 <= before <= 350.0 and before + 0.00035 <= after <= 350.0
   claim has_run_for(after, ticks + 1) and ticks + 1 < frames_a_scene
-
-  prove -1.0 + 0.0003 * F64(ticks) <= before
-  prove F64(ticks) <= 1_180_000.0
-  prove -1.0 + 0.0003 * F64(ticks + 1) <= after
 }
