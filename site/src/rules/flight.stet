@@ -42,6 +42,19 @@ pub fn Flight.time_down_to(self, height: F64) -> F64? {
   if time > @since { time } else { none }
 }
 
+// A flight that's a centimeter above a height is found to come down through it later on.
+pub proof fn Flight.what_is_up_comes_down(self, height: F64, time: F64) {
+  require @starts_in_midair() and 0.0 <= @since <= 300.0 and 0.0 <= height <= 15.0
+  require @since <= time <= 320.0 and @position_at(time).y >= height + 0.01
+  claim @time_down_to(height) is some(later) and later > time
+
+  squared_speed = @velocity.y.powi(2) + 2.0 * gravity * (@start.y - height)
+  falling = gravity * (time - @since) - @velocity.y
+  prove squared_speed >= falling * falling + 0.19
+  speed = squared_speed.sqrt()
+  prove @since + (@velocity.y + speed) / gravity > time
+}
+
 // When the flight would be this far to the right, if nothing stopped it.
 pub fn Flight.time_across_to(self, x: F64) -> F64 {
   claim if @starts_in_midair()
