@@ -36,6 +36,11 @@ test "skipping gives the same result at once" {
     "Dot sat on cushion E",
     "Bruno bounced off Dot on cushion E",
   ]
+
+  // Only a miss can be replayed on request.
+  names = ["Vera", "Pip", "Ada", "Tito", "Dot", "Bruno"]
+  expect names.filter(name => tab.is_visible("Replay {name}'s miss"))
+    == ["Pip", "Ada", "Tito", "Bruno"]
 }
 
 test "a refused plan can't be started" {

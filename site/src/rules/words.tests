@@ -1,5 +1,6 @@
 import ./acts { Act }
 import ./flight { Flight }
+import ./plan { Angle }
 import ./samples { Shuffle, steady_plan }
 
 expect refusal_reason(steady_plan(), Refusal { gone: 0, lean: 395, limit: 320 })
@@ -96,4 +97,21 @@ test "the words for a landing are true of it, in any act" (shuffle: Shuffle) {
       else => panic("nobody is known to have {said}")
     }
   }
+}
+
+// These marks go on the rehearsal's opening seats, order and spin.
+fn verdict_on(marks: [Angle; 6]) -> Text {
+  approved = balance.approve(Plan { ..acts.opening_plan, marks }) else panic("it's balanced")
+  verdict(Show(:rehearsal, approved))
+}
+
+test "each count of stars has its own verdict" {
+  expect verdict_on(acts.opening_plan.marks)
+    == "The crowd thinks that you're the clowns. Seat four for a star."
+  expect verdict_on([103, 86, 221, 264, 67, 180])
+    == "That's most of a band! Seat all six for a second star."
+  expect verdict_on([340, 307, 136, 81, 345, 70])
+    == "A full bandstand! For the third star, give Pip the gold cushion."
+  expect verdict_on([103, 86, 221, 264, 67, 224])
+    == "A full bandstand, and Pip has the solo. The crowd is on its feet!"
 }
