@@ -26,14 +26,31 @@ sets seats, an order and a spin that can win. Plans and stars are saved in the b
 
 | Rule | Proved | Only tested |
 |-|-|-|
-| Each musician is always on the pole, in flight or landed. | Everyone has just one seat, one turn and one trip. As the act's time goes on, nobody goes back to an earlier one of those three places. | That everyone does land, inside the tent, and is drawn where they are. |
-| A cushion holds only one. | No two musicians are seated on the same cushion. Nobody is bounced off one in favor of someone who arrived later. | Finding which cushion a flight meets and when, and that nobody bounces off an empty one. |
-| A released musician keeps the velocity of that seat. | Each flight starts with the position and velocity that are worked out for that musician's seat at that moment. | That this velocity agrees with how the seat is seen to move, and that the moment is the marked angle. |
-| A plan over the balance limit is refused with the reason. | A plan is refused just when its lean is over the limit, at the lift or after any departure, and a refused plan can't be performed. The refusal has the first such moment, its lean and the limit. The lean is the sum of weight times distance for those aboard. In an accepted plan, it never puts the balance point as far out as a seat. | The limit's own figures, and the wording of the reason. |
+| Each musician is always on the pole, in flight or landed. | Everyone has just one seat, one turn and one trip. Each starts on the pole, flies for some time and lands, given the check below, and nobody goes back. At every moment, those on the pole are just those whom the lean counts as aboard. | That a miss ends on the floor inside the tent, and that everyone is drawn where they are. |
+| A cushion holds only one. | No two musicians are seated on the same cushion. A trip's outcome comes from the first thing that its flight meets: the floor, a curtain or one of that act's cushions. Whoever meets a cushion is seated and stays on it, unless its sitter got there no later. | Who wins a dead heat, a cushion's width, and that it's drawn where it catches. |
+| A released musician keeps the velocity of that seat. | Each flight starts with the position and velocity that are worked out for that musician's seat, the next time that it reaches their mark. They come from the whirl that the performance shows up to that moment. That whirl takes up where the departure before left the pole, and turns about the balance point of those still aboard. | That this velocity agrees with how the seat is seen to move, that the pace keeps the spin's energy, and the wind-up and the braking. |
+| A plan over the balance limit is refused with the reason. | A plan is refused just when its lean is over the limit, at the lift or after any departure, and a refused plan can't be performed. So at no moment of an act is the lean over the limit. The refusal has the first such moment, its lean and the limit. The lean is the sum of weight times distance for those aboard. In an accepted plan, it never puts the balance point as far out as a seat. | The limit's own figures, and the wording of the reason. |
+| The show plays through unattended. | It goes from the act to the bandstand, replays each miss once and nobody else, and ends, given frames that each take from a millisecond to a second. A skip keeps every replay, and asking for one drops the rest. None of that changes how the act went. | That each replay covers its whole trip, how long the scenes take, that the result waits for the last landing, that only a miss has a replay button, and that the page supplies the frames. |
+| Stars are earned, and kept. | Four seated earns one, all six two, and the soloist on the gold cushion three. The planner's award is only ever given a show that has its result. Recording a result never lowers an act's best stars, or changes another act's. | That the award is made, to the right act, and is saved. |
 
-It's also proved that recording a result never lowers an act's best stars. Saving them is only
-tested, and so are the controls, the replays, which notes are played, and that every act can be won.
-No test listens to the sound. The proofs say nothing of a call that panics.
+**Checked at run time.** The prover can't follow a sine, so it doesn't know where a seat is. Each
+release is checked to start in midair, well clear of the floor and the walls and at a sane speed, and
+would panic otherwise. The proofs about flying and landing rest on that. A test bounds every seating
+and order, at the top spin and for the worst marks, and finds that none comes near failing it.
+
+**Where the proofs stop.**
+
+- The claims share the formulas for a seat's position and velocity, the pace and the arc of a fall
+  with the code. rules/model.tests checks those: it compares generated plans, in all five acts, with
+  a plain model that has its own physics.
+- They allow for rounding, of a millionth of a degree or a meter. A flight is proved to be noticed at
+  a cushion's height only if it has been a centimeter above it.
+- Their bounds on time are loose, and only say that things end.
+- They say nothing of a call that panics, or of what the page draws.
+
+The words for each landing are only tested, on generated plans in all five acts. So are which notes
+are played and how the musicians are posed. The controls, saving, and that every act can be won are
+tested by examples. No test listens to the sound.
 
 ## Where the brief was silent
 
@@ -52,8 +69,9 @@ No test listens to the sound. The proofs say nothing of a call that panics.
 ## The code
 
 In site/src, rules/ has the physics and the claims, with no page in it. Start with
-rules/performance.stet, which works out a whole act before it's shown. state/ has the vars, views/
-the markup, paint/ the canvas, and sound/ the tune. The page tests are beside app.stet.
+rules/performance.stet, which works out a whole act before it's shown. rules/proofs/ has the lemmas,
+state/ the vars, views/ the markup, paint/ the canvas, and sound/ the tune. The page tests are beside
+app.stet.
 
 It uses Stet's look, icons, tabs, dialog, toasts, shortcuts, extra/sortable and extra/undo. It leaves
 out extra/data_table, since the releases are a list to drag into order, and the results are six
