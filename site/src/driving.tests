@@ -58,3 +58,12 @@ pub fn perform(tab: BrowserTab) {
   tab.click("Start the act")
   tab.click("Skip to the result")
 }
+
+// Presses a slider at the first share of its width, and moves through the rest without letting go.
+pub fn slide_through(tab: BrowserTab, slider: Str, shares: [F64]) {
+  box = tab.bounding_box(slider)
+  for index, share in shares {
+    tab.point_at(slider, box.width * share, box.height / 2.0)
+    if index == 0 { tab.pointer_down() }
+  }
+}
