@@ -37,7 +37,7 @@ fn open_plan(browser: Str) -> BrowserTab {
 fn plan_in(tab: BrowserTab) -> Text { tab.texts(css(".seat b, output, .who")).join(", ") }
 
 fn aim_and_reorder(tab: BrowserTab) {
-  set_marks(tab, [("Pip", 10)])
+  set_marks(tab, [("Pip", 100)])
   tab.focus("Move Dot's turn")
   for key in ["space", "down", "space"] { tab.press(key) }
 }

@@ -2,6 +2,7 @@
 import storage
 import extra/undo
 import ../rules/acts { Act, Stars }
+import ../rules/adjustment { Adjustment }
 import ../rules/balance
 import ../rules/band { Musician, Slot }
 import ../rules/gesture { Gesture }
@@ -22,11 +23,11 @@ pub var chosen = Musician.fiddle
 
 live settled = @saved.value.plan(@act)
 
-// This is the plan partway through a drag or a slide. It's settled when that ends.
-var draft: Plan? = none
+// This is the drag or the slide that's under way. It's settled when that ends.
+var draft: Adjustment? = none
 pub var held: Gesture? = none
 
-pub live current = @draft else @settled
+pub live current = if @draft is some(draft) { draft.applied(@settled) } else { @settled }
 pub live refusal = balance.find_refusal(@current)
 pub live can_undo = @history.can_undo() or @current != @settled
 pub live can_redo = @history.can_redo()
@@ -53,11 +54,11 @@ pub fn move_seat(from: Slot, to: Slot) { change(it => it.seating.move(from, to))
 
 pub fn move_turn(from: Slot, to: Slot) { change(it => it.order.move(from, to)) }
 
-pub fn try_spin(spin: Spin) { revise(it => it.spin = spin) }
+pub fn try_spin(spin: Spin) { adjust(:spin(spin)) }
 
 pub fn try_mark(musician: Musician, angle: Angle) {
   @chosen = musician
-  revise(it => it.set_mark(musician, angle))
+  adjust(:mark(musician, angle))
 }
 
 // She sets the seats, the order and the spin, and leaves the aiming to the player.
@@ -85,15 +86,11 @@ pub fn grab(gesture: Gesture) {
 }
 
 pub fn drag_to(point: Vector) {
-  if @held is some(held) { @draft = held.applied(@settled, point) }
+  if @held is some(held) { adjust(:drag(held, point)) }
 }
 
 pub fn settle() {
-  if @current != @settled {
-    @history.record(@settled)
-    save(@current)
-  }
-
+  save_as_step(@current)
   drop_draft()
 }
 
@@ -107,13 +104,20 @@ fn save(revised: Plan) {
   @saved.change(it => it.plans[planned] = revised)
 }
 
-fn change(make_change: fn(edit Plan)) {
-  revise(make_change)
-  settle()
+fn save_as_step(revised: Plan) {
+  if revised == @settled { return }
+  @history.record(@settled)
+  save(revised)
 }
 
-fn revise(make_change: fn(edit Plan)) {
-  var revised = @current
+fn change(make_change: fn(edit Plan)) {
+  settle()
+  var revised = copy @settled
   make_change(edit revised)
-  @draft = revised
+  save_as_step(revised)
+}
+
+// A slider that ends where it began sends no change event, so it mustn't leave a draft to settle.
+fn adjust(adjustment: Adjustment) {
+  @draft = if adjustment.applied(@settled) == @settled { none } else { adjustment }
 }
