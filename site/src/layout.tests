@@ -1,8 +1,17 @@
 // What can be seen at once, in a window that's too small for the whole page.
-import test_tabs { BrowserTab, open_tab, role }
+import test_tabs { BrowserTab, css, open_tab, role }
 import ./driving { stage }
 
 with test_tabs
+
+const main_button = css(".main-button")
+
+// Phones and tablets both ways up, halves of a laptop's screen, and wide windows that are low.
+const windows = [
+  (320, 568), (390, 700), (700, 760), (768, 1024), (960, 1000),
+  (568, 320), (667, 375), (844, 390), (900, 700), (960, 600),
+  (1024, 740), (1280, 400), (1280, 600), (1366, 650), (1920, 1000),
+]
 
 fn is_in_view(tab: BrowserTab, target: Str, window_height: Int) -> Bool {
   box = tab.bounding_box(target)
@@ -23,4 +32,27 @@ test "a phone on its side shows why an order of release is refused" {
   tab.focus("Move Ada's turn")
   for key in ["space", "up", "space"] { tab.press(key) }
   expect tab.is_disabled("Start the act") and is_in_view(tab, role(:alert), 390)
+}
+
+fn expect_stage_in_view(tab: BrowserTab, window_height: Int) {
+  expect is_in_view(tab, stage, window_height)
+  expect not tab.bounding_box(stage).overlaps(tab.bounding_box(main_button))
+  expect not tab.overflows_horizontally(css("html, .panel"))
+}
+
+test "in any window, the whole stage stays in view, and so does a refusal's reason" {
+  set_time_limit(120s)
+  (width, height) = each(windows)
+  tab = open_tab("/")
+  tab.resize(width, height)
+  expect_stage_in_view(tab, height)
+
+  tab.type("Starting spin", "28")
+  tab.scroll_by(css(".tools"), 0.0, 5000.0)
+  expect is_in_view(tab, main_button, height) and is_in_view(tab, role(:alert), height)
+  expect_stage_in_view(tab, height)
+
+  tab.click("Undo")
+  tab.click("Start the act")
+  expect_stage_in_view(tab, height)
 }
