@@ -251,13 +251,42 @@ input[type="range"] { width: 100%; margin: 0; }
   .stage, .briefing { order: -1; }
 }
 
-/* On an upright phone the stage stays in view too, so that the sliders' effect can be seen. */
+/* Wherever the controls scroll, the stage stays in view, with the act and any refusal. In an
+   upright window, it's above them. */
+@media (max-width: 60rem) and (orientation: portrait) {
+  .stage { position: sticky; top: 0; z-index: 2; }
+}
+
 @media (max-width: 40rem) and (orientation: portrait) {
   h1 { font-size: 1.15rem; }
   [role="tab"] { padding-inline: 0.1rem; font-size: 0.72rem; }
-  .stage { position: sticky; top: 0; z-index: 2; }
   .caption { font-size: 0.75rem; }
   .under { flex-direction: column; }
   .spin { flex: none; }
   .roll-call .portrait { width: 2.5rem; height: 2.5rem; }
+}
+
+/* In a small window on its side, it's beside them. */
+@media (orientation: landscape) and (min-width: 35rem) and (max-width: 60rem),
+  (min-width: 60rem) and (max-height: 40rem) {
+  .act {
+    display: grid;
+    grid-template:
+      "stage under" "stage aside" 1fr "stage go" 3.25rem / minmax(0, 1fr) min(21.25rem, 54vw);
+  }
+
+  .stage {
+    position: sticky;
+    top: 0.5rem;
+    place-self: start center;
+    width: min(100%, (100svh - 7rem) * 5 / 3);
+  }
+
+  .caption { font-size: 0.75rem; }
+  aside { display: flex; }
+  .under { flex-direction: column; }
+  .spin { flex: none; }
+
+  /* It can only stick within its own rows. */
+  .main-button { grid-row: 1 / -1; align-self: end; }
 }
