@@ -56,3 +56,10 @@ test "in any window, the whole stage stays in view, and so does a refusal's reas
   tab.click("Start the act")
   expect_stage_in_view(tab, height)
 }
+
+test "Tab doesn't go to a slider that's hidden under the start button" {
+  tab = open_tab("/")
+  tab.resize(768, 1024)
+  tab.press_in("Move Vera's turn", "tab")
+  expect not tab.bounding_box("Vera's release angle").overlaps(tab.bounding_box(main_button))
+}
