@@ -63,3 +63,21 @@ test "Tab doesn't go to a slider that's hidden under the start button" {
   tab.press_in("Move Vera's turn", "tab")
   expect not tab.bounding_box("Vera's release angle").overlaps(tab.bounding_box(main_button))
 }
+
+test "wherever the controls scroll, each one is in the clear when the keys reach it" {
+  set_time_limit(120s)
+  (width, height) = each((390, 700), (768, 1024), (844, 390), (1280, 600))
+  tab = open_tab("/")
+  tab.resize(width, height)
+  tab.focus("Move Pip's seat")
+  for (key, last) in [("tab", "Ask Olga"), ("shift+tab", "Move Pip's seat")] {
+    for _ in 0..19 {
+      tab.press(key)
+      focused = tab.bounding_box(css(":focus"))
+      expect is_in_view(tab, css(":focus"), height)
+      expect not tab.bounding_boxes(css("#stage, .main-button")).any(box => box.overlaps(focused))
+    }
+
+    expect tab.is_focused(last)
+  }
+}
