@@ -188,6 +188,9 @@ input[type="range"] { width: 100%; margin: 0; }
 
 .main-button:disabled { opacity: 1; filter: brightness(0.5); }
 
+/* A control that gets the focus is scrolled clear of whatever sticks to the window's edge. */
+html { scroll-padding-bottom: 5.5rem; }
+
 /* The show */
 
 .roll-call ol { display: grid; flex: 1; gap: 0.3rem; padding: 0; }
@@ -255,6 +258,7 @@ input[type="range"] { width: 100%; margin: 0; }
    upright window, it's above them. */
 @media (max-width: 60rem) and (orientation: portrait) {
   .stage { position: sticky; top: 0; z-index: 2; }
+  html { scroll-padding-top: calc(100vw * 3 / 5 + 1.5rem); }
 }
 
 @media (max-width: 40rem) and (orientation: portrait) {
