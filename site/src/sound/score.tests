@@ -1,5 +1,6 @@
 import ../rules/acts { Act }
 import ../rules/balance
+import ../rules/plan { Plan }
 import ../rules/samples { Shuffle }
 
 fn opening_show() -> Show {
@@ -51,4 +52,18 @@ test "skipping the act doesn't play all of its sounds at once" {
   var skipped = opening_show()
   skipped.skip_to_bandstand()
   expect between(opening_show(), skipped).is_empty()
+}
+
+// The pitches that the landings sound, in the order that they're heard.
+fn landing_pitches(before: Show) -> List<Int> {
+  var after = copy before
+  after.advance(before.performance.last_landing() + 0.1)
+  played = between(before, after).filter(note => note.voice is :instrument(_))
+  played.sorted_by(note => note.time).map(note => note.pitch)
+}
+
+test "the landings rise through the chord, even if one flyer overtakes another" {
+  plan = Plan { ..acts.opening_plan, marks: [340, 307, 136, 81, 345, 70] }
+  show = Show(:rehearsal, balance.approve(plan) else panic("it's balanced"))
+  expect landing_pitches(show) == [60, 64, 67, 72, 76, 79]
 }
