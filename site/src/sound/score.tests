@@ -67,3 +67,9 @@ test "the landings rise through the chord, even if one flyer overtakes another" 
   show = Show(:rehearsal, balance.approve(plan) else panic("it's balanced"))
   expect landing_pitches(show) == [60, 64, 67, 72, 76, 79]
 }
+
+test "in any act, each safe landing sounds the chord's next note" (shuffle: Shuffle, act: Act) {
+  show = Show(act, shuffle.accepted())
+  seated = show.performance.trips.count(trip => trip.outcome is :seated(_))
+  expect landing_pitches(show) == [60, 64, 67, 72, 76, 79][..seated]
+}
