@@ -31,23 +31,26 @@ const fanfare = [48, 52, 55, 60, 64, 67]
 // The notes that begin between two frames. A cut from one scene to another is silent.
 pub fn between(before: Show, after: Show) -> List<Note> {
   if before.scene != after.scene { return [] }
-  var notes = List<Note>()
-  for turn, trip in after.performance.trips {
-    notes.append(sound_effects(trip, turn))
-    if trip.is_seated() { notes.append(part(trip.musician, after.tune_start())) }
+  var notes = List<Note>(), seated = 0
+  for trip in after.performance.trips.sorted_by(it => it.touched) {
+    notes.append(sound_effects(trip, seated))
+    if trip.is_seated() {
+      notes.append(part(trip.musician, after.tune_start()))
+      seated += 1
+    }
   }
 
   notes.filter(note => before.time <= note.time < after.time)
 }
 
-fn sound_effects(trip: Trip, turn: Int) -> List<Note> {
+fn sound_effects(trip: Trip, already_seated: Int) -> List<Note> {
   pitch = 84 - trip.musician.kilograms / 5
   whistle = Note { time: trip.flight.since, seconds: 0.5, voice: :whistle, pitch, slide: 12 }
   thud = Note { time: trip.touched, seconds: 0.3, voice: :thud, pitch: 50, slide: -20 }
   match trip.outcome {
     :seated(_) => [
       whistle,
-      Note { ..played(trip.musician, fanfare[turn] + 12, trip.touched), seconds: 0.6 },
+      Note { ..played(trip.musician, fanfare[already_seated] + 12, trip.touched), seconds: 0.6 },
     ]
     :sawdust => [whistle, thud]
     :bumped(_) | :curtains => [whistle, thud, Note { ..thud, time: trip.landing_time() }]
