@@ -128,6 +128,16 @@ pub proof fn Performance.is_always_balanced(self, time: F64) {
   }
 }
 
+// Until they meet something, a flyer is wherever their seat's velocity and gravity have taken them.
+pub proof fn Performance.flyer_keeps_to_flight(self, turn: Slot, time: F64) {
+  spec trip = @trips[turn]
+  claim if trip.flight.since <= time <= trip.touched {
+    identical(trip.position_at(time), trip.flight.position_at(time))
+  }
+
+  @flies_and_lands(turn)
+}
+
 // Whoever is seated comes to rest on top of that cushion, and stays there.
 pub proof fn Performance.sitter_stays_on_cushion(self, turn: Slot, time: F64) {
   spec trip = @trips[turn]

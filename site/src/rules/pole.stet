@@ -51,7 +51,9 @@ pub fn balance_point(plan: Plan, gone: Int) -> F64 {
 // In a plan that she accepts, the balance point never gets as far as the inner seats, 1.5 m out. If
 // it passed one, that rider would be thrown the opposite way from where they were aimed.
 pub proof fn nobody_is_thrown_backward(approved: Approved, gone: Slot) {
-  claim 2 * balance.lean(approved.plan, gone).abs() < 3 * kilograms(approved.plan, gone)
+  claim every decimeters in band.seat_decimeters {
+    10 * balance.lean(approved.plan, gone).abs() < decimeters.abs() * kilograms(approved.plan, gone)
+  }
 }
 
 // In degrees a second. She keeps the same energy in the spin, so a lighter pole turns faster.

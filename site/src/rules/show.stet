@@ -81,7 +81,19 @@ spec fn Show.ends_scene(self, seconds: F64) -> Bool {
   @scene_end() is some(end) and @time_after(seconds) >= end
 }
 
+spec fn Show.is_wound_back(self) -> Bool {
+  if @scene is :replay(trip) and trip.flies_and_lands() { trip.place_at(@time) == :on_pole }
+}
+
 pub fn Show.advance(edit self, seconds: F64) {
+  // A replay begins with its musician on the pole, and goes on until they've landed.
+  claim if (old self).ends_scene(seconds) {
+    @is_wound_back()
+      and if old @scene is :replay(trip) and trip.flies_and_lands() {
+        trip.place_at((old self).time_after(seconds)) == :landed
+      }
+  }
+
   claim if (old self).replays_all_land() {
     @replays_all_land() and if (old self).ends_scene(seconds) { -1.0 <= @time <= 350.0 }
   }
@@ -122,6 +134,7 @@ pub fn Show.skip_to_bandstand(edit self) {
 // Replays just this trip, in place of whatever was still to come.
 pub fn Show.replay(edit self, trip: Trip) {
   claim identical(@running_order(), [Scene.replay(trip), Scene.over])
+  claim @is_wound_back()
 
   @replays_to_come = [trip]
   @start_next_replay()
@@ -140,7 +153,16 @@ fn Show.start_next_replay(edit self) {
   }
 }
 
-pub fn Show.has_result(self) -> Bool { @scene != :flying or @time >= @performance.last_landing() }
+pub fn Show.has_result(self) -> Bool {
+  // The result comes just as the last one lands, and stays up for the later scenes.
+  claim if @scene != :flying {
+    result
+  } else if not @time.is_nan() {
+    result == every trip in @performance.trips { trip.place_at(@time) == :landed }
+  }
+
+  @scene != :flying or @time >= @performance.last_landing()
+}
 
 pub fn Show.stars(self) -> Stars { @act.stars(@performance.trips) }
 
