@@ -25,3 +25,12 @@ fn race(times: [F64]) -> List<Outcome> {
 
 expect race([3.0, 2.0, 4.0]) == [:bumped(4), :seated(4), :bumped(4)]
 expect race([2.0, 2.0]) == [:seated(4), :bumped(4)]
+
+// The proof that a flight is noticed at a cushion's height stops a centimeter above it.
+test "a flight that only just clears a cushion is caught, and one that only just fails isn't" {
+  // This peaks at (4, 9.9).
+  lob = Flight { since: 10.0, start: Vector(1.0, 5.0), velocity: Vector(3.0, 9.8) }
+  margin = each(0.01, 1e-3, 1e-6, 1e-12)
+  expect first_touch(lob, [Vector(4.0, 9.9 - margin)]).target == :cushion(0)
+  expect first_touch(lob, [Vector(4.0, 9.9 + margin)]).target == :floor
+}
