@@ -10,6 +10,23 @@ It's written in Stet, whose web pages are experimental. It has only been tried i
     stet prove --thorough
     stet test --thorough --scripts      # needs Chromium
 
+## Open questions for the owner
+
+- **Should Undo last longer?** It's forgotten on a reload, on opening another act, and whenever
+  another browser tab saves progress. It's the only way back from **Ask Olga**, so a look at another
+  act can cost a player their own seats, order and spin. Each act could keep its history, or she
+  could ask first.
+- **Should a damaged save cost everything?** One bad number in one plan resets the plans and stars
+  of all five acts, without a word. The page never writes such a save, and keeps its text under
+  `progress.unread`. It could load the parts that are sound.
+- **Should the picture follow a high flyer?** In about 3% of random plans that Olga accepts, someone
+  goes off the top of the stage, for as much as four seconds of a slow replay. The view could pull
+  back.
+- **Which cushion was missed?** It's now the empty one that the flight passed closest to. For about
+  2% of falls to the floor, another would give a smaller figure. Someone who comes in at a cushion's
+  side is drawn passing across it, and may be told "0.4 m right" while lying under it. Its side could
+  bounce them, or the miss could be measured on the floor.
+
 ## How to play
 
 1. Drag the musicians into their seats, and set the starting spin.
@@ -28,10 +45,10 @@ sets seats, an order and a spin that can win. Plans and stars are saved in the b
 |-|-|-|
 | Each musician is always on the pole, in flight or landed. | Everyone has just one seat, one turn and one trip. Each starts on the pole, flies for some time and lands, given the check below, and nobody goes back. At every moment, those on the pole are just those whom the lean counts as aboard. | That a miss ends on the floor inside the tent, and that everyone is drawn where they are. |
 | A cushion holds only one. | No two musicians are seated on the same cushion. A trip's outcome comes from the first thing that its flight meets: the floor, a curtain or one of that act's cushions. Whoever meets a cushion is seated and stays on it, unless its sitter got there no later. | Who wins a dead heat, a cushion's width, and that it's drawn where it catches. |
-| A released musician keeps the velocity of that seat. | Each flight starts with the position and velocity that are worked out for that musician's seat, the next time that it reaches their mark. They come from the whirl that the performance shows up to that moment. That whirl takes up where the departure before left the pole, and turns about the balance point of those still aboard. | That this velocity agrees with how the seat is seen to move, that the pace keeps the spin's energy, and the wind-up and the braking. |
+| A released musician keeps the velocity of that seat. | Each flight starts with the position and velocity that are worked out for that musician's seat, the next time that it reaches their mark. They come from the whirl that the performance shows up to that moment. That whirl takes up where the departure before left the pole, and turns about the balance point of those still aboard. The flyer keeps to that flight until they meet something. | That this velocity agrees with how the seat is seen to move, that the pace keeps the spin's energy, and the wind-up and the braking. |
 | A plan over the balance limit is refused with the reason. | A plan is refused just when its lean is over the limit, at the lift or after any departure, and a refused plan can't be performed. So at no moment of an act is the lean over the limit. The refusal has the first such moment, its lean and the limit. The lean is the sum of weight times distance for those aboard. In an accepted plan, it never puts the balance point as far out as a seat. | The limit's own figures, and the wording of the reason. |
-| The show plays through unattended. | It goes from the act to the bandstand, replays each miss once and nobody else, and ends, given frames that each take from a millisecond to a second. A skip keeps every replay, and asking for one drops the rest. None of that changes how the act went. | That each replay covers its whole trip, how long the scenes take, that the result waits for the last landing, that only a miss has a replay button, and that the page supplies the frames. |
-| Stars are earned, and kept. | Four seated earns one, all six two, and the soloist on the gold cushion three. The planner's award is only ever given a show that has its result. Recording a result never lowers an act's best stars, or changes another act's. | That the award is made, to the right act, and is saved. |
+| The show plays through unattended. | It goes from the act to the bandstand, replays each miss once and nobody else, and ends, given frames that each take from a millisecond to a second. The result comes just as the last one lands. Each replay starts with its musician on the pole, and runs until they've landed. A skip keeps every replay, and asking for one drops the rest. None of that changes how the act went. | How long the scenes take, that only a miss has a replay button, and that the page supplies the frames. |
+| Stars are earned, and kept. | Four seated earns one, all six two, and the soloist on the gold cushion three. The planner's award is only ever given a show that has its result. Recording a result never lowers an act's best stars, or changes another act's. | That the award is made, to the right act, and is saved. No claim stops other code from changing the saved stars. |
 
 **Checked at run time.** The prover can't follow a sine, so it doesn't know where a seat is. Each
 release is checked to start in midair, well clear of the floor and the walls and at a sane speed, and
@@ -44,13 +61,13 @@ and order, at the top spin and for the worst marks, and finds that none comes ne
   with the code. rules/model.tests checks those: it compares generated plans, in all five acts, with
   a plain model that has its own physics.
 - They allow for rounding, of a millionth of a degree or a meter. A flight is proved to be noticed at
-  a cushion's height only if it has been a centimeter above it.
+  a cushion's height only if it has been a centimeter above it. Closer ones are tested.
 - Their bounds on time are loose, and only say that things end.
 - They say nothing of a call that panics, or of what the page draws.
 
 The words for each landing are only tested, on generated plans in all five acts. So are which notes
-are played and how the musicians are posed. The controls, saving, and that every act can be won are
-tested by examples. No test listens to the sound.
+are played and how the musicians are posed. The controls, saving, two tabs at work on one plan, the
+layout, and that every act can be won are tested by examples. No test listens to the sound.
 
 ## Where the brief was silent
 
@@ -64,7 +81,12 @@ tested by examples. No test listens to the sound.
 - **A cushion only catches from above.** Flyers pass in front of the stands and of each other.
   Someone who meets a curtain or an occupied cushion bounces to the floor, and can't take another
   cushion. A dead heat goes to whoever left the pole first.
-- **A miss is measured** from the edge of the nearest cushion that stayed empty.
+- **A miss is measured** from the edge of the empty cushion that the flight passed closest to, as it
+  came down through that cushion's height.
+- **Outer seats are faster than inner ones at the same end.** Speed goes by the distance from the
+  balance point, which is nearer to the heavy end.
+- **The stage stays in view while the controls scroll,** except in a window that's under 560 pixels
+  wide and lower than it's wide.
 
 ## The code
 
