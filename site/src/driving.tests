@@ -50,6 +50,8 @@ pub fn best_stars(tab: BrowserTab, act_number: Int) -> Text {
   tab.name_of(css("[role=tab]:nth-of-type({act_number}) .stars"))
 }
 
+pub fn plan_in(tab: BrowserTab) -> Text { tab.texts(css(".seat b, output, .who")).join(", ") }
+
 pub fn set_marks(tab: BrowserTab, marks: [(Str, Int)]) {
   for (name, angle) in marks { tab.type("{name}'s release angle", "{angle}") }
 }

@@ -1,6 +1,6 @@
 // Two browser tabs are at work on the same act.
-import test_tabs { BrowserTab, css, open_tab }
-import ./driving { drag_through, set_marks, slide_through, top_of_circle, veras_mark }
+import test_tabs { BrowserTab, open_tab }
+import ./driving { drag_through, plan_in, set_marks, slide_through, top_of_circle, veras_mark }
 
 with test_tabs
 
@@ -33,8 +33,6 @@ fn open_plan(browser: Str) -> BrowserTab {
   set_marks(tab, [("Bruno", 0)])
   tab
 }
-
-fn plan_in(tab: BrowserTab) -> Text { tab.texts(css(".seat b, output, .who")).join(", ") }
 
 fn aim_and_reorder(tab: BrowserTab) {
   set_marks(tab, [("Pip", 100)])
