@@ -12,10 +12,6 @@ It's written in Stet, whose web pages are experimental. It has only been tried i
 
 ## Open questions for the owner
 
-- **Should Undo last longer?** It's forgotten on a reload, on opening another act, and whenever
-  another browser tab saves progress. It's the only way back from **Ask Olga**, so a look at another
-  act can cost a player their own seats, order and spin. Each act could keep its history, or she
-  could ask first.
 - **Should a damaged save cost everything?** One bad number in one plan resets the plans and stars
   of all five acts, without a word. The page never writes such a save, and keeps its text under
   `progress.unread`. It could load the parts that are sound.
@@ -39,6 +35,9 @@ Four seated earns a star, and all six earns two. For three, the act's soloist mu
 gold cushion. Each of the five acts sketches less of the flights than the one before. **Ask Olga**
 sets seats, an order and a spin that can win. Plans and stars are saved in the browser.
 
+Each act has its own **Undo** and **Redo**. They last until a reload, or until another browser tab
+changes that act's plan.
+
 ## The rules that it keeps
 
 | Rule | Proved | Only tested |
@@ -49,6 +48,7 @@ sets seats, an order and a spin that can win. Plans and stars are saved in the b
 | A plan over the balance limit is refused with the reason. | A plan is refused just when its lean is over the limit, at the lift or after any departure, and a refused plan can't be performed. So at no moment of an act is the lean over the limit. The refusal has the first such moment, its lean and the limit. The lean is the sum of weight times distance for those aboard. In an accepted plan, it never puts the balance point as far out as a seat. | The limit's own figures, and the wording of the reason. |
 | The show plays through unattended. | It goes from the act to the bandstand, replays each miss once and nobody else, and ends, given frames that each take from a millisecond to a second. The result comes just as the last one lands. Each replay starts with its musician on the pole, and runs until they've landed. A skip keeps every replay, and asking for one drops the rest. None of that changes how the act went. | How long the scenes take, that only a miss has a replay button, and that the page supplies the frames. |
 | Stars are earned, and kept. | Four seated earns one, all six two, and the soloist on the gold cushion three. The planner's award is only ever given a show that has its result. Recording a result never lowers an act's best stars, or changes another act's. | That the award is made, to the right act, and is saved. No claim stops other code from changing the saved stars. |
+| Undo and Redo never change another act's plan, or erase another tab's work. | The change that they make to a save touches just one act's plan, and is made just when that's still the plan that was expected. | That they ask for the right act and plans, and when a history is kept or forgotten. Two tabs take random steps beside a plain model. |
 
 **Checked at run time.** The prover can't follow a sine, so it doesn't know where a seat is. Each
 release is checked to start in midair, well clear of the floor and the walls and at a sane speed, and

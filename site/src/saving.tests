@@ -69,7 +69,7 @@ test "each act keeps its own plan, even with two tabs at work" {
   one.type("Starting spin", "16")
   other.type("Starting spin", "24")
   expect one.value("Starting spin") == "16"
-  expect one.is_disabled("Undo") and other.is_enabled("Undo")
+  expect one.is_enabled("Undo") and other.is_enabled("Undo")
   one.reload()
   expect one.value("Starting spin") == "24"
   open_act(one, "Rehearsal")

@@ -57,6 +57,26 @@ test "neither Undo nor Redo erases a plan that this tab hasn't yet heard of" {
   expect spin_in(tab) == "18" and tab.is_disabled("Undo") and tab.is_disabled("Redo")
 }
 
+test "a plan that only comes to light as this tab saves still ends that act's history" {
+  tab = open_tab("/")
+  tab.type("Starting spin", "16")
+  saved = tab.stored(:local, "progress") else panic("nothing was saved")
+  tab.store(:local, "progress", saved.replace(`"spin":16`, `"spin":18`), is_heard: false)
+  for title in ["Staircase", "Rehearsal"] { open_act(tab, title) }
+  expect spin_in(tab) == "18" and tab.is_disabled("Undo")
+}
+
+test "Undo and Redo work when nothing can be saved" {
+  tab = open_tab("/")
+  tab.type("Starting spin", "16")
+  tab.set_storage_full(true)
+  tab.type("Starting spin", "17")
+  for (key, spin) in [("ctrl+z", "16"), ("ctrl+z", "20"), ("ctrl+shift+z", "16")] {
+    tab.press(key)
+    expect spin_in(tab) == spin
+  }
+}
+
 // A plain model, in which an act's plan is just its spin.
 data Trail { back: List<Int> = [], forward: List<Int> = [] }
 data Player { tab: BrowserTab, act: Int = 0, trails: List<Trail> = [Trail {}, Trail {}] }

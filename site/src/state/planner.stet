@@ -11,9 +11,11 @@ import ../rules/progress { Progress }
 import ../rules/show { Show }
 import ../rules/vector { Vector }
 
-// Undo is forgotten when another browser tab saves, since it could erase that tab's work.
-var history = undo.History<Plan>.new()
-live saved = storage.slot("progress", Progress {}, on.outside_change: @history.clear())
+// An act's steps to undo and redo, and the plan that they lead away from.
+data History { steps: undo.History<Plan>, present: Plan }
+
+var histories = Map<Act, History>()
+live saved = storage.slot("progress", Progress {}, on.outside_change: forget_stale_histories())
 
 // Each browser tab keeps to its own act.
 pub var act = @saved.value.last_act
@@ -29,12 +31,12 @@ pub var held: Gesture? = none
 
 pub live current = if @draft is some(draft) { draft.applied(@settled) } else { @settled }
 pub live refusal = balance.find_refusal(@current)
-pub live can_undo = @history.can_undo() or @current != @settled
-pub live can_redo = @history.can_redo()
+live history = @histories.get(@act) else History { steps: undo.History.new(), present: @settled }
+pub live can_undo = @history.steps.can_undo() or @current != @settled
+pub live can_redo = @history.steps.can_redo()
 
 pub fn open(next: Act) {
   settle()
-  @history.clear()
   @act = next
   @saved.change(it => it.last_act = next)
 }
@@ -67,17 +69,9 @@ pub fn take_advice() {
   change(it => it = advice)
 }
 
-pub fn step_back() {
-  settle()
-  var restored = copy @settled
-  if @history.undo(edit restored) { save(restored) }
-}
+pub fn step_back() { retrace(it => it.steps.undo(edit it.present)) }
 
-pub fn step_forward() {
-  settle()
-  var restored = copy @settled
-  if @history.redo(edit restored) { save(restored) }
-}
+pub fn step_forward() { retrace(it => it.steps.redo(edit it.present)) }
 
 pub fn grab(gesture: Gesture) {
   settle()
@@ -99,15 +93,30 @@ pub fn drop_draft() {
   @held = none
 }
 
-fn save(revised: Plan) {
-  planned = @act
-  @saved.change(it => it.plans[planned] = revised)
-}
-
 fn save_as_step(revised: Plan) {
   if revised == @settled { return }
-  @history.record(@settled)
-  save(revised)
+  var steps = @history.steps
+  steps.record(@settled)
+  planned = @act
+  @saved.change(it => it.plans[planned] = revised)
+  @histories[planned] = History { steps, present: revised }
+}
+
+// Another browser tab may have saved a plan that this one has yet to hear of, and that one stays.
+fn retrace(take_step: fn(edit History) -> Bool) {
+  settle()
+  var moved = @history
+  if not take_step(edit moved) { return }
+  (planned, expected) = (@act, @history.present)
+  if @saved.change(it => it.replace_plan(planned, expected, moved.present)) {
+    @histories[planned] = moved
+  }
+}
+
+// Once another browser tab has changed an act's plan, its Undo here would erase that tab's work.
+fn forget_stale_histories() {
+  newest = @saved.value
+  @histories.retain((of, kept) => kept.present == newest.plan(of))
 }
 
 fn change(make_change: fn(edit Plan)) {
