@@ -1,5 +1,5 @@
 import test_tabs { css, open_tab, wait }
-import ./driving { drag_through, open_act, owner_at, top_of_circle, veras_mark }
+import ./driving { drag_through, open_act, owner_at, perform, top_of_circle, veras_mark }
 
 with test_tabs
 
@@ -32,7 +32,7 @@ test "skipping gives the same result at once" {
     "Vera sat on cushion F",
     "Pip fell 1.5 m left of cushion A",
     "Ada fell 5.8 m right of cushion D",
-    "Tito fell 0.4 m right of cushion A",
+    "Tito came down 0.4 m short of cushion A, and passed under it",
     "Dot sat on cushion E",
     "Bruno bounced off Dot on cushion E",
   ]
@@ -41,6 +41,21 @@ test "skipping gives the same result at once" {
   names = ["Vera", "Pip", "Ada", "Tito", "Dot", "Bruno"]
   expect names.filter(name => tab.is_visible("Replay {name}'s miss"))
     == ["Pip", "Ada", "Tito", "Bruno"]
+}
+
+test "someone who ends under or past a cushion is said to have passed under it" {
+  tab = open_tab("/")
+  open_act(tab, "Organ Pipes")
+  perform(tab)
+  pips_miss = "Pip came down 0.7 m short of cushion B, and passed under it"
+  expect tab.texts(roll_call).has(pips_miss)
+  expect tab.texts(roll_call).has("Vera fell 4.7 m left of cushion F")
+  tab.click("Replay Pip's miss")
+  expect tab.texts(css(".caption")) == ["Slow replay {pips_miss}"]
+
+  open_act(tab, "Staircase")
+  perform(tab)
+  expect tab.texts(roll_call).has("Ada came down 0.5 m short of cushion E, and passed under it")
 }
 
 test "a refused plan can't be started" {
