@@ -63,12 +63,19 @@ fn is_caught(flight: Flight, top: Vector) -> Bool {
   (flight.position_at(time).x - top.x).abs() <= 0.85
 }
 
+// Moving the cushion that far, left or right, would have made the catch, and 0.1 m less wouldn't.
+fn expect_miss_by(figure: Str, way: F64, flight: Flight, top: Vector) {
+  meters = figure.to_float() else panic("that's no distance")
+  expect meters > 0.0 and is_caught(flight, top.plus(Vector(way * meters, 0.0)))
+  expect not is_caught(flight, top.plus(Vector(way * (meters - 0.1), 0.0)))
+}
+
 test "the words for a landing are true of it, in any act" (shuffle: Shuffle) {
   var show = Show(each(Act.all), shuffle.accepted())
   show.skip_to_bandstand()
   (trips, tops) = (show.performance.trips, show.act.cushions())
   for trip in trips {
-    said = whereabouts(show, trip)
+    (said, rest) = (whereabouts(show, trip), trip.position_at(show.time))
     match said.words().list() {
       ["sat", "on", "cushion", letter] => expect trip.outcome == :seated(cushion_named(letter))
       ["sailed", "into", "the", "curtains"] => expect trip.outcome == :curtains
@@ -87,12 +94,21 @@ test "the words for a landing are true of it, in any act" (shuffle: Shuffle) {
       ["fell", figure, "m", side, "of", "cushion", letter] => {
         cushion = cushion_named(letter)
         expect trip.outcome == :sawdust and trips.all(other => other.outcome != :seated(cushion))
+        way = if side == "left" { -1.0 } else { 1.0 }
+        expect_miss_by(figure, way, trip.flight, tops[cushion])
 
-        // Moving the cushion that far would have made the catch, and 0.1 m less wouldn't.
-        meters = figure.to_float() else panic("that's no distance")
-        way = Vector(if side == "left" { -1.0 } else { 1.0 }, 0.0)
-        expect meters > 0.0 and is_caught(trip.flight, tops[cushion].plus(way.times(meters)))
-        expect not is_caught(trip.flight, tops[cushion].plus(way.times(meters - 0.1)))
+        // They're seen to lie on that side of it.
+        expect (rest.x - tops[cushion].x) * way > 0.85
+      }
+      ["came", "down", figure, "m", "short", "of", "cushion", letter, ..] => {
+        cushion = cushion_named(letter)
+        expect said.ends_with(", and passed under it")
+        expect trip.outcome == :sawdust and trips.all(other => other.outcome != :seated(cushion))
+
+        // To be short is to be on the side that they came from, and that's not where they lie.
+        way = if trip.flight.velocity.x > 0.0 { -1.0 } else { 1.0 }
+        expect_miss_by(figure, way, trip.flight, tops[cushion])
+        expect (rest.x - tops[cushion].x) * way <= 0.85
       }
       else => panic("nobody is known to have {said}")
     }
