@@ -18,10 +18,6 @@ It's written in Stet, whose web pages are experimental. It has only been tried i
 - **Should the picture follow a high flyer?** In about 3% of random plans that Olga accepts, someone
   goes off the top of the stage, for as much as four seconds of a slow replay. The view could pull
   back.
-- **Which cushion was missed?** It's now the empty one that the flight passed closest to. For about
-  2% of falls to the floor, another would give a smaller figure. Someone who comes in at a cushion's
-  side is drawn passing across it, and may be told "0.4 m right" while lying under it. Its side could
-  bounce them, or the miss could be measured on the floor.
 
 ## How to play
 
@@ -82,7 +78,8 @@ layout, and that every act can be won are tested by examples. No test listens to
   Someone who meets a curtain or an occupied cushion bounces to the floor, and can't take another
   cushion. A dead heat goes to whoever left the pole first.
 - **A miss is measured** from the edge of the empty cushion that the flight passed closest to, as it
-  came down through that cushion's height.
+  came down through that cushion's height. Someone who then reaches the floor within its width, edges
+  included, or on its far side, "came down short of it, and passed under it". Its side bounces nobody.
 - **Outer seats are faster than inner ones at the same end.** Speed goes by the distance from the
   balance point, which is nearer to the heavy end.
 - **The stage stays in view while the controls scroll,** except in a window that's under 560 pixels

@@ -63,10 +63,18 @@ fn near_miss(trip: Trip, cushion: Int, cushions: [Vector]) -> Text {
   (top, letter) = (cushions[cushion], cushion_letter(cushion))
   time = trip.flight.time_down_to(top.y) else return "flew too low for cushion {letter}"
   error = trip.flight.position_at(time).x - top.x
-  side = if error < 0.0 { "left" } else { "right" }
 
   // This rounds up, so that nobody misses by 0.0 m.
   gap = ((error.abs() - cushion_reach) * 10.0).ceil() / 10.0
+
+  // The flight goes on below the cushion's height, so it may not end on the side where it missed.
+  at_floor = trip.position_at(trip.touched).x - top.x
+  passes_under = if error < 0.0 { at_floor >= -cushion_reach } else { at_floor <= cushion_reach }
+  if passes_under {
+    return "came down {gap.to_fixed(1)} m short of cushion {letter}, and passed under it"
+  }
+
+  side = if error < 0.0 { "left" } else { "right" }
   "fell {gap.to_fixed(1)} m {side} of cushion {letter}"
 }
 

@@ -46,8 +46,19 @@ const bruno = Trip { ..pip, musician: :tuba, outcome: :seated(1) }
 
 test "a miss is measured from the edge of the nearest cushion that's empty" {
   cushions = [Vector(1.0, 14.7), Vector(4.86, 14.7)]
-  expect landing(pip, [pip], cushions) == "fell 0.1 m left of cushion B"
+  expect landing(pip, [pip], cushions) == "came down 0.1 m short of cushion B, and passed under it"
   expect landing(pip, [pip, bruno], cushions) == "fell 2.2 m right of cushion A"
+}
+
+test "to reach the floor just at a cushion's edge is to pass under it" {
+  (way, side) = each((1.0, "left"), (-1.0, "right"))
+
+  // This is 4 m from the middle at the cushion's height, and just at the middle on the floor.
+  flight = Flight { since: 0.0, start: Vector(-8.0 * way, 19.6), velocity: Vector(4.0 * way, 0.0) }
+  trip = Trip { ..pip, flight }
+  expect landing(trip, [trip], [Vector(0.85 * way, 14.7)])
+    == "came down 4.0 m short of cushion A, and passed under it"
+  expect landing(trip, [trip], [Vector(0.851 * way, 14.7)]) == "fell 4.1 m {side} of cushion A"
 }
 
 expect landing(pip, [pip], [Vector(3.0, 21.0)]) == "flew too low for cushion A"
