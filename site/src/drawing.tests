@@ -1,6 +1,9 @@
 // These read the picture back, and compare it with positions that were worked out separately.
+import json
 import test_tabs { BrowserTab, css, open_tab, wait }
-import ./driving { color_at, open_act, owner_at, perform }
+import ./driving { color_at, open_act, open_saved, owner_at, perform }
+import ./rules/progress { Progress }
+import ./rules/samples { high_plan }
 
 with test_tabs
 
@@ -38,6 +41,40 @@ test "a replay closes in on the corner where the miss comes down" {
   tab.click("Replay Pip's miss")
   wait(6s)
   expect color_at(tab, -3.65, 4.79) == gold
+}
+
+fn open_high_plan() -> BrowserTab {
+  var saved = Progress {}
+  saved.plans[:rehearsal] = high_plan()
+  tab = open_saved(json.encode(saved))
+  tab.set_frame_rate(8)
+  tab
+}
+
+// She peaks near the middle of the ring, so this looks down the middle of the picture's top half.
+fn shows_vera_aloft(tab: BrowserTab) -> Bool {
+  [12.75, 11.5, 10.25, 9.0, 7.75].any(y => is_near(tab, "Vera", -0.25, y))
+}
+
+test "the view pulls back for a high flyer, and returns for the bandstand" {
+  set_time_limit(120s)
+  tab = open_high_plan()
+  tab.click("Start the act")
+  wait(6.85s)
+  expect shows_vera_aloft(tab) and color_at(tab, -7.5, 2.2) != gold
+  wait(2s)
+  expect color_at(tab, -7.5, 2.2) == gold
+  expect tab.texts(css(".roll-call p"))[4..]
+    == ["Vera fell 0.4 m right of cushion D", "Ada sat on cushion F"]
+}
+
+test "a replay follows a high flyer to the top of her flight" {
+  set_time_limit(120s)
+  tab = open_high_plan()
+  perform(tab)
+  tab.click("Replay Vera's miss")
+  wait(4.5s)
+  expect shows_vera_aloft(tab)
 }
 
 test "the finale's chalk stops halfway" {

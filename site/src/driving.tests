@@ -1,5 +1,5 @@
 // What the page tests share, to work the canvas in meters.
-import test_tabs { BrowserTab, css }
+import test_tabs { BrowserTab, css, open_blank_tab }
 import ./rules/band { Musician }
 
 pub const stage = css("canvas#stage")
@@ -43,6 +43,14 @@ pub fn drag_through(tab: BrowserTab, points: [(F64, F64)]) {
 // In the opening plan, Vera circles (0.02, 8) at 3.48 m, and her mark is at 225 degrees.
 pub const veras_mark = (-2.437, 10.459)
 pub const top_of_circle = (0.022, 11.478)
+
+// Opens the page in a browser that has this text as its saved progress.
+pub fn open_saved(text: Str) -> BrowserTab {
+  tab = open_blank_tab()
+  tab.store(:local, "progress", text)
+  tab.visit("/")
+  tab
+}
 
 pub fn open_act(tab: BrowserTab, title: Str) { tab.click(css("[role=tab]", showing: title)) }
 

@@ -20,6 +20,16 @@ pub fn steady_plan() -> Plan {
   }
 }
 
+// Vera peaks 18.5 m up, about 6.75 seconds in.
+pub fn high_plan() -> Plan {
+  Plan {
+    seating: lineup_of([:trumpet, :tuba, :accordion, :piccolo, :drum, :fiddle]),
+    order: lineup_of([:tuba, :drum, :piccolo, :trumpet, :fiddle, :accordion]),
+    spin: 28,
+    marks: [95, 190, 90, 255, 90, 90],
+  }
+}
+
 // What a test generates in order to get any plan at all, since few random lists are lineups.
 pub data Shuffle { seats: [Slot; 6], turns: [Slot; 6], spin: Spin, marks: [Angle; 6] }
 
