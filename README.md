@@ -15,9 +15,6 @@ It's written in Stet, whose web pages are experimental. It has only been tried i
 - **Should a damaged save cost everything?** One bad number in one plan resets the plans and stars
   of all five acts, without a word. The page never writes such a save, and keeps its text under
   `progress.unread`. It could load the parts that are sound.
-- **Should the picture follow a high flyer?** In about 3% of random plans that Olga accepts, someone
-  goes off the top of the stage, for as much as four seconds of a slow replay. The view could pull
-  back.
 
 ## How to play
 
@@ -62,7 +59,7 @@ and order, at the top spin and for the worst marks, and finds that none comes ne
 - They say nothing of a call that panics, or of what the page draws.
 
 The words for each landing are only tested, on generated plans in all five acts. So are which notes
-are played and how the musicians are posed. The controls, saving, two tabs at work on one plan, the
+are played, how the musicians are posed, and what the camera keeps in sight. The controls, saving, two tabs at work on one plan, the
 layout, and that every act can be won are tested by examples. No test listens to the sound.
 
 ## Where the brief was silent
@@ -82,6 +79,10 @@ layout, and that every act can be won are tested by examples. No test listens to
   included, or on its far side, "came down short of it, and passed under it". Its side bounces nobody.
 - **Outer seats are faster than inner ones at the same end.** Speed goes by the distance from the
   balance point, which is nearer to the heavy end.
+- **The view pulls back for a high flyer,** which is anyone who would reach the valance. It then keeps
+  every flyer and cushion wholly in sight, and returns by the bandstand. In any other act it stays
+  put, and whoever sails into a curtain sinks partly behind it. A replay always keeps its musician
+  wholly in sight, and clear of its caption.
 - **The stage stays in view while the controls scroll,** except in a window that's under 560 pixels
   wide and lower than it's wide.
 

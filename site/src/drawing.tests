@@ -1,7 +1,7 @@
 // These read the picture back, and compare it with positions that were worked out separately.
 import json
 import test_tabs { BrowserTab, css, open_tab, wait }
-import ./driving { color_at, open_act, open_saved, owner_at, perform }
+import ./driving { color_at, open_act, open_saved, owner_at, perform, pixel, stage }
 import ./rules/progress { Progress }
 import ./rules/samples { high_plan }
 
@@ -62,6 +62,15 @@ test "the view pulls back for a high flyer, and returns for the bandstand" {
   tab.click("Start the act")
   wait(6.85s)
   expect shows_vera_aloft(tab) and color_at(tab, -7.5, 2.2) != gold
+
+  // A new size wipes the canvas, so any edge that's left bare would be clear.
+  tab.resize(1100, 800)
+  wait(0.2s)
+  for (x, y) in [(-12.9, -1.4), (12.9, 0.0), (-12.9, 6.0), (12.9, 13.0), (0.0, 13.0)] {
+    (left, top) = pixel(tab, x, y)
+    expect tab.color_at(stage, left, top).a == 255
+  }
+
   wait(2s)
   expect color_at(tab, -7.5, 2.2) == gold
   expect tab.texts(css(".roll-call p"))[4..]
@@ -75,6 +84,13 @@ test "a replay follows a high flyer to the top of her flight" {
   tab.click("Replay Vera's miss")
   wait(4.5s)
   expect shows_vera_aloft(tab)
+
+  // On a phone, the caption comes a long way down the picture, and she's below it.
+  tab.resize(390, 800)
+  wait(0.2s)
+  (caption, picture) = (tab.bounding_box(css(".caption")), tab.bounding_box(stage))
+  foot = 14.1 - 15.6 * (caption.y + caption.height - picture.y) / picture.height
+  expect not is_near(tab, "Vera", 0.0, foot + 0.5) and is_near(tab, "Vera", 0.0, foot - 2.0)
 }
 
 test "the finale's chalk stops halfway" {

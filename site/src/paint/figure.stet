@@ -12,7 +12,13 @@ pub const arm_reach = 1.08
 // From a cushion up to the chest of whoever sits on it.
 const sitting_height = 0.48
 
-pub type Posture = hanging | tumbling | playing | dazed
+// All of a musician, with their instrument, is drawn within `radius` of their chest.
+pub table Posture | radius: F64 {
+  hanging         | 1.2
+  tumbling        | 1.1
+  playing         | 1.1
+  dazed           | 1.3
+}
 
 // The chest is `drop` below the anchor, and the whole figure is tilted about the anchor.
 pub data Figure {
@@ -23,6 +29,8 @@ pub data Figure {
   tilt: F64 = 0.0,
   beat: F64 = 0.0,
 }
+
+pub fn Figure.chest(self) -> Vector { @anchor.plus(Vector(@tilt.sin(), -@tilt.cos()).times(@drop)) }
 
 // A rider swings outward as the pole speeds up.
 pub fn Figure.riding(musician: Musician, pole: Pole, seat: Slot) -> Figure {

@@ -1,10 +1,11 @@
 // Puts the pieces together into whole pictures.
 import browser
 import math { pi }
-import ./camera { Camera }
+import ./camera { Camera, stage_corner }
 import ./chalk
 import ./effects
 import ./figure { Figure }
+import ./framing
 import ./musicians
 import ./olga
 import ./pen { Pen }
@@ -15,7 +16,7 @@ import ../rules/balance
 import ../rules/band { Musician }
 import ../rules/plan { Plan }
 import ../rules/routine
-import ../rules/show { Show, beat_seconds, replay_margin }
+import ../rules/show { Show, beat_seconds }
 import ../rules/vector { Vector }
 import ../rules/trip { Trip }
 
@@ -28,7 +29,7 @@ pub fn paint_plan(
 ) {
   pen = Pen.on(canvas, camera.whole_stage) else return
   pole = routine.pole_at_rest(plan)
-  tent.paint_backdrop(pen)
+  tent.paint_backdrop(pen, stage_corner)
   chalk.paint_orbit(pen, routine.departure_of(plan, chosen))
   olga.paint(pen, pole, strain(plan, 0))
   stands.paint(pen, act)
@@ -38,31 +39,28 @@ pub fn paint_plan(
   }
 
   chalk.paint(pen, act, plan, chosen)
-  tent.paint_curtains(pen)
+  tent.paint_curtains(pen, stage_corner)
+  tent.paint_valance(pen, stage_corner)
 }
 
-pub fn paint_show(canvas: HTMLCanvasElement, show: Show) {
-  pen = Pen.on(canvas, camera_for(show)) else return
+pub fn paint_show(canvas: HTMLCanvasElement, show: Show, caption_share: F64) {
+  aimed = framing.camera_for(show, caption_share: caption_share)
+  pen = Pen.on(canvas, aimed) else return
+  (corner, is_band_in_front) = (aimed.corner(), framing.is_band_before_curtains(show))
   (performance, time) = (show.performance, show.time)
   gone = performance.gone_at(time)
-  tent.paint_backdrop(pen)
+  tent.paint_backdrop(pen, corner)
   for trip in performance.trips { effects.paint_trail(pen, trip, time) }
   olga.paint(pen, performance.pole_at(time), strain(performance.plan(), gone))
   stands.paint(pen, show.act)
+  if is_band_in_front { tent.paint_curtains(pen, corner) }
   paint_band(pen, show)
   if show.stars() >= 2 and time > show.tune_start() {
     effects.paint_confetti(pen, time - show.tune_start())
   }
 
-  tent.paint_curtains(pen)
-}
-
-// A replay moves in on the flyer before the release, and holds that to the end.
-fn camera_for(show: Show) -> Camera {
-  :replay(trip) = show.scene else return camera.whole_stage
-  closeness = (1.0 + (show.time - trip.flight.since) / replay_margin).clamp(0.0, 1.0)
-  flyer = Figure.performing(show.performance, trip, show.time)
-  Camera.following(flyer.anchor, 1.0 + 0.7 * figure.eased(closeness))
+  if not is_band_in_front { tent.paint_curtains(pen, corner) }
+  tent.paint_valance(pen, corner)
 }
 
 fn paint_band(pen: Pen, show: Show) {

@@ -8,7 +8,7 @@ import ./trip { Trip }
 part proofs/show
 
 // The band gets its breath back, and then plays a tune of sixteen beats.
-const breath_seconds = 0.7
+pub const breath_seconds = 0.7
 pub const beat_seconds = 0.3
 const tune_seconds = 16.0 * beat_seconds
 

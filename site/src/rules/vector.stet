@@ -17,6 +17,8 @@ pub fn Vector.minus(self, other: Vector) -> Vector { Vector(@x - other.x, @y - o
 
 pub fn Vector.times(self, factor: F64) -> Vector { Vector(@x * factor, @y * factor) }
 
+pub fn Vector.at_least(self, other: Vector) -> Vector { Vector(max(@x, other.x), max(@y, other.y)) }
+
 pub fn Vector.length(self) -> F64 { @x.hypot(@y) }
 
 pub fn Vector.distance_to(self, other: Vector) -> F64 { @minus(other).length() }

@@ -87,8 +87,15 @@ fn gesture_at(event: PointerEvent) -> Gesture? {
 
 fn paint(canvas: HTMLCanvasElement) {
   match theater.showing {
-    some(show) => scenes.paint_show(canvas, show)
+    some(show) => scenes.paint_show(canvas, show, caption_share(canvas))
     none =>
       scenes.paint_plan(canvas, planner.act, planner.current, planner.chosen, theater.last_try)
   }
+}
+
+// How far down the picture the caption comes. On a small screen, that's a good part of it.
+fn caption_share(canvas: HTMLCanvasElement) -> F64 {
+  caption = document.query_selector("p.caption") else return 0.0
+  picture = canvas.get_bounding_client_rect()
+  (caption.get_bounding_client_rect().bottom - picture.top) / picture.height
 }

@@ -1,3 +1,5 @@
+import ../rules/acts { Act }
+import ../rules/balance
 import ../rules/samples { Shuffle, high_plan }
 
 const frame_seconds = 0.02
@@ -46,7 +48,21 @@ fn lofty(shuffle: Shuffle) -> balance.Approved {
   balance.approve(aimed) else panic("marks don't change the balance")
 }
 
+fn reaches_valance(take show: Show) -> Bool {
+  while show.scene == :flying {
+    for trip in show.performance.trips {
+      (chest, radius) = outline(show, trip)
+      if trip.place_at(show.time) == :in_flight and chest.y + radius > 14.1 - 0.67 { return true }
+    }
+
+    show.advance(frame_seconds)
+  }
+
+  false
+}
+
 fn expect_act_in_sight(take show: Show) {
+  is_high = reaches_valance(show)
   var last = view_of(camera_for(show))
   expect camera_for(show) == camera.whole_stage
   while show.scene == :flying {
@@ -57,7 +73,7 @@ fn expect_act_in_sight(take show: Show) {
       (chest, radius) = outline(show, trip)
 
       // An act with no high flyer keeps to the usual view, even if someone is in the curtains.
-      is_sunk = chest.x.abs() > 11.5 and not has_flight_above(show, 12.6)
+      is_sunk = chest.x.abs() > 11.5 and not is_high
       center = if is_sunk { Vector(0.0, chest.y) } else { chest }
       expect trip.place_at(show.time) != :in_flight or seen.shows(center, radius)
     }
@@ -74,13 +90,19 @@ fn has_flight_above(show: Show, height: F64) -> Bool {
   show.performance.trips.any(trip => trip.path(trip.touched).any(point => point.y > height))
 }
 
-fn expect_replays_in_sight(take show: Show) {
+// On the smallest screens, the caption covers over half of the picture.
+type CaptionPercent = Int where 0 <= it <= 60
+
+fn expect_replays_in_sight(take show: Show, caption: CaptionPercent) {
+  covered = F64(caption) / 100.0
   for trip in show.performance.misses() {
     show.replay(trip)
-    var last = view_of(camera_for(show))
+    var last = view_of(camera_for(show, caption_share: covered))
     while show.scene != :over {
-      (seen, (chest, radius)) = (view_of(camera_for(show)), outline(show, trip))
+      seen = view_of(camera_for(show, caption_share: covered))
+      (chest, radius) = outline(show, trip)
       expect seen.shows(chest, radius)
+      expect chest.y + radius <= seen.top - covered * (seen.top - seen.bottom)
       expect seen.top.is_near(last.top, 1.0) and seen.bottom >= -1.5 - 1e-9
       last = seen
       show.advance(frame_seconds)
@@ -92,15 +114,19 @@ test "every flyer is wholly in sight, with the cushions" (shuffle: Shuffle, act:
   expect_act_in_sight(Show(act, each(shuffle.accepted(), lofty(shuffle))))
 }
 
-test "whoever is replayed is wholly in sight" (shuffle: Shuffle, act: Act) {
-  expect_replays_in_sight(Show(act, each(shuffle.accepted(), lofty(shuffle))))
+test "whoever is replayed is wholly in sight" (
+  shuffle: Shuffle,
+  act: Act,
+  caption: CaptionPercent,
+) {
+  expect_replays_in_sight(Show(act, each(shuffle.accepted(), lofty(shuffle))), caption)
 }
 
 test "a flight to 18.5 m is in sight from end to end" {
   show = Show(:rehearsal, balance.approve(high_plan()) else panic("it's balanced"))
   expect has_flight_above(show, 18.5)
   expect_act_in_sight(show)
-  expect_replays_in_sight(show)
+  expect_replays_in_sight(show, each(0, 25, 60))
 }
 
 test "an act in which nobody nears the top keeps to the usual view" (shuffle: Shuffle, act: Act) {
