@@ -81,3 +81,22 @@ test "wherever the controls scroll, each one is in the clear when the keys reach
     expect tab.is_focused(last)
   }
 }
+
+const olgas_message = "Olga has set the seats, the order and the spin. The aiming is up to you."
+
+// The marks and cushions are all on the stage, so the message has to be clear of the whole of it.
+fn expect_in_the_clear(tab: BrowserTab, message: Str, window_height: Int) {
+  found = tab.bounding_boxes(css("body *", text: message))
+  box = found.last() else panic("the message isn't shown")
+  expect box.height > 0.0 and box.y >= 0.0 and box.y + box.height <= F64(window_height)
+  expect not tab.overflows_horizontally(css("html, .panel"))
+  expect not tab.bounding_boxes(css("button, input, li, #stage")).any(it => it.overlaps(box))
+}
+
+test "Olga's message is in sight, and covers no control, mark or cushion" {
+  (width, height) = each((390, 800), (768, 1024), (1366, 800))
+  tab = open_tab("/")
+  tab.resize(width, height)
+  tab.click("Ask Olga")
+  expect_in_the_clear(tab, olgas_message, height)
+}
