@@ -100,3 +100,17 @@ test "Olga's message is in sight, and covers no control, mark or cushion" {
   tab.click("Ask Olga")
   expect_in_the_clear(tab, olgas_message, height)
 }
+
+test "in any window, Olga's message is in the clear, and the stage stays in view" {
+  set_time_limit(120s)
+  (width, height) = each(windows)
+  tab = open_tab("/")
+  tab.resize(width, height)
+  tab.click("Ask Olga")
+  expect_in_the_clear(tab, olgas_message, height)
+  expect_stage_in_view(tab, height)
+
+  // Nor has it pushed the way back from her advice under the start button.
+  expect is_in_view(tab, "Undo", height)
+  expect not tab.bounding_box("Undo").overlaps(tab.bounding_box(main_button))
+}
