@@ -83,6 +83,8 @@ layout, and that every act can be won are tested by examples. No test listens to
   every flyer and cushion wholly in sight, and returns by the bandstand. In any other act it stays
   put, and whoever sails into a curtain sinks partly behind it. A replay always keeps its musician
   wholly in sight, and clear of its caption.
+- **Olga's message** stays above her button while the plan has her seats, order and spin, until the
+  act is started or changed.
 - **The stage stays in view while the controls scroll,** except in a window that's under 560 pixels
   wide and lower than it's wide.
 
@@ -93,7 +95,8 @@ rules/performance.stet, which works out a whole act before it's shown. rules/pro
 state/ the vars, views/ the markup, paint/ the canvas, and sound/ the tune. The page tests are beside
 app.stet.
 
-It uses Stet's look, icons, tabs, dialog, toasts, shortcuts, extra/sortable and extra/undo. It leaves
+It uses Stet's look, icons, tabs, dialog, shortcuts, extra/sortable and extra/undo. It leaves
 out extra/data_table, since the releases are a list to drag into order, and the results are six
-sentences with no columns. Drags on the canvas use plain pointer events and not
+sentences with no columns. It leaves out toasts, which float over the page and would cover its
+controls. Drags on the canvas use plain pointer events and not
 extra/sortable/dragging, which would make a finger rest on a mark before it could aim.

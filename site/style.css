@@ -173,8 +173,7 @@ input[type="range"] { width: 100%; margin: 0; }
 
 .tools { display: flex; gap: 0.375rem; }
 .tools button { flex: auto; }
-.toast { background: var(--edge); }
-.toasts { --toasts-inset: auto auto 1rem 1rem; }
+.advice { margin-bottom: 0.4rem; font-size: 0.85rem; line-height: 1.25; color: var(--gold); }
 
 .main-button {
   grid-area: go;

@@ -1,7 +1,6 @@
 import icons { Icon }
 import widgets/shortcuts
 import widgets/tabs
-import widgets/toasts
 import ./sound/speaker
 import ./state/commands
 import ./state/planner
@@ -38,7 +37,6 @@ view Page() {
         <MainButton/>
       </tabs.Panel>
     </main>
-    <toasts.ToastList/>
   </div>
 }
 

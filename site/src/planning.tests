@@ -52,6 +52,20 @@ test "Olga's advice leaves the marks alone, and can be undone" {
   expect tab.value("Starting spin") == "20" and tab.texts(css(".who"))[0] == "1 Vera 10°"
 }
 
+test "Olga's message stays while the player aims, and goes once it's no longer so" {
+  tab = open_tab("/")
+  message = css("[role=status] .advice")
+  tab.click("Ask Olga")
+  tab.type("Vera's release angle", "10")
+  expect tab.count(message) == 1
+  tab.type("Starting spin", "15")
+  expect tab.count(message) == 0
+  tab.click("Ask Olga")
+  expect tab.count(message) == 1
+  open_act(tab, "Staircase")
+  expect tab.count(message) == 0
+}
+
 test "Undo never brings one act's plan into another" {
   tab = open_tab("/")
   tab.type("Starting spin", "15")

@@ -35,6 +35,10 @@ live history = @histories.get(@act) else History { steps: undo.History.new(), pr
 pub live can_undo = @history.steps.can_undo() or @current != @settled
 pub live can_redo = @history.steps.can_redo()
 
+// Olga sets the seats, the order and the spin, and leaves the aiming to the player.
+live advice = Plan { ..@act.solution(), marks: @settled.marks }
+pub live follows_advice = @settled == @advice
+
 pub fn open(next: Act) {
   settle()
   @act = next
@@ -63,10 +67,9 @@ pub fn try_mark(musician: Musician, angle: Angle) {
   adjust(:mark(musician, angle))
 }
 
-// She sets the seats, the order and the spin, and leaves the aiming to the player.
 pub fn take_advice() {
-  advice = Plan { ..@act.solution(), marks: @current.marks }
-  change(it => it = advice)
+  settle()
+  save_as_step(@advice)
 }
 
 pub fn step_back() { retrace(it => it.steps.undo(edit it.present)) }

@@ -1,7 +1,6 @@
 // The panel beside the stage, for who lets go when, and what that does to Olga's balance.
 import icons { Icon }
 import extra/sortable { Sortable }
-import widgets/toasts
 import ../rules/balance
 import ../rules/band { Musician }
 import ../rules/words
@@ -21,24 +20,36 @@ pub view Releases() {
     >
       view row(musician) { <Release musician={musician}/> }
     </Sortable>
-    <Tools/>
+    <Tools key={planner.act}/>
   </section>
 }
 
+// Olga's message has a place of its own by her button, so it's seen without covering anything.
 view Tools() {
+  var has_asked = false
+
   fn ask_olga() {
     planner.take_advice()
-    toasts.show("Olga has set the seats, the order and the spin. The aiming is up to you.")
+    @has_asked = true
+    await next_draw()
+    Window.scroll_into_view("tools")
   }
 
-  <div class="tools">
-    <button disabled={not planner.can_undo} on.click={planner.step_back()}>
-      <Icon name={icons.undo_2}/>"Undo"
-    </button>
-    <button disabled={not planner.can_redo} on.click={planner.step_forward()}>
-      <Icon name={icons.redo_2}/>"Redo"
-    </button>
-    <button on.click={ask_olga()}><Icon name={icons.lightbulb}/>"Ask Olga"</button>
+  <div id="tools">
+    <div role="status">
+      if @has_asked and planner.follows_advice {
+        <p class="advice">"Olga has set the seats, the order and the spin. The aiming is up to you."</p>
+      }
+    </div>
+    <div class="tools">
+      <button disabled={not planner.can_undo} on.click={planner.step_back()}>
+        <Icon name={icons.undo_2}/>"Undo"
+      </button>
+      <button disabled={not planner.can_redo} on.click={planner.step_forward()}>
+        <Icon name={icons.redo_2}/>"Redo"
+      </button>
+      <button on.click={await ask_olga()}><Icon name={icons.lightbulb}/>"Ask Olga"</button>
+    </div>
   </div>
 }
 
