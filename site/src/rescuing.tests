@@ -1,0 +1,60 @@
+// A save that's damaged gives up only its damaged parts, and the player is told which.
+import test_tabs { BrowserTab, css, open_tab }
+import ./driving { best_stars, open_act, open_saved }
+
+with test_tabs
+
+const message = css(".losses p")
+
+// This is how the page has always written its saves.
+const lineups = `"seating":{"musicians":["piccolo","trumpet","tuba","drum","accordion","fiddle"]},`
+  + `"order":{"musicians":["fiddle","piccolo","accordion","trumpet","drum","tuba"]},`
+
+const two_acts = `{"last_act":"rehearsal","plans":[`
+  + (`["rehearsal",{` + lineups + `"spin":16,"marks":[100,225,120,262,235,275]}],`)
+  + (`["staircase",{` + lineups + `"spin":24,"marks":[135,225,120,262,235,275]}]`)
+  + `],"best_stars":[["rehearsal",3],["staircase",1]]}`
+
+// Opening an act saves the progress.
+fn both_acts(tab: BrowserTab) -> Text {
+  open_act(tab, "Staircase")
+  second = "{tab.value("Starting spin")} rpm, {best_stars(tab, 2)}"
+  open_act(tab, "Rehearsal")
+  "{tab.value("Starting spin")} rpm, {best_stars(tab, 1)}; {second}"
+}
+
+test "a damaged plan costs only itself, and the rest outlasts the next save" {
+  damaged = two_acts.replace(`"spin":16`, `"spin":0`)
+  tab = open_saved(two_acts)
+  tab.store(:local, "progress", damaged)
+  tab.reload()
+  expect both_acts(tab) == "20 rpm, 3 stars; 24 rpm, 1 star"
+  expect tab.value("Pip's release angle") == "135"
+  expect tab.texts(message) == ["Your save was damaged. Rehearsal's plan was lost."]
+
+  tab.type("Starting spin", "18")
+  tab.reload()
+  expect tab.count(message) == 0 and both_acts(tab) == "18 rpm, 3 stars; 24 rpm, 1 star"
+  expect tab.stored(:local, "progress.unread") == damaged
+}
+
+test "damaged stars cost only themselves" {
+  tab = open_saved(two_acts.replace(`"rehearsal",3`, `"rehearsal",4`))
+  expect both_acts(tab) == "16 rpm, 0 stars; 24 rpm, 1 star"
+  expect tab.texts(message) == ["Your save was damaged. Rehearsal's stars were lost."]
+}
+
+test "text that can't be read starts afresh, says so, and is kept" {
+  tab = open_saved("oops")
+  expect tab.texts(message) == ["Your save couldn't be read, so every act starts afresh."]
+  expect both_acts(tab) == "20 rpm, 0 stars; 20 rpm, 0 stars"
+  tab.reload()
+  expect tab.count(message) == 0 and tab.stored(:local, "progress.unread") == "oops"
+}
+
+test "neither a first visit nor a sound save has a message" {
+  expect open_tab("/", browser: "new").count(message) == 0
+  tab = open_saved(two_acts)
+  expect tab.count(message) == 0 and both_acts(tab) == "16 rpm, 3 stars; 24 rpm, 1 star"
+  expect tab.stored(:local, "progress.unread") is none
+}
