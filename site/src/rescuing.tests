@@ -1,6 +1,8 @@
 // A save that's damaged gives up only its damaged parts, and the player is told which.
 import test_tabs { BrowserTab, css, open_tab }
 import ./driving { best_stars, open_act, open_saved }
+import ./rules/acts { Act }
+import ./rules/wrecks { Wreck }
 
 with test_tabs
 
@@ -57,4 +59,20 @@ test "neither a first visit nor a sound save has a message" {
   tab = open_saved(two_acts)
   expect tab.count(message) == 0 and both_acts(tab) == "16 rpm, 3 stars; 24 rpm, 1 star"
   expect tab.stored(:local, "progress.unread") is none
+}
+
+test "whichever parts are damaged, just the sound ones are loaded, and the rest are named" {
+  set_time_limit(120s)
+  wreck = Wreck(each(1, 2, 3, 4, 5))
+  tab = open_saved(wreck.text)
+  expect tab.has_text(css("[aria-selected=true]"), wreck.sound.last_act.title)
+  for act in Act.all {
+    open_act(tab, act.title)
+    kept = wreck.sound.plan(act)
+    expect tab.value("Starting spin") == "{kept.spin}"
+    expect tab.value("Pip's release angle") == "{kept.mark(:piccolo)}"
+    expect best_stars(tab, Int(act) + 1) == wreck.sound.stars(act).with_noun("star", "stars")
+  }
+
+  expect wreck.lost.all(part => tab.has_text(message, part))
 }
