@@ -10,12 +10,6 @@ It's written in Stet, whose web pages are experimental. It has only been tried i
     stet prove --thorough
     stet test --thorough --scripts      # needs Chromium
 
-## Open questions for the owner
-
-- **Should a damaged save cost everything?** One bad number in one plan resets the plans and stars
-  of all five acts, without a word. The page never writes such a save, and keeps its text under
-  `progress.unread`. It could load the parts that are sound.
-
 ## How to play
 
 1. Drag the musicians into their seats, and set the starting spin.
@@ -42,6 +36,7 @@ changes that act's plan.
 | The show plays through unattended. | It goes from the act to the bandstand, replays each miss once and nobody else, and ends, given frames that each take from a millisecond to a second. The result comes just as the last one lands. Each replay starts with its musician on the pole, and runs until they've landed. A skip keeps every replay, and asking for one drops the rest. None of that changes how the act went. | How long the scenes take, that only a miss has a replay button, and that the page supplies the frames. |
 | Stars are earned, and kept. | Four seated earns one, all six two, and the soloist on the gold cushion three. The planner's award is only ever given a show that has its result. Recording a result never lowers an act's best stars, or changes another act's. | That the award is made, to the right act, and is saved. No claim stops other code from changing the saved stars. |
 | Undo and Redo never change another act's plan, or erase another tab's work. | The change that they make to a save touches just one act's plan, and is made just when that's still the plan that was expected. | That they ask for the right act and plans, and when a history is kept or forgotten. Two tabs take random steps beside a plain model. |
+| Damage to one part of a readable save never costs a sound part, and no damaged part is loaded. | Nothing. Each part is checked against its type's rules whenever it's read. | All of it, on saves with a drawn mix of sound and damaged parts. |
 
 **Checked at run time.** The prover can't follow a sine, so it doesn't know where a seat is. Each
 release is checked to start in midair, well clear of the floor and the walls and at a sane speed, and
@@ -61,6 +56,16 @@ and order, at the top spin and for the worst marks, and finds that none comes ne
 The words for each landing are only tested, on generated plans in all five acts. So are which notes
 are played, how the musicians are posed, and what the camera keeps in sight. The controls, saving, two tabs at work on one plan, the
 layout, and that every act can be won are tested by examples. No test listens to the sound.
+
+## A damaged save
+
+Each act's plan, each act's stars and the last act opened are judged separately. A damaged plan
+becomes the opening plan, damaged stars become none, and a damaged last act becomes Rehearsal. Text
+that isn't a JSON object starts afresh. A missing field counts as damage, and if an act is listed
+twice, its first sound entry is kept. A change that leaves a part valid can't be noticed.
+
+A message above the stage says what was lost, until it's dismissed. The damaged text is kept under
+`progress.unread`. The next save writes what was rescued, and until then a reload repeats the message.
 
 ## Where the brief was silent
 

@@ -18,7 +18,8 @@ html, body, .circus { background: var(--night); color: var(--cream); }
 
 /* The page is only as wide as lets the stage and its controls fit the window's height. */
 .circus {
-  max-width: max(66rem, (100dvh - 15.5rem) * 5 / 3 + 24rem);
+  --losses-height: 0rem;
+  max-width: max(66rem, (100dvh - 15.5rem - var(--losses-height)) * 5 / 3 + 24rem);
   margin: 0 auto;
   padding: 0 1rem 0.75rem;
 }
@@ -75,6 +76,24 @@ aside { grid-area: aside; display: flex; flex-direction: column; gap: 0.75rem; }
 button:not(.primary, .ghost, [role="tab"], ul *) { background: var(--edge); color: var(--cream); }
 button:hover:enabled { filter: brightness(1.15); }
 input[type="range"] { width: 100%; margin: 0; }
+
+/* A damaged save */
+
+.circus:has(.losses) { --losses-height: 3rem; }
+
+.losses {
+  display: flex;
+  align-items: center;
+  gap: 0.5rem;
+  min-height: 2.5rem;
+  margin-bottom: 0.5rem;
+  padding-inline: 0.75rem 0.25rem;
+  border: 1px solid var(--alarm);
+  border-radius: 0.75rem;
+  background: #5a1028;
+}
+
+.losses p { flex: 1; padding-block: 0.25rem; }
 
 /* The stage */
 
@@ -282,7 +301,7 @@ html { scroll-padding-bottom: 5.5rem; }
     position: sticky;
     top: 0.5rem;
     place-self: start center;
-    width: min(100%, (100svh - 7rem) * 5 / 3);
+    width: min(100%, (100svh - 7rem - var(--losses-height)) * 5 / 3);
   }
 
   .caption { font-size: 0.75rem; }

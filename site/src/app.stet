@@ -7,6 +7,7 @@ import ./state/planner
 import ./state/theater
 import ./views/bill { ActTabs, Briefing }
 import ./views/help { Help }
+import ./views/losses { Losses }
 import ./views/releases { Releases }
 import ./views/review { RollCall, Verdict }
 import ./views/seating { Seats, StartingSpin }
@@ -25,6 +26,7 @@ view Page() {
       <div class="extras"><MuteButton/><Help/></div>
     </header>
     <main>
+      <Losses/>
       <tabs.Panel id="acts" class="act">
         <Stage/>
         if theater.showing is some(show) {

@@ -114,3 +114,15 @@ test "in any window, Olga's message is in the clear, and the stage stays in view
   expect is_in_view(tab, "Undo", height)
   expect not tab.bounding_box("Undo").overlaps(tab.bounding_box(main_button))
 }
+
+test "in any window, word of a damaged save is in the clear, even after a reload from the foot" {
+  set_time_limit(120s)
+  (width, height) = each(windows)
+  tab = open_tab("/")
+  tab.resize(width, height)
+  tab.focus("Ask Olga")
+  tab.store(:local, "progress", "oops", is_heard: false)
+  tab.reload()
+  expect_in_the_clear(tab, "Your save couldn't be read, so every act starts afresh.", height)
+  expect_stage_in_view(tab, height)
+}

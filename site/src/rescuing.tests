@@ -54,6 +54,18 @@ test "text that can't be read starts afresh, says so, and is kept" {
   expect tab.count(message) == 0 and tab.stored(:local, "progress.unread") == "oops"
 }
 
+test "damage that comes while the page is open is told once, and its text is kept" {
+  damaged = two_acts.replace(`"spin":24`, `"spin":0`)
+  tab = open_saved(two_acts)
+  is_heard = each(true, false)
+  tab.store(:local, "progress", damaged, is_heard: is_heard)
+  if is_heard { tab.click("Dismiss") }
+  tab.type("Starting spin", "18")
+  expect tab.count(message) == if is_heard { 0 } else { 1 }
+  expect both_acts(tab) == "18 rpm, 3 stars; 20 rpm, 1 star"
+  expect tab.stored(:local, "progress.unread") == damaged
+}
+
 test "neither a first visit nor a sound save has a message" {
   expect open_tab("/", browser: "new").count(message) == 0
   tab = open_saved(two_acts)

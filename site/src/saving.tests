@@ -100,14 +100,14 @@ test "a saved spin, mark or count of stars that's out of range isn't loaded" {
   tab.type("Starting spin", "16")
   perform(tab)
   saved = tab.stored(:local, "progress") else panic("nothing was saved")
-  for (fair, damaged) in [
-    (`"spin":16`, `"spin":0`),
-    ("[135,", "[360,"),
-    (`"rehearsal",0`, `"rehearsal",4`),
+  for (fair, damaged, spin) in [
+    (`"spin":16`, `"spin":0`, "20"),
+    ("[135,", "[360,", "20"),
+    (`"rehearsal",0`, `"rehearsal",4`, "16"),
   ] {
     tab.store(:local, "progress", saved.replace(fair, damaged))
     tab.reload()
-    expect tab.value("Starting spin") == "20" and best_stars(tab, 1) == "0 stars"
+    expect tab.value("Starting spin") == spin and best_stars(tab, 1) == "0 stars"
   }
 }
 

@@ -1,5 +1,5 @@
-// The big top: its canvas, lights, crowd, ring and curtains. Each is drawn as far out and as high as
-// `corner`, which is that of the picture.
+// The big top: its canvas, lights, crowd, ring and curtains. Each is drawn as far out and as high
+// as `corner`, which is that of the picture.
 import ./camera { stage_corner }
 import ./pen { Pen, brass, gold }
 import ../rules/bandstand { tent_reach }
@@ -33,7 +33,10 @@ fn paint_stripes(pen: Pen, reach: F64, top: F64) {
   pen.box(-reach, -2.0, 2.0 * reach, top + 2.0, "#1d0f26")
   for stripe in -14..=14 {
     (left, right) = (F64(stripe) * 3.0 - 0.75, F64(stripe) * 3.0 + 0.75)
-    pen.fill("M0 {crown.y} Q{left * 0.4} 11 {left} 8 V0 H{right} V8 Q{right * 0.4} 11 0 {crown.y}", stripe_color)
+    pen.fill(
+      "M0 {crown.y} Q{left * 0.4} 11 {left} 8 V0 H{right} V8 Q{right * 0.4} 11 0 {crown.y}",
+      stripe_color,
+    )
   }
 
   pen.box(-reach, 0.0, 2.0 * reach, 8.0, "#0d061433")
@@ -56,7 +59,10 @@ fn ray(stripe: F64) -> Vector { Vector.toward(270.0 + 110.0 * (stripe / 9.5).sin
 
 // The string is hung up every 16 m.
 fn paint_bulbs(pen: Pen, side: F64, reach: F64) {
-  bulbs = List.filled_by(count_to(reach, 1.0), i => Vector(side * F64(i), 11.9 + 0.031 * F64(i % 16 - 8).powi(2)))
+  bulbs = List.filled_by(
+    count_to(reach, 1.0),
+    i => Vector(side * F64(i), 11.9 + 0.031 * F64(i % 16 - 8).powi(2)),
+  )
   pen.line(bulbs, 0.03, "#5c3a45")
   for bulb in bulbs {
     pen.disc(bulb.x, bulb.y - 0.1, 0.22, "#ffd98a1c")

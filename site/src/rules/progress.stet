@@ -19,7 +19,10 @@ pub fn Progress.stars(self, act: Act) -> Stars { @best_stars.get(act) else 0 }
 pub fn Progress.replace_plan(edit self, act: Act, expected: Plan, revised: Plan) -> Bool {
   claim result == (old @plan(act) == expected)
   claim if result { identical(@plan(act), revised) } else { identical(self, old self) }
-  claim every other: Act { other == act or identical(@plan(other), (old self).plan(other)) }
+  claim every other: Act {
+    other == act or identical(@plan(other), (old self).plan(other))
+  }
+
   claim identical(@best_stars, old @best_stars) and @last_act == old @last_act
 
   if @plan(act) != expected { return false }

@@ -1,8 +1,9 @@
-// Puts refusals, landings and verdicts into words.
+// Puts refusals, landings, verdicts and damage into words.
 import ./acts { cushion_letter }
 import ./balance { Refusal }
 import ./bandstand { cushion_reach }
 import ./plan { Plan }
+import ./rescue { Loss, Owner }
 import ./show { Show }
 import ./trip { Place, Trip }
 import ./vector { Vector }
@@ -87,4 +88,34 @@ fn nearest_empty(trip: Trip, trips: [Trip], cushions: [Vector]) -> Int {
 
 fn closest_approach(path: [Vector], target: Vector) -> F64 {
   path.map(point => point.distance_to(target)).min() else panic("a path has points")
+}
+
+pub fn damage(losses: [Loss]) -> Text {
+  require not losses.is_empty()
+
+  if losses == [:everything] {
+    return "Your save couldn't be read, so every act starts afresh."
+  }
+
+  (parts, last) = (losses.map(lost_part), losses.size - 1)
+  listed = if last == 0 { parts[0] } else { "{parts[..last].join(", ")} and {parts[last]}" }
+  verb = if last == 0 and losses[0] is not :stars(_) { "was" } else { "were" }
+  "Your save was damaged. {listed[..1].upper_ascii()}{listed[1..]} {verb} lost."
+}
+
+fn lost_part(loss: Loss) -> Text {
+  match loss {
+    :plan(owner) => "{whose(owner)} plan"
+    :stars(owner) => "{whose(owner)} stars"
+    :last_act => "the record of your last act"
+    :everything => "everything"
+  }
+}
+
+fn whose(owner: Owner) -> Text {
+  match owner {
+    :named(act) => if act.title.ends_with("s") { "{act.title}'" } else { "{act.title}'s" }
+    :unknown => "an unknown act's"
+    :every_act => "every act's"
+  }
 }

@@ -16,9 +16,15 @@ const junk: List<Text> = [
 
 // Each of these changes spoils any plan.
 const flaws = [
-  (`"spin":`, `"spin":1`), (`"spin":`, `"spin":-`), (`"spin":`, `"spun":`),
-  (`"spin":`, `"spin":20,"spin":`), (`"marks":[`, `"marks":[360`), (`"marks":[`, `"marks":[0,`),
-  ("piccolo", "tuba"), ("piccolo", "banjo"), (`"order":{"musicians":[`, `"order":{"musicians":["drum",`),
+  (`"spin":`, `"spin":1`),
+  (`"spin":`, `"spin":-`),
+  (`"spin":`, `"spun":`),
+  (`"spin":`, `"spin":20,"spin":`),
+  (`"marks":[`, `"marks":[360`),
+  (`"marks":[`, `"marks":[0,`),
+  ("piccolo", "tuba"),
+  ("piccolo", "banjo"),
+  (`"order":{"musicians":[`, `"order":{"musicians":["drum",`),
 ]
 
 type Fate = absent | sound | damaged
@@ -32,13 +38,19 @@ pub fn Wreck.new(seed: u32) -> Wreck {
       spin: 14 + rng.below(15),
       marks: [rng.below(360); 6],
     }.plan()
+
     var written = json.encode(drawn)
     match Fate.all[rng.below(3)] {
       :absent => continue
       :sound => wreck.sound.plans[act] = drawn
       :damaged => {
         (fair, foul) = flaws[rng.below(flaws.size)]
-        written = if rng.below(2) == 0 { written.replace(fair, foul) } else { junk[rng.below(junk.size)] }
+        written = if rng.below(2) == 0 {
+          written.replace(fair, foul)
+        } else {
+          junk[rng.below(junk.size)]
+        }
+
         wreck.lost.push("{possessive(act)} plan")
       }
     }
@@ -65,7 +77,13 @@ pub fn Wreck.new(seed: u32) -> Wreck {
     wreck.lost.push("the record of your last act")
   }
 
-  wreck.text = `{"last_act":` + last_act + `,"plans":[` + plans.join(",") + `],"best_stars":[` + stars.join(",") + `]}`
+  wreck.text = `{"last_act":`
+    + last_act
+    + `,"plans":[`
+    + plans.join(",")
+    + `],"best_stars":[`
+    + stars.join(",")
+    + `]}`
   wreck
 }
 

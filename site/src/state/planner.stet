@@ -1,6 +1,8 @@
 // The act that's being planned, and the changes that a player can make to its plan.
+import json
 import storage
 import extra/undo
+import ./damage { progress_key }
 import ../rules/acts { Act, Stars }
 import ../rules/adjustment { Adjustment }
 import ../rules/balance
@@ -8,6 +10,7 @@ import ../rules/band { Musician, Slot }
 import ../rules/gesture { Gesture }
 import ../rules/plan { Angle, Plan, Spin }
 import ../rules/progress { Progress }
+import ../rules/rescue { Rescue }
 import ../rules/show { Show }
 import ../rules/vector { Vector }
 
@@ -15,7 +18,13 @@ import ../rules/vector { Vector }
 data History { steps: undo.History<Plan>, present: Plan }
 
 var histories = Map<Act, History>()
-live saved = storage.slot("progress", Progress {}, on.outside_change: forget_stale_histories())
+
+live saved = storage.slot(
+  progress_key,
+  Progress {},
+  from_text: sound_parts,
+  on.outside_change: forget_stale_histories(),
+)
 
 // Each browser tab keeps to its own act.
 pub var act = @saved.value.last_act
@@ -42,7 +51,7 @@ pub live follows_advice = @settled == @advice
 pub fn open(next: Act) {
   settle()
   @act = next
-  @saved.change(it => it.last_act = next)
+  save(it => it.last_act = next)
 }
 
 pub fn best_stars(of: Act) -> Stars { @saved.value.stars(of) }
@@ -51,7 +60,7 @@ pub fn best_stars(of: Act) -> Stars { @saved.value.stars(of) }
 pub fn award(show: Show) {
   proved require show.has_result()
 
-  @saved.change(it => it.award(show.act, show.stars()))
+  save(it => it.award(show.act, show.stars()))
 }
 
 pub fn choose(musician: Musician) { @chosen = musician }
@@ -96,12 +105,23 @@ pub fn drop_draft() {
   @held = none
 }
 
+// Reading a sound save as a whole lets stet check that a change to Progress still opens old ones.
+fn sound_parts(text: Str) -> Progress? {
+  json.try_decode<Progress>(text) else Rescue.of(text).progress
+}
+
+// A save writes over any damage, so that's looked for first.
+fn save<R: Owned>(make_change: pure fn(edit Progress) -> R) -> R {
+  damage.inspect()
+  @saved.change(make_change)
+}
+
 fn save_as_step(revised: Plan) {
   if revised == @settled { return }
   var steps = @history.steps
   steps.record(@settled)
   planned = @act
-  @saved.change(it => it.plans[planned] = revised)
+  save(it => it.plans[planned] = revised)
   @histories[planned] = History { steps, present: revised }
 }
 
@@ -111,9 +131,7 @@ fn retrace(take_step: fn(edit History) -> Bool) {
   var moved = @history
   if not take_step(edit moved) { return }
   (planned, expected) = (@act, @history.present)
-  if @saved.change(it => it.replace_plan(planned, expected, moved.present)) {
-    @histories[planned] = moved
-  }
+  if save(it => it.replace_plan(planned, expected, moved.present)) { @histories[planned] = moved }
 }
 
 // Once another browser tab has changed an act's plan, its Undo here would erase that tab's work.

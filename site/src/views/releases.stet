@@ -38,7 +38,9 @@ view Tools() {
   <div id="tools">
     <div role="status">
       if @has_asked and planner.follows_advice {
-        <p class="advice">"Olga has set the seats, the order and the spin. The aiming is up to you."</p>
+        <p class="advice">
+          "Olga has set the seats, the order and the spin. The aiming is up to you."
+        </p>
       }
     </div>
     <div class="tools">

@@ -6,6 +6,7 @@ import ../paint/scenes
 import ../rules/gesture { Gesture }
 import ../rules/vector { Vector }
 import ../rules/words
+import ../state/damage
 import ../state/planner
 import ../state/theater
 
@@ -15,8 +16,9 @@ pub view Stage() {
   var is_over_handle = false
   var dragging_pointer = 0
 
+  // The stage shrinks while a message about a damaged save is up.
   task repaint {
-    restart on planner.act, planner.current, planner.chosen, theater.showing?.time
+    restart on planner.act, planner.current, planner.chosen, theater.showing?.time, damage.losses
 
     await next_draw()
     loop {

@@ -1,0 +1,51 @@
+import ./samples { Shuffle }
+import ./words
+import ./wrecks { Wreck }
+
+test "whatever the page saves opens whole" (
+  last_act: Act,
+  plans: List<(Act, Shuffle)>,
+  best_stars: Map<Act, Stars>,
+) {
+  var saved = Progress { last_act, best_stars }
+  for (act, shuffle) in plans { saved.plans[act] = shuffle.plan() }
+  expect Rescue.of(json.encode(saved)) == Rescue { progress: saved, losses: [] }
+}
+
+test "just the sound parts are loaded, and just the others are named" (seed: u32) {
+  wreck = Wreck(seed)
+  rescued = Rescue.of(wreck.text)
+  expect rescued.progress == wreck.sound and rescued.losses.size == wreck.lost.size
+  expect wreck.lost.all(
+    part => words.damage(rescued.losses).lower_ascii().contains(part.lower_ascii())
+  )
+}
+
+test "text that's no save at all loses everything" {
+  expect Rescue.of(each("", "oops", "null", "7", "[]", `{"last_act":"finale","pla`))
+    == Rescue { progress: Progress {}, losses: [:everything] }
+}
+
+// Gives the stars that are kept of each act, and what the player is told.
+fn with_stars(list: Str) -> (List<Stars>, Text) {
+  rescued = Rescue.of(`{"last_act":"finale","plans":[],"best_stars":` + list + `}`)
+  expect rescued.progress.last_act == :finale
+  (Act.all.map(act => rescued.progress.stars(act)), words.damage(rescued.losses))
+}
+
+test "a pair that doesn't say whose it is costs no other" {
+  pair = each(`["encore",2]`, "7", "[]", "null,null", `["staircase",3]`, `["staircase",9]`)
+  expect with_stars(`[["staircase",1],` + pair + `,["finale",2]]`)
+    == ([0, 1, 0, 0, 2], "Your save was damaged. An unknown act's stars were lost.")
+}
+
+test "a pair that's too short or too long is lost by name" {
+  expect with_stars("[" + each(`["organ_pipes"]`, `["organ_pipes",1,1]`) + `,["finale",2]]`)
+    == ([0, 0, 0, 0, 2], "Your save was damaged. Organ Pipes' stars were lost.")
+}
+
+expect with_stars("null")
+  == ([0, 0, 0, 0, 0], "Your save was damaged. Every act's stars were lost.")
+
+expect words.damage(Rescue.of(`{"best_stars":[["finale",4]]}`).losses)
+  == "Your save was damaged. Every act's plan, Grand Finale's stars and the record of your last act were lost."
