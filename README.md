@@ -54,8 +54,9 @@ and order, at the top spin and for the worst marks, and finds that none comes ne
 - They say nothing of a call that panics, or of what the page draws.
 
 The words for each landing are only tested, on generated plans in all five acts. So are which notes
-are played, how the musicians are posed, and what the camera keeps in sight. The controls, saving, two tabs at work on one plan, the
-layout, and that every act can be won are tested by examples. No test listens to the sound.
+are played, how the musicians are posed, and what the camera keeps in sight. The controls, saving,
+two tabs at work on one plan, the layout, and that every act can be won are tested by examples. No
+test listens to the sound.
 
 ## A damaged save
 
@@ -65,7 +66,8 @@ that isn't a JSON object starts afresh. A missing field counts as damage, and if
 twice, its first sound entry is kept. A change that leaves a part valid can't be noticed.
 
 A message above the stage says what was lost, until it's dismissed. The damaged text is kept under
-`progress.unread`. The next save writes what was rescued, and until then a reload repeats the message.
+`progress.unread`. The next save writes what was rescued, and until then a reload repeats the
+message.
 
 ## Where the brief was silent
 
@@ -80,14 +82,15 @@ A message above the stage says what was lost, until it's dismissed. The damaged 
   Someone who meets a curtain or an occupied cushion bounces to the floor, and can't take another
   cushion. A dead heat goes to whoever left the pole first.
 - **A miss is measured** from the edge of the empty cushion that the flight passed closest to, as it
-  came down through that cushion's height. Someone who then reaches the floor within its width, edges
-  included, or on its far side, "came down short of it, and passed under it". Its side bounces nobody.
+  came down through that cushion's height. Someone who then reaches the floor within its width,
+  edges included, or on its far side, "came down short of it, and passed under it". Its side bounces
+  nobody.
 - **Outer seats are faster than inner ones at the same end.** Speed goes by the distance from the
   balance point, which is nearer to the heavy end.
-- **The view pulls back for a high flyer,** which is anyone who would reach the valance. It then keeps
-  every flyer and cushion wholly in sight, and returns by the bandstand. In any other act it stays
-  put, and whoever sails into a curtain sinks partly behind it. A replay always keeps its musician
-  wholly in sight, and clear of its caption.
+- **The view pulls back for a high flyer,** which is anyone who would reach the valance. It then
+  keeps every flyer and cushion wholly in sight, and returns by the bandstand. In any other act it
+  stays put, and whoever sails into a curtain sinks partly behind it. A replay always keeps its
+  musician wholly in sight, and clear of its caption.
 - **Olga's message** stays above her button while the plan has her seats, order and spin, until the
   act is started or changed.
 - **The stage stays in view while the controls scroll,** except in a window that's under 560 pixels
@@ -100,8 +103,8 @@ rules/performance.stet, which works out a whole act before it's shown. rules/pro
 state/ the vars, views/ the markup, paint/ the canvas, and sound/ the tune. The page tests are beside
 app.stet.
 
-It uses Stet's look, icons, tabs, dialog, shortcuts, extra/sortable and extra/undo. It leaves
-out extra/data_table, since the releases are a list to drag into order, and the results are six
+It uses Stet's look, icons, tabs, dialog, shortcuts, extra/sortable and extra/undo. It leaves out
+extra/data_table, since the releases are a list to drag into order, and the results are six
 sentences with no columns. It leaves out toasts, which float over the page and would cover its
-controls. Drags on the canvas use plain pointer events and not
-extra/sortable/dragging, which would make a finger rest on a mark before it could aim.
+controls. Drags on the canvas use plain pointer events and not extra/sortable/dragging, which would
+make a finger rest on a mark before it could aim.

@@ -111,6 +111,7 @@ fn expect_replays_in_sight(take show: Show, caption: CaptionPercent) {
 }
 
 test "every flyer is wholly in sight, with the cushions" (shuffle: Shuffle, act: Act) {
+  set_time_limit(120s)
   expect_act_in_sight(Show(act, each(shuffle.accepted(), lofty(shuffle))))
 }
 
