@@ -23,7 +23,30 @@ gold cushion. Each of the five acts sketches less of the flights than the one be
 sets seats, an order and a spin that can win. Plans and stars are saved in the browser.
 
 Each act has its own **Undo** and **Redo**. They last until a reload, or until another browser tab
-changes that act's plan.
+changes that act's plan or layout.
+
+Arrows round the pole show that it turns clockwise. Where sketches end on the same cushion, all but
+the first to arrive are crossed out.
+
+## An act of your own
+
+**Own Act** starts with Rehearsal's *layout*: its six cushions, soloist, gold cushion and chalk. You
+can change any of it while you plan. Drag a cushion, or choose its letter, type its place and press
+Enter. A place is the middle of the cushion's top, in tenths of a meter. It's refused, with the
+reason, unless it's:
+
+- at most 11.0 m left or right of the middle, and from 1.0 to 8.5 m up;
+- at least 6.5 m from the point 8 m up in the middle;
+- at least 2.0 m sideways from every other cushion.
+
+Each exact layout keeps its own best stars, and its latest three-star plan. Once it has one, Olga
+advises from that plan, and **Share** copies and shows a link that carries the layout and the plan.
+
+A link opens as **Guest Act**, with the opening plan and a layout that can't be edited. Olga advises
+from the sender's plan. Its stars are kept by layout too, apart from Own Act's. A link to the layout
+that it already has just opens it. One to another layout asks first, and resets the plan and Undo. A
+link that can't be read, has a forbidden layout, or has a plan that's refused or earns under three
+stars changes nothing, and a message above the stage says which.
 
 ## The rules that it keeps
 
@@ -65,6 +88,11 @@ becomes the opening plan, damaged stars become none, and a damaged last act beco
 that isn't a JSON object starts afresh. A missing field counts as damage, and if an act is listed
 twice, its first sound entry is kept. A change that leaves a part valid can't be noticed.
 
+Own Act's layout, Guest Act's layout with its sender's plan, and each layout's stars with their
+winning plan are parts too. A winning plan that doesn't win is damage. A damaged own layout becomes
+Rehearsal's. A damaged guest layout or sender's plan removes Guest Act and its plan, but no stars. A
+save with no trace of either act is an old one, and opens whole.
+
 A message above the stage says what was lost, until it's dismissed. The damaged text is kept under
 `progress.unread`. The next save writes what was rescued, and until then a reload repeats the
 message.
@@ -93,6 +121,13 @@ message.
   musician wholly in sight, and clear of its caption.
 - **Olga's message** stays above her button while the plan has her seats, order and spin, until the
   act is started or changed.
+- **A sketch that stops short ends on no cushion,** so it isn't crossed out, and crosses out no
+  other. The crosses give away nothing that the chalk hides.
+- **The last try's flights** are only drawn on the layout that they were flown in.
+- **The reason for a refused place** stays over the stage until the next change, or Escape.
+- **Next act** leads from Grand Finale to Own Act, and from there to Guest Act if there is one.
+- **A link is dealt with** once it's opened, declined or rejected, and then leaves the address. A
+  reload while its question is up asks again. Opening one ends a show, as choosing an act does.
 - **The stage stays in view while the controls scroll,** except in a window that's under 560 pixels
   wide and lower than it's wide.
 
