@@ -1,7 +1,7 @@
 // The marks and sketched flights that a player plans with.
 import ./pen { Pen, ink }
-import ../rules/acts { Act }
 import ../rules/band { Musician }
+import ../rules/layout { Layout }
 import ../rules/performance
 import ../rules/plan { Plan }
 import ../rules/routine { Departure }
@@ -9,10 +9,10 @@ import ../rules/trip { Trip }
 
 pub const mark_radius = 0.38
 
-pub fn paint(pen: Pen, act: Act, plan: Plan, chosen: Musician) {
+pub fn paint(pen: Pen, layout: Layout, plan: Plan, chosen: Musician) {
   paint_spoke(pen, routine.departure_of(plan, chosen))
-  trips = performance.follow(routine.departures(plan), act.cushions())
-  for trip in trips { paint_sketch(pen, trip, act.chalk, trip.musician == chosen) }
+  trips = performance.follow(routine.departures(plan), layout.cushions())
+  for trip in trips { paint_sketch(pen, trip, F64(layout.chalk) / 100.0, trip.musician == chosen) }
   for turn, trip in trips {
     mark = trip.flight.start
     pen.disc(

@@ -5,7 +5,7 @@ test "everyone is drawn hanging, tumbling and then at rest, and never jumps" (
   shuffle: Shuffle,
   act: Act,
 ) {
-  performance = Performance(shuffle.accepted(), act.cushions())
+  performance = Performance(shuffle.accepted(), act.first_layout().cushions())
   for trip in performance.trips {
     var last = Figure.performing(performance, trip, 0.0), time = 0.0
     var postures: List<Posture> = [last.posture]
@@ -21,7 +21,12 @@ test "everyone is drawn hanging, tumbling and then at rest, and never jumps" (
 
     expect postures
       == [:hanging, :tumbling, if trip.outcome is :seated(_) { :playing } else { :dazed }]
-    height = if trip.outcome is :seated(cushion) { act.cushions()[cushion].y } else { 0.0 }
+    height = if trip.outcome is :seated(cushion) {
+      act.first_layout().cushions()[cushion].y
+    } else {
+      0.0
+    }
+
     expect last.anchor.y.is_near(height, 1e-9)
   }
 }

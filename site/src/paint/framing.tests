@@ -68,7 +68,7 @@ fn expect_act_in_sight(take show: Show) {
   while show.scene == :flying {
     show.advance(frame_seconds)
     seen = view_of(camera_for(show))
-    expect show.act.cushions().all(top => seen.shows(top, 1.0))
+    expect show.layout.cushions().all(top => seen.shows(top, 1.0))
     for trip in show.performance.trips {
       (chest, radius) = outline(show, trip)
 
@@ -112,7 +112,7 @@ fn expect_replays_in_sight(take show: Show, caption: CaptionPercent) {
 
 test "every flyer is wholly in sight, with the cushions" (shuffle: Shuffle, act: Act) {
   set_time_limit(120s)
-  expect_act_in_sight(Show(act, each(shuffle.accepted(), lofty(shuffle))))
+  expect_act_in_sight(Show(act, act.first_layout(), each(shuffle.accepted(), lofty(shuffle))))
 }
 
 test "whoever is replayed is wholly in sight" (
@@ -120,11 +120,18 @@ test "whoever is replayed is wholly in sight" (
   act: Act,
   caption: CaptionPercent,
 ) {
-  expect_replays_in_sight(Show(act, each(shuffle.accepted(), lofty(shuffle))), caption)
+  expect_replays_in_sight(
+    Show(act, act.first_layout(), each(shuffle.accepted(), lofty(shuffle))),
+    caption,
+  )
 }
 
 test "a flight to 18.5 m is in sight from end to end" {
-  show = Show(:rehearsal, balance.approve(high_plan()) else panic("it's balanced"))
+  show = Show(
+    :rehearsal,
+    Act.rehearsal.first_layout(),
+    balance.approve(high_plan()) else panic("it's balanced"),
+  )
   expect has_flight_above(show, 18.5)
   expect_act_in_sight(show)
   expect_replays_in_sight(show, each(0, 25, 60))
@@ -132,7 +139,7 @@ test "a flight to 18.5 m is in sight from end to end" {
 
 test "an act in which nobody nears the top keeps to the usual view" (shuffle: Shuffle, act: Act) {
   opening = balance.approve(acts.opening_plan) else panic("it's balanced")
-  var show = Show(act, each(opening, shuffle.accepted()))
+  var show = Show(act, act.first_layout(), each(opening, shuffle.accepted()))
   if show.performance.plan() != opening.plan and has_flight_above(show, 11.7) { return }
   while show.scene is :flying | :bandstand {
     expect camera_for(show) == camera.whole_stage

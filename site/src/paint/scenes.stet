@@ -11,9 +11,9 @@ import ./olga
 import ./pen { Pen }
 import ./stands
 import ./tent
-import ../rules/acts { Act }
 import ../rules/balance
 import ../rules/band { Musician }
+import ../rules/layout { Layout }
 import ../rules/plan { Plan }
 import ../rules/routine
 import ../rules/show { Show, beat_seconds }
@@ -22,7 +22,7 @@ import ../rules/trip { Trip }
 
 pub fn paint_plan(
   canvas: HTMLCanvasElement,
-  act: Act,
+  layout: Layout,
   plan: Plan,
   chosen: Musician,
   last_try: [Trip],
@@ -32,13 +32,13 @@ pub fn paint_plan(
   tent.paint_backdrop(pen, stage_corner)
   chalk.paint_orbit(pen, routine.departure_of(plan, chosen))
   olga.paint(pen, pole, strain(plan, 0))
-  stands.paint(pen, act)
+  stands.paint(pen, layout)
   chalk.paint_last_try(pen, last_try)
   for seat, musician in plan.seating.musicians {
     musicians.paint(pen, Figure.riding(musician, pole, seat))
   }
 
-  chalk.paint(pen, act, plan, chosen)
+  chalk.paint(pen, layout, plan, chosen)
   tent.paint_curtains(pen, stage_corner)
   tent.paint_valance(pen, stage_corner)
 }
@@ -52,7 +52,7 @@ pub fn paint_show(canvas: HTMLCanvasElement, show: Show, caption_share: F64) {
   tent.paint_backdrop(pen, corner)
   for trip in performance.trips { effects.paint_trail(pen, trip, time) }
   olga.paint(pen, performance.pole_at(time), strain(performance.plan(), gone))
-  stands.paint(pen, show.act)
+  stands.paint(pen, show.layout)
   if is_band_in_front { tent.paint_curtains(pen, corner) }
   paint_band(pen, show)
   if show.stars() >= 2 and time > show.tune_start() {

@@ -1,12 +1,12 @@
 // The bandstand, which is six cushions on six stands.
 import ./pen { Pen, brass, cream, crimson, gold, ink }
-import ../rules/acts { Act, cushion_letter }
 import ../rules/bandstand { cushion_reach }
+import ../rules/layout { Layout, cushion_letter }
 import ../rules/vector { Vector }
 
-pub fn paint(pen: Pen, act: Act) {
-  for index, top in act.cushions() {
-    is_solo = index == act.solo_cushion
+pub fn paint(pen: Pen, layout: Layout) {
+  for index, top in layout.cushions() {
+    is_solo = index == layout.gold_cushion
     if is_solo { pen.glow(top, 2.0, 0.35) }
     paint_stand(pen, top)
     pen.at(top, () => paint_cushion(pen, if is_solo { gold } else { crimson }), size: cushion_reach)

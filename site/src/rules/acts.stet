@@ -1,60 +1,58 @@
 // The five acts on the bill.
 import json { Json }
-import ./band { Musician, Slot, band_size }
+import ./band { Musician }
+import ./layout { Layout, Spot }
 import ./lineup { Lineup }
 import ./plan { Plan }
-import ./trip { Trip }
-import ./vector { Vector }
 
-// `chalk` is the share of each fall to the floor that's sketched while the player plans.
-pub table Act | title: Str     | chalk: F64 | soloist: Musician | solo_cushion: Slot {
-  rehearsal   | "Rehearsal"    | 1.0        | :piccolo          | 0
-  staircase   | "Staircase"    | 0.8        | :trumpet          | 5
-  royal_boxes | "Royal Boxes"  | 0.7        | :accordion        | 0
-  organ_pipes | "Organ Pipes"  | 0.6        | :drum             | 5
-  finale      | "Grand Finale" | 0.5        | :tuba             | 4
+pub table Act | title: Str {
+  rehearsal   | "Rehearsal"
+  staircase   | "Staircase"
+  royal_boxes | "Royal Boxes"
+  organ_pipes | "Organ Pipes"
+  finale      | "Grand Finale"
 }
 
 pub Act is Json
 
-pub fn cushion_letter(cushion: Int) -> Str { ["A", "B", "C", "D", "E", "F"][cushion] }
-
-pub fn Act.cushions(self) -> List<Vector> {
-  claim result.size == band_size
-
-  tops = match self {
-    :rehearsal => [(-7.5, 2.4), (-5.0, 1.7), (-2.5, 1.0), (2.5, 1.0), (5.0, 1.7), (7.5, 2.4)]
-    :staircase => [(-2.0, 1.0), (1.0, 1.4), (4.0, 2.0), (6.4, 3.2), (8.7, 4.4), (11.0, 5.6)]
-    :royal_boxes => [(-10.5, 6.5), (-7.5, 3.0), (-4.0, 1.0), (4.0, 1.0), (7.5, 3.0), (10.5, 6.5)]
-    :organ_pipes => [(-11.0, 2.5), (-8.6, 6.0), (-5.6, 1.2), (4.6, 1.2), (7.6, 5.0), (10.6, 7.5)]
-    :finale => [(-10.8, 7.0), (-8.2, 4.0), (-5.4, 1.2), (5.4, 1.2), (8.0, 8.5), (10.8, 4.0)]
+pub fn Act.first_layout(self) -> Layout {
+  allowed = match self {
+    :rehearsal => Layout.of(
+      [Spot(-75, 24), Spot(-50, 17), Spot(-25, 10), Spot(25, 10), Spot(50, 17), Spot(75, 24)],
+      soloist: :piccolo,
+      gold_cushion: 0,
+      chalk: 100,
+    )
+    :staircase => Layout.of(
+      [Spot(-20, 10), Spot(10, 14), Spot(40, 20), Spot(64, 32), Spot(87, 44), Spot(110, 56)],
+      soloist: :trumpet,
+      gold_cushion: 5,
+      chalk: 80,
+    )
+    :royal_boxes => Layout.of(
+      [Spot(-105, 65), Spot(-75, 30), Spot(-40, 10), Spot(40, 10), Spot(75, 30), Spot(105, 65)],
+      soloist: :accordion,
+      gold_cushion: 0,
+      chalk: 70,
+    )
+    :organ_pipes => Layout.of(
+      [Spot(-110, 25), Spot(-86, 60), Spot(-56, 12), Spot(46, 12), Spot(76, 50), Spot(106, 75)],
+      soloist: :drum,
+      gold_cushion: 5,
+      chalk: 60,
+    )
+    :finale => Layout.of(
+      [Spot(-108, 70), Spot(-82, 40), Spot(-54, 12), Spot(54, 12), Spot(80, 85), Spot(108, 40)],
+      soloist: :tuba,
+      gold_cushion: 4,
+      chalk: 50,
+    )
   }
 
-  tops.map(((x, y)) => Vector(x, y))
+  allowed else panic("a cushion is where none may stand")
 }
 
 pub fn Act.next(self) -> Act? { Act.all.get(Int(self) + 1) }
-
-pub type Stars = Int where 0 <= it <= 3
-
-// One star is for seating four, two for all six, and three if the soloist also has the gold
-// cushion.
-pub fn Act.stars(self, trips: [Trip]) -> Stars {
-  proved require trips.size == band_size
-  spec is_full = every trip in trips { trip.outcome is :seated(_) }
-  claim (result >= 1) == (trips.count(trip => trip.outcome is :seated(_)) >= 4)
-  claim (result >= 2) == is_full
-  claim (result == 3)
-    == (is_full and any trip in trips {
-      trip.musician == @soloist and trip.outcome == :seated(@solo_cushion)
-    })
-
-  seated = trips.count(trip => trip.is_seated())
-  has_solo = trips.any(trip => trip.musician == @soloist and trip.outcome == :seated(@solo_cushion))
-  if seated < 4 { return 0 }
-  if seated < band_size { return 1 }
-  if has_solo { 3 } else { 2 }
-}
 
 // Every act starts from this plan, which is balanced but badly aimed.
 pub const opening_plan = Plan {

@@ -123,8 +123,8 @@ test "every act goes as the plain model says" (shuffle: Shuffle) {
   approved = shuffle.accepted()
   made = throws(approved.plan)
   for act in Act.all {
-    ends = arrivals(made, act.cushions())
-    for turn, trip in Performance(approved, act.cushions()).trips {
+    ends = arrivals(made, act.first_layout().cushions())
+    for turn, trip in Performance(approved, act.first_layout().cushions()).trips {
       expect trip.flight.since.is_near(made[turn].time, 1e-9)
       expect trip.flight.start.distance_to(made[turn].from) < 1e-9
       expect trip.flight.velocity.distance_to(made[turn].velocity) < 1e-9

@@ -2,7 +2,9 @@ import ./acts { Act }
 import ./samples { Shuffle, low_cushions, steady_plan }
 
 // The five acts' own bandstands, and a low one.
-fn bandstands() -> List<List<Vector>> { Act.all.map(act => act.cushions()) + [low_cushions] }
+fn bandstands() -> List<List<Vector>> {
+  Act.all.map(act => act.first_layout().cushions()) + [low_cushions]
+}
 
 // This measures the motion that's drawn, and doesn't use the formula for a seat's velocity.
 test "nobody jumps or swerves as they let go" (shuffle: Shuffle) {

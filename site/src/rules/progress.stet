@@ -1,6 +1,7 @@
 // What's kept between visits.
 import json { Json }
-import ./acts { Act, Stars }
+import ./acts { Act }
+import ./layout { Stars }
 import ./plan { Plan }
 
 pub data Progress {

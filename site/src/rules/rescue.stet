@@ -1,7 +1,8 @@
 // Reads saved progress a part at a time, so that damage to one part costs no other. A part is sound
 // if it can be read as its own type.
 import json { Json }
-import ./acts { Act, Stars }
+import ./acts { Act }
+import ./layout { Stars }
 import ./plan { Plan }
 import ./progress { Progress }
 

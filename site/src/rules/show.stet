@@ -1,7 +1,8 @@
 // The running of a show, which goes by itself from the act to the band's tune, and then through a
 // slow replay of each miss.
-import ./acts { Act, Stars }
+import ./acts { Act }
 import ./balance { Approved }
+import ./layout { Layout, Stars }
 import ./performance { Performance }
 import ./trip { Trip }
 
@@ -22,15 +23,16 @@ pub type Scene = flying | bandstand | replay(Trip) | over
 // `time` is the moment of the performance that's on the screen, so a replay winds it back.
 pub type Show {
   pub readonly act: Act,
+  pub readonly layout: Layout,
   pub readonly performance: Performance,
   pub readonly scene: Scene = :flying,
   pub readonly time: F64 = 0.0,
   replays_to_come: List<Trip> = [],
 }
-  claim identical(@performance.cushions, @act.cushions())
+  claim identical(@performance.cushions, @layout.cushions())
   // Playing, skipping and replaying never change how the act went.
   claim every method {
-    @act == old @act and identical(@performance, old @performance)
+    @act == old @act and @layout == old @layout and identical(@performance, old @performance)
   }
 
 // The scene that's on, and then those still to come.
@@ -48,15 +50,16 @@ spec fn from_the_bandstand(trips: [Trip]) -> [Scene] {
 
 spec fn replays(trips: [Trip]) -> [Scene] { trips.map(trip => Scene.replay(trip)) }
 
-pub fn Show.new(act: Act, approved: Approved) -> Show {
-  claim result.act == act and identical(result.performance.plan(), approved.plan)
+pub fn Show.new(act: Act, layout: Layout, approved: Approved) -> Show {
+  claim result.act == act and result.layout == layout
+  claim identical(result.performance.plan(), approved.plan)
   claim result.time == 0.0
   claim identical(
     result.running_order(),
     [Scene.flying] + from_the_bandstand(result.performance.trips),
   )
 
-  Show { act, performance: Performance(approved, act.cushions()) }
+  Show { act, layout, performance: Performance(approved, layout.cushions()) }
 }
 
 // A replay runs at two fifths of the speed.
@@ -164,7 +167,7 @@ pub fn Show.has_result(self) -> Bool {
   @scene != :flying or @time >= @performance.last_landing()
 }
 
-pub fn Show.stars(self) -> Stars { @act.stars(@performance.trips) }
+pub fn Show.stars(self) -> Stars { @layout.stars(@performance.trips) }
 
 pub fn Show.tune_start(self) -> F64 {
   claim 0.0 < @performance.last_landing() < result <= 342.0

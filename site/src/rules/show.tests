@@ -4,7 +4,7 @@ import ./samples { Shuffle }
 import ./trip { Place }
 
 fn rehearse(plan: Plan) -> Show {
-  Show(:rehearsal, balance.approve(plan) else panic("it's balanced"))
+  Show(:rehearsal, Act.rehearsal.first_layout(), balance.approve(plan) else panic("it's balanced"))
 }
 
 // Lets a show run for a minute, and lists its scenes.
@@ -79,7 +79,7 @@ test "any show ends by itself, after a whole slow replay of each miss" (
   act: Act,
   frames: Frames,
 ) {
-  show = Show(act, shuffle.accepted())
+  show = Show(act, act.first_layout(), shuffle.accepted())
   missed = show.performance.trips.filter(trip => trip.outcome is :bumped(_) | :sawdust | :curtains)
   seen = sit_through(show, frames)
   expect seen.size == 2 + missed.size and seen[0].scene == :flying and seen[1].scene == :bandstand
@@ -96,7 +96,7 @@ test "a skip keeps every replay, and asking for one keeps just that one" (
   act: Act,
   turn: Slot,
 ) {
-  var show = Show(act, shuffle.accepted())
+  var show = Show(act, act.first_layout(), shuffle.accepted())
   whole = sit_through(show, [250; 3]).map(it => it.scene)
   show.skip_to_bandstand()
   expect sit_through(show, [250; 3]).map(it => it.scene) == whole[1..]

@@ -1,7 +1,7 @@
 // Puts refusals, landings, verdicts and damage into words.
-import ./acts { cushion_letter }
 import ./balance { Refusal }
 import ./bandstand { cushion_reach }
+import ./layout { cushion_letter }
 import ./plan { Plan }
 import ./rescue { Loss, Owner }
 import ./show { Show }
@@ -25,7 +25,7 @@ pub fn lean(amount: Int) -> Text {
 }
 
 pub fn verdict(show: Show) -> Text {
-  soloist = show.act.soloist.nickname
+  soloist = show.layout.soloist.nickname
   match show.stars() {
     0 => "The crowd thinks that you're the clowns. Seat four for a star."
     1 => "That's most of a band! Seat all six for a second star."
@@ -39,7 +39,7 @@ pub fn whereabouts(show: Show, trip: Trip) -> Text {
   match place {
     :on_pole => "is on the pole"
     :in_flight => "is in flight"
-    :landed => landing(trip, show.performance.trips, show.act.cushions())
+    :landed => landing(trip, show.performance.trips, show.layout.cushions())
   }
 }
 

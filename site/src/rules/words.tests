@@ -82,9 +82,10 @@ fn expect_miss_by(figure: Str, way: F64, flight: Flight, top: Vector) {
 }
 
 test "the words for a landing are true of it, in any act" (shuffle: Shuffle) {
-  var show = Show(each(Act.all), shuffle.accepted())
+  act = each(Act.all)
+  var show = Show(act, act.first_layout(), shuffle.accepted())
   show.skip_to_bandstand()
-  (trips, tops) = (show.performance.trips, show.act.cushions())
+  (trips, tops) = (show.performance.trips, show.layout.cushions())
   for trip in trips {
     (said, rest) = (whereabouts(show, trip), trip.position_at(show.time))
     match said.words().list() {
@@ -129,7 +130,7 @@ test "the words for a landing are true of it, in any act" (shuffle: Shuffle) {
 // These marks go on the rehearsal's opening seats, order and spin.
 fn verdict_on(marks: [Angle; 6]) -> Text {
   approved = balance.approve(Plan { ..acts.opening_plan, marks }) else panic("it's balanced")
-  verdict(Show(:rehearsal, approved))
+  verdict(Show(:rehearsal, Act.rehearsal.first_layout(), approved))
 }
 
 test "each count of stars has its own verdict" {

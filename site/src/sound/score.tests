@@ -4,7 +4,11 @@ import ../rules/plan { Plan }
 import ../rules/samples { Shuffle }
 
 fn opening_show() -> Show {
-  Show(:rehearsal, balance.approve(acts.opening_plan) else panic("it's balanced"))
+  Show(
+    :rehearsal,
+    Act.rehearsal.first_layout(),
+    balance.approve(acts.opening_plan) else panic("it's balanced"),
+  )
 }
 
 test "only those on cushions play the tune" {
@@ -21,7 +25,7 @@ test "in any act, each sitter plays their whole part once, and nobody else plays
   shuffle: Shuffle,
   act: Act,
 ) {
-  var show = Show(act, shuffle.accepted()), heard = List<Note>()
+  var show = Show(act, act.first_layout(), shuffle.accepted()), heard = List<Note>()
   show.skip_to_bandstand()
   while show.scene == :bandstand {
     before = copy show
@@ -64,12 +68,16 @@ fn landing_pitches(before: Show) -> List<Int> {
 
 test "the landings rise through the chord, even if one flyer overtakes another" {
   plan = Plan { ..acts.opening_plan, marks: [340, 307, 136, 81, 345, 70] }
-  show = Show(:rehearsal, balance.approve(plan) else panic("it's balanced"))
+  show = Show(
+    :rehearsal,
+    Act.rehearsal.first_layout(),
+    balance.approve(plan) else panic("it's balanced"),
+  )
   expect landing_pitches(show) == [60, 64, 67, 72, 76, 79]
 }
 
 test "in any act, each safe landing sounds the chord's next note" (shuffle: Shuffle, act: Act) {
-  show = Show(act, shuffle.accepted())
+  show = Show(act, act.first_layout(), shuffle.accepted())
   seated = show.performance.trips.count(trip => trip.outcome is :seated(_))
   expect landing_pitches(show) == [60, 64, 67, 72, 76, 79][..seated]
 }

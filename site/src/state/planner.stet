@@ -3,11 +3,12 @@ import json
 import storage
 import extra/undo
 import ./damage { progress_key }
-import ../rules/acts { Act, Stars }
+import ../rules/acts { Act }
 import ../rules/adjustment { Adjustment }
 import ../rules/balance
 import ../rules/band { Musician, Slot }
 import ../rules/gesture { Gesture }
+import ../rules/layout { Stars }
 import ../rules/plan { Angle, Plan, Spin }
 import ../rules/progress { Progress }
 import ../rules/rescue { Rescue }
@@ -39,6 +40,7 @@ var draft: Adjustment? = none
 pub var held: Gesture? = none
 
 pub live current = if @draft is some(draft) { draft.applied(@settled) } else { @settled }
+pub live layout = @act.first_layout()
 pub live refusal = balance.find_refusal(@current)
 live history = @histories.get(@act) else History { steps: undo.History.new(), present: @settled }
 pub live can_undo = @history.steps.can_undo() or @current != @settled

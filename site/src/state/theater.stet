@@ -34,7 +34,7 @@ pub fn start() {
   planner.settle()
   approved = balance.approve(planner.current) else return
   speaker.wake()
-  @showing = Show(planner.act, approved)
+  @showing = Show(planner.act, planner.layout, approved)
 }
 
 pub fn skip() { direct(it => it.skip_to_bandstand()) }

@@ -33,7 +33,7 @@ pub view Briefing() {
     <p>{introduction(planner.act)}</p>
     <p class="solo">
       "★ "
-      <b style.color={planner.act.soloist.color}>{planner.act.soloist.nickname}</b>
+      <b style.color={planner.layout.soloist.color}>{planner.layout.soloist.nickname}</b>
       " wants the gold cushion."
     </p>
   </section>

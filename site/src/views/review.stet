@@ -1,8 +1,8 @@
 // What takes the place of the controls while a show is on.
 import icons { Icon }
 import ./portrait { Portrait }
-import ../rules/acts { Stars }
 import ../rules/band { band_size }
+import ../rules/layout { Stars }
 import ../rules/show { Show }
 import ../rules/words
 import ../state/theater

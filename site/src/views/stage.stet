@@ -91,7 +91,7 @@ fn paint(canvas: HTMLCanvasElement) {
   match theater.showing {
     some(show) => scenes.paint_show(canvas, show, caption_share(canvas))
     none =>
-      scenes.paint_plan(canvas, planner.act, planner.current, planner.chosen, theater.last_try)
+      scenes.paint_plan(canvas, planner.layout, planner.current, planner.chosen, theater.last_try)
   }
 }
 

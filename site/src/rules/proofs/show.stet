@@ -3,11 +3,16 @@ part of show
 pub type FrameSeconds = F64 where 0.001 <= it <= 1.0
 
 // A show that's left alone comes to an end, however uneven its frames are. Nothing calls this.
-pub fn run_unattended(act: Act, approved: Approved, frames: [FrameSeconds]) -> Show {
+pub fn run_unattended(
+  act: Act,
+  layout: Layout,
+  approved: Approved,
+  frames: [FrameSeconds],
+) -> Show {
   proved require frames.size >= 9 * frames_a_scene
   claim result.scene == :over
 
-  var show = Show(act, approved)
+  var show = Show(act, layout, approved)
   spec var ticks = 0
   for i, seconds in frames {
     // There are at most nine scenes, and each has an end.
