@@ -8,6 +8,7 @@ import ./rules/samples { high_plan }
 with test_tabs
 
 const iron = "#6f6a88"
+const cream = "#fff3dc"
 const gold = "#f5bf4b"
 
 fn is_near(tab: BrowserTab, name: Str, x: F64, y: F64) -> Bool {
@@ -113,4 +114,24 @@ test "a gauge fills toward the heavier end, by its share of the limit" {
   // Vera leaves a lean of 160 to the left, which is half of the limit.
   expect bar.x.is_near(gauge.x + gauge.width / 4.0, 0.5)
     and bar.width.is_near(gauge.width / 4.0, 0.5)
+}
+
+test "the arrows point up on the left and down on the right, until the act starts" {
+  tab = open_tab("/")
+  open_act(tab, each("Rehearsal", "Grand Finale"))
+
+  // These are just off the arcs' ends, where only a head is wide enough to reach.
+  corners = [(-5.03, 1.55), (5.03, -1.55), (-5.03, -1.55), (5.03, 1.55)]
+  expect corners.map(((x, y)) => color_at(tab, x, 8.0 + y) == cream) == [true, true, false, false]
+  tab.click("Start the act")
+  expect color_at(tab, -5.03, 9.55) != cream
+}
+
+// They come down on E at 4.33 and 5.29 m.
+test "Bruno's sketch is crossed out, and Dot's isn't, for as long as she gets there first" {
+  tab = open_tab("/")
+  expect owner_at(tab, 4.03, 1.4) == "Bruno" and owner_at(tab, 4.63, 1.4) == "Bruno"
+  expect owner_at(tab, 4.99, 1.4) == "nobody" and owner_at(tab, 5.29, 1.55) == "Dot"
+  tab.type("Dot's release angle", "180")
+  expect owner_at(tab, 4.03, 1.4) == "nobody" and owner_at(tab, 4.63, 1.4) == "nobody"
 }

@@ -1,19 +1,32 @@
 // The marks and sketched flights that a player plans with.
-import ./pen { Pen, ink }
+import ./pen { Pen, cream, ink }
 import ../rules/band { Musician }
 import ../rules/layout { Layout }
-import ../rules/performance
 import ../rules/plan { Plan }
 import ../rules/routine { Departure }
+import ../rules/sketch { Sketch, sketches }
 import ../rules/trip { Trip }
+import ../rules/vector { Vector }
 
 pub const mark_radius = 0.38
 
+const arrowhead = "M0.3 0 L-0.14 0.2 V-0.2 Z"
+
 pub fn paint(pen: Pen, layout: Layout, plan: Plan, chosen: Musician) {
   paint_spoke(pen, routine.departure_of(plan, chosen))
-  trips = performance.follow(routine.departures(plan), layout.cushions())
-  for trip in trips { paint_sketch(pen, trip, F64(layout.chalk) / 100.0, trip.musician == chosen) }
-  for turn, trip in trips {
+  drawn = sketches(layout, plan)
+  for one in drawn { paint_sketch(pen, one, one.trip.musician == chosen) }
+
+  // The crosses go under the other tips, so that none hides the ring of whoever gets the cushion.
+  for one in drawn {
+    if one.is_crossed_out(drawn) { paint_cross(pen, one) }
+  }
+
+  for one in drawn {
+    if not one.is_crossed_out(drawn) { paint_tip(pen, one) }
+  }
+
+  for turn, trip in drawn.map(it => it.trip) {
     mark = trip.flight.start
     pen.disc(
       mark.x,
@@ -52,17 +65,37 @@ fn paint_spoke(pen: Pen, departure: Departure) {
   pen.disc(center.x, center.y, 0.12, color)
 }
 
+// An arrow beyond each end of the pole shows which way that end will go.
+pub fn paint_turning(pen: Pen) {
+  for end in [0.0, 180.0] {
+    arc = List.filled_by(13, i => routine.grip.plus(Vector.toward(end + F64(3 * i - 18)).times(5.1)))
+    pen.line(arc, 0.12, cream)
+    pen.at(arc[12], () => pen.fill(arrowhead, cream), tilt: -(end + 108.0).to_radians(), size: 1.7)
+  }
+}
+
+fn paint_sketch(pen: Pen, drawn: Sketch, is_chosen: Bool) {
+  width = if is_chosen { 0.11 } else { 0.07 }
+  pen.dashed_line(drawn.trip.path(drawn.until), width, drawn.trip.musician.color)
+}
+
 // A sketch that gets as far as the flight does ends in a ring, and any other in an arrow.
-fn paint_sketch(pen: Pen, trip: Trip, share: F64, is_chosen: Bool) {
-  until =
-    min(trip.touched, trip.flight.since + share * (trip.flight.time_at_floor() - trip.flight.since))
-  (tip, color) = (trip.position_at(until), trip.musician.color)
-  pen.dashed_line(trip.path(until), if is_chosen { 0.11 } else { 0.07 }, color)
-  if until.is_near(trip.touched, 1e-9) {
+fn paint_tip(pen: Pen, drawn: Sketch) {
+  (tip, color) = (drawn.trip.position_at(drawn.until), drawn.trip.musician.color)
+  if drawn.is_whole() {
     pen.disc(tip.x, tip.y, 0.2, color)
     pen.disc(tip.x, tip.y, 0.1, ink)
   } else {
-    heading = tip.minus(trip.position_at(until - 0.01)).degrees().to_radians()
-    pen.at(tip, () => pen.fill("M0.3 0 L-0.14 0.2 V-0.2 Z", color), tilt: -heading)
+    heading = tip.minus(drawn.trip.position_at(drawn.until - 0.01)).degrees().to_radians()
+    pen.at(tip, () => pen.fill(arrowhead, color), tilt: -heading)
   }
+}
+
+// This is outlined, and much bigger than the cross that a last try leaves.
+fn paint_cross(pen: Pen, drawn: Sketch) {
+  cross = "M-0.36 -0.36 L0.36 0.36 M-0.36 0.36 L0.36 -0.36"
+  pen.at(drawn.trip.position_at(drawn.until), () => {
+    pen.stroke(cross, 0.32, ink)
+    pen.stroke(cross, 0.16, drawn.trip.musician.color)
+  })
 }

@@ -30,6 +30,7 @@ pub fn paint_plan(
   pen = Pen.on(canvas, camera.whole_stage) else return
   pole = routine.pole_at_rest(plan)
   tent.paint_backdrop(pen, stage_corner)
+  chalk.paint_turning(pen)
   chalk.paint_orbit(pen, routine.departure_of(plan, chosen))
   olga.paint(pen, pole, strain(plan, 0))
   stands.paint(pen, layout)

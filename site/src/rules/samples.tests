@@ -1,7 +1,9 @@
-// Plans that several files' tests share.
+// Plans and layouts that several files' tests share.
 import random
+import ./acts { Act }
 import ./balance { Approved }
 import ./band { Musician, Slot }
+import ./layout { Layout, Spot }
 import ./lineup { Lineup }
 import ./plan { Angle, Plan, Spin }
 import ./vector { Vector }
@@ -60,3 +62,24 @@ pub const low_cushions = [
   Vector(-9.0, 1.0), Vector(-6.0, 1.0), Vector(-3.0, 1.0),
   Vector(3.0, 1.0), Vector(6.0, 1.0), Vector(10.5, 1.0),
 ]
+
+pub type Across = Int where -110 <= it <= 110
+pub type Height = Int where 10 <= it <= 85
+pub type Tenths = Int where 5 <= it <= 10
+
+// What a test generates in order to get a layout. Each cushion tries a few places in turn.
+pub data Scatter {
+  tries: [(Across, Height); 18],
+  soloist: Musician,
+  gold_cushion: Slot,
+  chalk_tenths: Tenths,
+}
+
+pub fn Scatter.layout(self) -> Layout {
+  var scattered = Act.rehearsal.first_layout()
+  for i, (x, y) in @tries { _ = scattered.place(i % 6, Spot(x, y)) }
+  scattered.soloist = @soloist
+  scattered.gold_cushion = @gold_cushion
+  scattered.chalk = 10 * @chalk_tenths
+  scattered
+}

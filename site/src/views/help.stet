@@ -43,7 +43,8 @@ view Instructions() {
     <li>
       <b>"Aim. "</b>
       "Drag each numbered mark round its circle, or nudge its slider with the arrow keys. "
-      "A cross shows where your last try came down."
+      "A sketch is crossed out if another gets to its cushion first. "
+      "A small cross shows where your last try came down."
     </li>
   </ol>
   <p>

@@ -49,7 +49,7 @@ pub view Stage() {
     <canvas
       id="stage"
       role="img"
-      aria-label="The ring, with Olga, her pole, the band and six cushions"
+      aria-label="The ring, with Olga, her pole, the band and six cushions. The pole turns clockwise."
       class.can-grab={@is_over_handle}
       on.pointerdown={press(event)}
       on.pointermove={
