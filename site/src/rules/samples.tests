@@ -83,3 +83,16 @@ pub fn Scatter.layout(self) -> Layout {
   scattered.chalk = 10 * @chalk_tenths
   scattered
 }
+
+// Rehearsal's, with A at (-9.8, 2.4) and B at (-6.7, 1.7). The opening plan earns one star here.
+pub fn wide_layout() -> Layout {
+  moved(moved(Act.rehearsal.first_layout(), 0, Spot(-98, 24)), 1, Spot(-67, 17))
+}
+
+// This wins the wide layout. It's the opening plan, with Ada at 67 degrees and Bruno at 345.
+pub fn wide_plan() -> Plan { Plan { ..steady_plan(), marks: [135, 225, 120, 67, 235, 345] } }
+
+pub fn moved(take layout: Layout, cushion: Slot, spot: Spot) -> Layout {
+  if layout.place(cushion, spot) is not none { panic("it can't stand there") }
+  layout
+}

@@ -1,0 +1,63 @@
+// The best result in each layout, for an act whose layout can change.
+import json { Json }
+import ./layout { Layout, Stars }
+import ./plan { Plan }
+import ./win { stars_earned }
+
+pub type FewerStars = Int where 1 <= it <= 2
+
+// Three stars are only ever kept as the plan that earned them.
+pub type Best = stars(FewerStars) | won(Plan)
+
+pub Best is Json
+
+pub type Scorebook { bests: Map<Layout, Best> }
+
+pub Scorebook is Json
+
+pub fn Scorebook.new() -> Scorebook { Scorebook { bests: Map() } }
+
+pub fn Scorebook.stars(self, layout: Layout) -> Stars {
+  match @bests.get(layout) {
+    none => 0
+    some(:stars(count)) => count
+    some(:won(_)) => 3
+  }
+}
+
+pub fn Scorebook.winning_plan(self, layout: Layout) -> Plan? {
+  claim (result is not none) == (@stars(layout) == 3)
+
+  if @bests.get(layout) is some(:won(plan)) { plan } else { none }
+}
+
+// Notes that a plan was performed. It works out the stars itself, so they can't be another
+// layout's.
+pub fn Scorebook.record(edit self, layout: Layout, plan: Plan) {
+  claim @stars(layout) == max(stars_earned(layout, plan), old @stars(layout))
+  claim every other: Layout {
+    other == layout or identical(@bests.get(other), (old @bests).get(other))
+  }
+
+  claim if stars_earned(layout, plan) == 3 {
+    @winning_plan(layout) == plan
+  } else {
+    @winning_plan(layout) == old @winning_plan(layout)
+  }
+
+  earned = stars_earned(layout, plan)
+  if earned == 3 {
+    @bests[layout] = :won(plan)
+  } else if earned > @stars(layout) {
+    @bests[layout] = :stars(earned)
+  }
+}
+
+// Takes back a result from a save. Returns false, and changes nothing, if its winning plan doesn't
+// win or its layout is already here.
+pub fn Scorebook.restore(edit self, layout: Layout, best: Best) -> Bool {
+  if @bests.has(layout) { return false }
+  if best is :won(plan) and stars_earned(layout, plan) < 3 { return false }
+  @bests[layout] = best
+  true
+}

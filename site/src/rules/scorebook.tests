@@ -1,0 +1,39 @@
+import ./acts { opening_plan }
+import ./layout { Spot }
+import ./samples { moved, wide_layout, wide_plan }
+
+test "a layout keeps its best stars, and its latest winning plan" {
+  second_win = Plan { ..wide_plan(), marks: [135, 225, 120, 67, 235, 344] }
+  var book = Scorebook()
+  nights: List<(Plan, Stars, Plan?)> = [
+    (Plan { ..wide_plan(), spin: 28 }, 0, none),
+    (opening_plan, 1, none),
+    (wide_plan(), 3, some(wide_plan())),
+    (second_win, 3, some(second_win)),
+    (opening_plan, 3, some(second_win)),
+  ]
+
+  for (plan, stars, kept) in nights {
+    book.record(wide_layout(), plan)
+    expect book.stars(wide_layout()) == stars and book.winning_plan(wide_layout()) == kept
+  }
+}
+
+test "a layout that differs in any way has stars of its own" {
+  var book = Scorebook(), others = List.filled(3, wide_layout())
+  book.record(wide_layout(), wide_plan())
+  others[0].soloist = :tuba
+  others[1].gold_cushion = 1
+  others[2].chalk = 90
+  others.push(moved(wide_layout(), 0, Spot(-98, 25)))
+  expect others.all(other => book.stars(other) == 0 and book.winning_plan(other) is none)
+  book.record(others[0], wide_plan())
+  expect book.stars(others[0]) == 2 and book.stars(wide_layout()) == 3
+}
+
+test "a winning plan that doesn't win isn't taken back, and nor is a second result" {
+  var book = Scorebook()
+  expect not book.restore(wide_layout(), :won(opening_plan)) and book == Scorebook()
+  expect book.restore(wide_layout(), :won(wide_plan()))
+  expect not book.restore(wide_layout(), :stars(1)) and book.stars(wide_layout()) == 3
+}
