@@ -193,6 +193,8 @@ input[type="range"] { width: 100%; margin: 0; }
 .tools { display: flex; gap: 0.375rem; }
 .tools button { flex: auto; }
 .advice { margin-bottom: 0.4rem; font-size: 0.85rem; line-height: 1.25; color: var(--gold); }
+.reason { font-size: 0.8rem; line-height: 1.25; color: var(--dim); }
+#tools .reason { margin-bottom: 0.4rem; }
 
 .main-button {
   grid-area: go;
@@ -281,7 +283,7 @@ html { scroll-padding-bottom: 5.5rem; }
 
 @media (max-width: 40rem) and (orientation: portrait) {
   h1 { font-size: 1.15rem; }
-  [role="tab"] { padding-inline: 0.1rem; font-size: 0.72rem; }
+  [role="tab"] { justify-content: end; padding-inline: 0.1rem; font-size: 0.72rem; white-space: normal; }
   .caption { font-size: 0.75rem; }
   .under { flex-direction: column; }
   .spin { flex: none; }

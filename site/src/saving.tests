@@ -53,6 +53,8 @@ test "stars go to the act that was performed" {
   perform(tab)
   expect [1, 2, 3, 4, 5].map(act => best_stars(tab, act))
     == ["0 stars", "0 stars", "0 stars", "0 stars", "3 stars"]
+  tab.click("Next act")
+  expect tab.has_text(css("[aria-selected=true]"), "Own Act") and best_stars(tab, 6) == "0 stars"
 }
 
 test "an act that's stopped early earns nothing" {

@@ -1,23 +1,27 @@
-// The five acts on the bill.
+// The acts on the bill.
 import json { Json }
 import ./band { Musician }
 import ./layout { Layout, Spot }
 import ./lineup { Lineup }
 import ./plan { Plan }
 
-pub table Act | title: Str {
-  rehearsal   | "Rehearsal"
-  staircase   | "Staircase"
-  royal_boxes | "Royal Boxes"
-  organ_pipes | "Organ Pipes"
-  finale      | "Grand Finale"
+// An act that's fixed always has its first layout.
+pub table Act | title: Str     | is_fixed: Bool {
+  rehearsal   | "Rehearsal"    | true
+  staircase   | "Staircase"    | true
+  royal_boxes | "Royal Boxes"  | true
+  organ_pipes | "Organ Pipes"  | true
+  finale      | "Grand Finale" | true
+  own         | "Own Act"      | false
 }
 
 pub Act is Json
 
+pub const fixed_acts = Act.all.filter(act => act.is_fixed)
+
 pub fn Act.first_layout(self) -> Layout {
   allowed = match self {
-    :rehearsal => Layout.of(
+    :rehearsal | :own => Layout.of(
       [Spot(-75, 24), Spot(-50, 17), Spot(-25, 10), Spot(25, 10), Spot(50, 17), Spot(75, 24)],
       soloist: :piccolo,
       gold_cushion: 0,
@@ -62,8 +66,8 @@ pub const opening_plan = Plan {
   marks: [135, 225, 120, 262, 235, 275],
 }
 
-// The strongwoman's advice, which earns three stars. She tells all of it but the marks.
-pub fn Act.solution(self) -> Plan {
+// The strongwoman's advice for a fixed act, which earns three stars. She tells all but the marks.
+pub fn Act.solution(self) -> Plan? {
   match self {
     :rehearsal => Plan {
       seating: whole_band([:piccolo, :accordion, :tuba, :trumpet, :drum, :fiddle]),
@@ -95,6 +99,7 @@ pub fn Act.solution(self) -> Plan {
       spin: 25,
       marks: [135, 264, 90, 222, 145, 244],
     }
+    :own => none
   }
 }
 

@@ -1,6 +1,7 @@
 import ./balance
 import ./bandstand { Outcome }
 import ./performance { Performance }
+import ./samples { solution_to }
 import ./trip { Trip }
 
 fn trips_of(act: Act, plan: Plan) -> List<Trip> {
@@ -10,15 +11,15 @@ fn trips_of(act: Act, plan: Plan) -> List<Trip> {
   ).trips
 }
 
-test "every act can be won with three stars, and none by the opening plan" {
-  for act in Act.all {
-    expect act.first_layout().stars(trips_of(act, act.solution())) == 3
+test "every fixed act can be won with three stars, and none by the opening plan" {
+  for act in fixed_acts {
+    expect act.first_layout().stars(trips_of(act, solution_to(act))) == 3
     expect act.first_layout().stars(trips_of(act, opening_plan)) == 0
   }
 }
 
 test "the stars go by how many are seated" {
-  var trips = trips_of(:finale, Act.finale.solution()), stars = List<Int>()
+  var trips = trips_of(:finale, solution_to(:finale)), stars = List<Int>()
   for turn in reverse 2..6 {
     trips[turn].outcome = Outcome.bumped(0)
     stars.push(Act.finale.first_layout().stars(trips))
@@ -28,15 +29,15 @@ test "the stars go by how many are seated" {
 }
 
 test "a full bandstand with someone else on the gold cushion gets two stars" {
-  var trips = trips_of(:finale, Act.finale.solution())
+  var trips = trips_of(:finale, solution_to(:finale))
   (trips[0].musician, trips[1].musician) = (trips[1].musician, trips[0].musician)
   expect Act.finale.first_layout().stars(trips) == 2
 }
 
 test "any two misses leave a star, and any three leave none" {
-  act = each(Act.all)
+  act = each(fixed_acts)
   miss = each(Outcome.sawdust, Outcome.curtains, Outcome.bumped(act.first_layout().gold_cushion))
-  won = trips_of(act, act.solution())
+  won = trips_of(act, solution_to(act))
   for missing in 0..64 {
     var trips = copy won, misses = 0
     for turn in 0..6 {
@@ -50,13 +51,13 @@ test "any two misses leave a star, and any three leave none" {
 }
 
 test "every cushion is inside the tent, and clear of the next" {
-  tops = each(Act.all).first_layout().cushions()
+  tops = each(fixed_acts).first_layout().cushions()
   expect tops.all(top => top.x.abs() + 0.85 < 12.3 and 1.0 <= top.y <= 8.5)
   for i in 1..tops.size { expect tops[i].x - tops[i - 1].x > 2.0 * 0.85 }
 }
 
 test "the five old acts are laid out just as they were when their places were in meters" {
-  layouts = Act.all.map(act => act.first_layout())
+  layouts = fixed_acts.map(act => act.first_layout())
   expect layouts.map(it => it.cushions().map(top => (top.x, top.y))) == [
     [(-7.5, 2.4), (-5.0, 1.7), (-2.5, 1.0), (2.5, 1.0), (5.0, 1.7), (7.5, 2.4)],
     [(-2.0, 1.0), (1.0, 1.4), (4.0, 2.0), (6.4, 3.2), (8.7, 4.4), (11.0, 5.6)],

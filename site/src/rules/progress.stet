@@ -1,20 +1,45 @@
 // What's kept between visits.
 import json { Json }
 import ./acts { Act }
-import ./layout { Stars }
+import ./layout { Layout, Stars }
 import ./plan { Plan }
+import ./scorebook { Scorebook }
+import ./win { Win, stars_earned }
 
 pub data Progress {
   last_act: Act = :rehearsal,
   plans: Map<Act, Plan> = Map(),
+  // These are the fixed acts' stars.
   best_stars: Map<Act, Stars> = Map(),
+  own_layout: Layout = Act.own.first_layout(),
+  own_stars: Scorebook = Scorebook(),
 }
 
 pub Progress is Json
 
 pub fn Progress.plan(self, act: Act) -> Plan { @plans.get(act) else acts.opening_plan }
 
-pub fn Progress.stars(self, act: Act) -> Stars { @best_stars.get(act) else 0 }
+pub fn Progress.layout(self, act: Act) -> Layout {
+  claim if act.is_fixed { result == act.first_layout() }
+
+  if act == :own { @own_layout } else { act.first_layout() }
+}
+
+pub fn Progress.stars(self, act: Act) -> Stars { @stars_in(act, @layout(act)) }
+
+// A fixed act has just one layout, so there it doesn't matter which is given.
+pub fn Progress.stars_in(self, act: Act, layout: Layout) -> Stars {
+  if act == :own { @own_stars.stars(layout) } else { @best_stars.get(act) else 0 }
+}
+
+// What Olga advises from, if she knows a way to win this act in this layout.
+pub fn Progress.known_win(self, act: Act, layout: Layout) -> Win? {
+  claim if result is some(won) { won.layout == layout }
+  claim if act == :own and result is some(won) { @own_stars.winning_plan(layout) == won.plan }
+
+  known = if act == :own { @own_stars.winning_plan(layout) } else { act.solution() }
+  Win.of(layout, try known)
+}
 
 // Returns false, and changes nothing, unless the act has the expected plan.
 pub fn Progress.replace_plan(edit self, act: Act, expected: Plan, revised: Plan) -> Bool {
@@ -31,12 +56,28 @@ pub fn Progress.replace_plan(edit self, act: Act, expected: Plan, revised: Plan)
   true
 }
 
-pub fn Progress.award(edit self, act: Act, stars: Stars) {
+// Notes that a plan was performed in this layout, which the act may no longer have.
+pub fn Progress.award(edit self, act: Act, layout: Layout, plan: Plan) {
   // A bad night never costs a star that has been earned.
-  claim every other: Act { @stars(other) >= (old self).stars(other) }
-  claim @stars(act) == max(stars, old @stars(act))
-  claim every other: Act { other == act or @stars(other) == (old self).stars(other) }
-  claim identical(@plans, old @plans)
+  claim every other: Act {
+    every where_won: Layout { @stars_in(other, where_won) >= (old self).stars_in(other, where_won) }
+  }
 
-  @best_stars[act] = max(stars, @stars(act))
+  claim @stars_in(act, layout) == max(stars_earned(layout, plan), old @stars_in(act, layout))
+
+  // Stars only count for the act and the layout that they were earned in.
+  claim every other: Act {
+    every elsewhere: Layout {
+      (other == act and (act.is_fixed or elsewhere == layout))
+        or @stars_in(other, elsewhere) == (old self).stars_in(other, elsewhere)
+    }
+  }
+
+  claim identical(@plans, old @plans) and @own_layout == old @own_layout
+
+  if act == :own {
+    @own_stars.record(layout, plan)
+  } else {
+    @best_stars[act] = max(stars_earned(layout, plan), @stars_in(act, layout))
+  }
 }

@@ -1,40 +1,86 @@
 // Reads saved progress a part at a time, so that damage to one part costs no other. A part is sound
-// if it can be read as its own type.
+// if it can be read as its own type, and any winning plan in it wins.
 import json { Json }
-import ./acts { Act }
-import ./layout { Stars }
+import ./acts { Act, fixed_acts }
+import ./layout { Layout, Stars }
 import ./plan { Plan }
 import ./progress { Progress }
+import ./scorebook { Best, Scorebook }
 
 pub type Owner = named(Act) | unknown | every_act
-pub type Loss = plan(Owner) | stars(Owner) | last_act | everything
+
+pub type Loss =
+  | plan(Owner)
+  | stars(Owner)
+  | layout_stars(Act, layouts: Int)
+  | own_layout
+  | last_act
+  | everything
 
 pub data Rescue { progress: Progress, losses: List<Loss> }
 
 // A repeated name or deep nesting only spoils the part that it's in.
 const forgiving = json.Options { allow_duplicates: true, keep_deeper_raw: true }
 
-// The page has always saved all three fields, so one that's missing has been lost.
+// A save from when there were only the fixed acts has none of these.
+const later_fields = ["own_layout", "own_stars"]
+
+// The page saves every field that it knows of, so one that's missing has been lost.
 pub fn Rescue.of(text: Str) -> Rescue {
   unreadable = Rescue { progress: Progress {}, losses: [:everything] }
   document = json.parse_with(text, forgiving) catch _ { return unreadable }
   if document.root().as_object() is none { return unreadable }
 
-  (plans, planless) = by_act<Plan>(document.at("plans"))
-  (best_stars, starless) = by_act<Stars>(document.at("best_stars"))
+  (plans, planless) = by_act<Plan>(document.at("plans"), Act.all)
+  (best_stars, starless) = by_act<Stars>(document.at("best_stars"), fixed_acts)
   last_act = sound<Act>(document.at("last_act"))
-  var losses = planless.map(it => Loss.plan(it)) + starless.map(it => Loss.stars(it))
-  if last_act is none { losses.push(:last_act) }
-  Rescue { progress: Progress { last_act: last_act else :rehearsal, plans, best_stars }, losses }
+  var rescued = Rescue {
+    progress: Progress { last_act: last_act else :rehearsal, plans, best_stars },
+    losses: planless.map(it => Loss.plan(it)) + starless.map(it => Loss.stars(it)),
+  }
+
+  is_old = later_fields.all(name => not document.at(name).has_value())
+    and plans.all((act, _) => act.is_fixed)
+    and rescued.progress.last_act.is_fixed
+  if not is_old { rescued.read_later_fields(document.root()) }
+  if last_act is none { rescued.losses.push(:last_act) }
+  rescued
 }
 
-// Reads a list of [act, value] pairs. It gives the sound ones, and the owners of the rest.
-fn by_act<T: Json + Owned>(list: json.Node) -> (Map<Act, T>, List<Owner>) {
+fn Rescue.read_later_fields(edit self, save: json.Node) {
+  match sound<Layout>(save.at("own_layout")) {
+    some(own) => @progress.own_layout = own
+    none => @losses.push(:own_layout)
+  }
+
+  @progress.own_stars = by_layout(save.at("own_stars"), :own, edit @losses)
+}
+
+// Reads an act's scorebook, whose results are [layout, best] pairs, and notes what's lost of it.
+fn by_layout(saved: json.Node, act: Act, edit losses: List<Loss>) -> Scorebook {
+  var book = Scorebook(), damaged = 0
+  pairs = saved.at("bests").as_list() else {
+    losses.push(:stars(:named(act)))
+    return book
+  }
+
+  for pair in pairs {
+    is_kept = sound<(Layout, Best)>(pair) is some((layout, best)) and book.restore(layout, best)
+    if not is_kept { damaged += 1 }
+  }
+
+  if damaged > 0 { losses.push(:layout_stars(act, damaged)) }
+  book
+}
+
+// Reads a list of [act, value] pairs, which should all be for these acts. It gives the sound ones,
+// and the owners of the rest.
+fn by_act<T: Json + Owned>(list: json.Node, expected: [Act]) -> (Map<Act, T>, List<Owner>) {
   pairs = list.as_list() else return (Map(), [:every_act])
   var kept = Map<Act, T>(), damaged = List<Act?>()
   for pair in pairs {
     match take sound<(Act, T)>(pair) {
-      some((act, value)) if not kept.has(act) => kept[act] = value
+      some((act, value)) if expected.has(act) and not kept.has(act) => kept[act] = value
       else => damaged.push(sound<Act>(pair.item(0)))
     }
   }
@@ -42,7 +88,12 @@ fn by_act<T: Json + Owned>(list: json.Node) -> (Map<Act, T>, List<Owner>) {
   // An act is only ever saved once, so a second pair with its name was some other act's.
   var owners = List<Owner>()
   for name in damaged {
-    owner = if name is some(act) and not kept.has(act) { Owner.named(act) } else { :unknown }
+    owner = if name is some(act) and expected.has(act) and not kept.has(act) {
+      Owner.named(act)
+    } else {
+      :unknown
+    }
+
     if not owners.has(owner) { owners.push(owner) }
   }
 

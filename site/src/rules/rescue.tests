@@ -1,4 +1,4 @@
-import ./samples { Shuffle }
+import ./samples { Scatter, Shuffle, wide_layout, wide_plan }
 import ./words
 import ./wrecks { Wreck }
 
@@ -6,8 +6,11 @@ test "whatever the page saves opens whole" (
   last_act: Act,
   plans: List<(Act, Shuffle)>,
   best_stars: Map<Act, Stars>,
+  scatter: Scatter,
 ) {
-  var saved = Progress { last_act, best_stars }
+  var saved = Progress { last_act, best_stars, own_layout: scatter.layout() }
+  saved.best_stars.retain((act, _) => act.is_fixed)
+  saved.award(:own, wide_layout(), wide_plan())
   for (act, shuffle) in plans { saved.plans[act] = shuffle.plan() }
   expect Rescue.of(json.encode(saved)) == Rescue { progress: saved, losses: [] }
 }
@@ -30,11 +33,12 @@ test "text that's no save at all loses everything" {
 fn with_stars(list: Str) -> (List<Stars>, Text) {
   rescued = Rescue.of(`{"last_act":"finale","plans":[],"best_stars":` + list + `}`)
   expect rescued.progress.last_act == :finale
-  (Act.all.map(act => rescued.progress.stars(act)), words.damage(rescued.losses))
+  (fixed_acts.map(act => rescued.progress.stars(act)), words.damage(rescued.losses))
 }
 
 test "a pair that doesn't say whose it is costs no other" {
-  pair = each(`["encore",2]`, "7", "[]", "null,null", `["staircase",3]`, `["staircase",9]`)
+  pair =
+    each(`["encore",2]`, `["own",3]`, "7", "[]", "null,null", `["staircase",3]`, `["staircase",9]`)
   expect with_stars(`[["staircase",1],` + pair + `,["finale",2]]`)
     == ([0, 1, 0, 0, 2], "Your save was damaged. An unknown act's stars were lost.")
 }
@@ -49,3 +53,11 @@ expect with_stars("null")
 
 expect words.damage(Rescue.of(`{"best_stars":[["finale",4]]}`).losses)
   == "Your save was damaged. Every act's plan, Grand Finale's stars and the record of your last act were lost."
+
+test "a later field is only missed from a save that shows signs of having had it" {
+  expect Rescue.of(`{"last_act":"finale","plans":[],"best_stars":[]}`).losses.is_empty()
+  expect words.damage(Rescue.of(`{"last_act":"own","plans":[],"best_stars":[]}`).losses)
+    == "Your save was damaged. Own Act's layout and Own Act's stars were lost."
+  expect words.damage(Rescue.of(json.encode(Progress {}).replace("own_stars", "x")).losses)
+    == "Your save was damaged. Own Act's stars were lost."
+}

@@ -22,6 +22,8 @@ pub fn steady_plan() -> Plan {
   }
 }
 
+pub fn solution_to(act: Act) -> Plan { act.solution() else panic("that act isn't fixed") }
+
 // Vera peaks 18.5 m up, about 6.75 seconds in.
 pub fn high_plan() -> Plan {
   Plan {

@@ -30,6 +30,7 @@ pub type Show {
   replays_to_come: List<Trip> = [],
 }
   claim identical(@performance.cushions, @layout.cushions())
+  claim if @act.is_fixed { @layout == @act.first_layout() }
   // Playing, skipping and replaying never change how the act went.
   claim every method {
     @act == old @act and @layout == old @layout and identical(@performance, old @performance)
@@ -51,6 +52,7 @@ spec fn from_the_bandstand(trips: [Trip]) -> [Scene] {
 spec fn replays(trips: [Trip]) -> [Scene] { trips.map(trip => Scene.replay(trip)) }
 
 pub fn Show.new(act: Act, layout: Layout, approved: Approved) -> Show {
+  require not act.is_fixed or layout == act.first_layout()
   claim result.act == act and result.layout == layout
   claim identical(result.performance.plan(), approved.plan)
   claim result.time == 0.0

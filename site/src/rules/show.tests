@@ -1,6 +1,6 @@
 import ./band { Slot }
 import ./plan { Plan }
-import ./samples { Shuffle }
+import ./samples { Shuffle, solution_to }
 import ./trip { Place }
 
 fn rehearse(plan: Plan) -> Show {
@@ -28,7 +28,7 @@ fn watch(take show: Show) -> List<Text> {
 expect watch(rehearse(acts.opening_plan))
   == ["flying", "bandstand", "Pip", "Ada", "Tito", "Bruno", "over"]
 
-expect watch(rehearse(Act.rehearsal.solution())) == ["flying", "bandstand", "over"]
+expect watch(rehearse(solution_to(:rehearsal))) == ["flying", "bandstand", "over"]
 
 test "a replay that's asked for is slow, and is the only one" {
   var show = rehearse(acts.opening_plan)

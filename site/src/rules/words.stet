@@ -99,7 +99,7 @@ pub fn damage(losses: [Loss]) -> Text {
 
   (parts, last) = (losses.map(lost_part), losses.size - 1)
   listed = if last == 0 { parts[0] } else { "{parts[..last].join(", ")} and {parts[last]}" }
-  verb = if last == 0 and losses[0] is not :stars(_) { "was" } else { "were" }
+  verb = if last == 0 and losses[0] is not :stars(_) | :layout_stars(_, _) { "was" } else { "were" }
   "Your save was damaged. {listed[..1].upper_ascii()}{listed[1..]} {verb} lost."
 }
 
@@ -107,6 +107,9 @@ fn lost_part(loss: Loss) -> Text {
   match loss {
     :plan(owner) => "{whose(owner)} plan"
     :stars(owner) => "{whose(owner)} stars"
+    :layout_stars(act, layouts) =>
+      "{whose(:named(act))} stars for {layouts.with_noun("layout", "layouts")}"
+    :own_layout => "Own Act's layout"
     :last_act => "the record of your last act"
     :everything => "everything"
   }

@@ -1,9 +1,10 @@
 // Makes saves in which some of the parts are damaged.
 import json
 import random
-import ./acts { Act }
+import ./acts { Act, fixed_acts, opening_plan }
 import ./progress { Progress }
-import ./samples { Shuffle }
+import ./samples { Shuffle, solution_to, wide_layout }
+import ./scorebook { Best, Scorebook }
 
 // `sound` has the parts that weren't damaged, and `lost` names the others in the player's words.
 pub data Wreck { text: Text = "", sound: Progress = Progress {}, lost: List<Text> = [] }
@@ -15,7 +16,7 @@ const junk: List<Text> = [
 ]
 
 // Each of these changes spoils any plan.
-const flaws = [
+const plan_flaws = [
   (`"spin":`, `"spin":1`),
   (`"spin":`, `"spin":-`),
   (`"spin":`, `"spun":`),
@@ -25,6 +26,17 @@ const flaws = [
   ("piccolo", "tuba"),
   ("piccolo", "banjo"),
   (`"order":{"musicians":[`, `"order":{"musicians":["drum",`),
+]
+
+// And each of these spoils any layout.
+const layout_flaws = [
+  (`"y":`, `"y":-`),
+  (`"y":`, `"y":1`),
+  (`"x":`, `"x":90,"was":`),
+  (`"spots":[`, `"spots":[{"x":0,"y":10},`),
+  (`"chalk":`, `"chalk":1`),
+  (`"gold_cushion":`, `"gold_cushion":1`),
+  (`"soloist":"`, `"soloist":"bass `),
 ]
 
 type Fate = absent | sound | damaged
@@ -44,13 +56,7 @@ pub fn Wreck.new(seed: u32) -> Wreck {
       :absent => continue
       :sound => wreck.sound.plans[act] = drawn
       :damaged => {
-        (fair, foul) = flaws[rng.below(flaws.size)]
-        written = if rng.below(2) == 0 {
-          written.replace(fair, foul)
-        } else {
-          junk[rng.below(junk.size)]
-        }
-
+        written = spoiled(written, plan_flaws, edit rng)
         wreck.lost.push("{possessive(act)} plan")
       }
     }
@@ -58,7 +64,7 @@ pub fn Wreck.new(seed: u32) -> Wreck {
     plans.push("[{json.encode(act)},{written}]")
   }
 
-  for act in Act.all {
+  for act in fixed_acts {
     fate = Fate.all[rng.below(3)]
     if fate == :sound {
       wreck.sound.best_stars[act] = rng.below(4)
@@ -69,7 +75,17 @@ pub fn Wreck.new(seed: u32) -> Wreck {
     }
   }
 
-  wreck.sound.last_act = Act.all[rng.below(5)]
+  var own_layout = json.encode(wide_layout())
+  if rng.below(2) == 0 {
+    wreck.sound.own_layout = wide_layout()
+  } else {
+    own_layout = spoiled(own_layout, layout_flaws, edit rng)
+    wreck.lost.push("Own Act's layout")
+  }
+
+  own_stars = scorebook_text(:own, edit wreck.sound.own_stars, edit wreck.lost, edit rng)
+
+  wreck.sound.last_act = Act.all[rng.below(Act.all.size)]
   var last_act = json.encode(wreck.sound.last_act)
   if rng.below(3) == 0 {
     last_act = junk[rng.below(junk.size)]
@@ -83,10 +99,56 @@ pub fn Wreck.new(seed: u32) -> Wreck {
     + plans.join(",")
     + `],"best_stars":[`
     + stars.join(",")
-    + `]}`
+    + `],"own_layout":`
+    + own_layout
+    + `,"own_stars":`
+    + own_stars
+    + `}`
   wreck
 }
 
+fn spoiled(written: Str, flaws: [(Str, Str)], edit rng: random.Rng) -> Text {
+  (fair, foul) = flaws[rng.below(flaws.size)]
+  if rng.below(2) == 0 { written.replace(fair, foul) } else { junk[rng.below(junk.size)] }
+}
+
+// This borrows the fixed acts' layouts, since each has a plan that's known to win.
+fn scorebook_text(
+  owner: Act,
+  edit sound: Scorebook,
+  edit lost: List<Text>,
+  edit rng: random.Rng,
+) -> Text {
+  if rng.below(8) == 0 {
+    lost.push("{possessive(owner)} stars")
+    return junk[rng.below(junk.size)]
+  }
+
+  var pairs = List<Text>(), damaged = 0
+  for act in fixed_acts {
+    best = [Best.stars(1), Best.stars(2), Best.won(solution_to(act))][rng.below(3)]
+    var layout_text = json.encode(act.first_layout()), best_text = json.encode(best)
+    match Fate.all[rng.below(3)] {
+      :absent => continue
+      :sound => expect sound.restore(act.first_layout(), best)
+      :damaged => {
+        damaged += 1
+        match rng.below(4) {
+          0 => layout_text = spoiled(layout_text, layout_flaws, edit rng)
+          1 => best_text = spoiled(json.encode(Best.won(solution_to(act))), plan_flaws, edit rng)
+          2 => best_text = json.encode(Best.won(opening_plan))
+          else => best_text = `{"stars":3}`
+        }
+      }
+    }
+
+    pairs.push("[{layout_text},{best_text}]")
+  }
+
+  if damaged > 0 { lost.push("{possessive(owner)} stars for {damaged} layout") }
+  `{"bests":[` + pairs.join(",") + `]}`
+}
+
 fn possessive(act: Act) -> Str {
-  ["Rehearsal's", "Staircase's", "Royal Boxes'", "Organ Pipes'", "Grand Finale's"][Int(act)]
+  ["Rehearsal's", "Staircase's", "Royal Boxes'", "Organ Pipes'", "Grand Finale's", "Own Act's"][Int(act)]
 }

@@ -40,15 +40,17 @@ var draft: Adjustment? = none
 pub var held: Gesture? = none
 
 pub live current = if @draft is some(draft) { draft.applied(@settled) } else { @settled }
-pub live layout = @act.first_layout()
+pub live layout = @saved.value.layout(@act)
 pub live refusal = balance.find_refusal(@current)
 live history = @histories.get(@act) else History { steps: undo.History.new(), present: @settled }
 pub live can_undo = @history.steps.can_undo() or @current != @settled
 pub live can_redo = @history.steps.can_redo()
 
+pub live known_win = @saved.value.known_win(@act, @layout)
+
 // Olga sets the seats, the order and the spin, and leaves the aiming to the player.
-live advice = Plan { ..@act.solution(), marks: @settled.marks }
-pub live follows_advice = @settled == @advice
+live advice = @known_win.map(won => Plan { ..won.plan, marks: @settled.marks })
+pub live follows_advice = @advice == @settled
 
 pub fn open(next: Act) {
   settle()
@@ -62,7 +64,7 @@ pub fn best_stars(of: Act) -> Stars { @saved.value.stars(of) }
 pub fn award(show: Show) {
   proved require show.has_result()
 
-  save(it => it.award(show.act, show.stars()))
+  save(it => it.award(show.act, show.layout, show.performance.plan()))
 }
 
 pub fn choose(musician: Musician) { @chosen = musician }
@@ -80,7 +82,7 @@ pub fn try_mark(musician: Musician, angle: Angle) {
 
 pub fn take_advice() {
   settle()
-  save_as_step(@advice)
+  save_as_step(@advice else return)
 }
 
 pub fn step_back() { retrace(it => it.steps.undo(edit it.present)) }
@@ -107,9 +109,12 @@ pub fn drop_draft() {
   @held = none
 }
 
-// Reading a sound save as a whole lets stet check that a change to Progress still opens old ones.
+// Only a rescue tries the winning plans. Reading a sound save as a whole lets stet check that a
+// change to Progress still opens old ones.
 fn sound_parts(text: Str) -> Progress? {
-  json.try_decode<Progress>(text) else Rescue.of(text).progress
+  rescued = Rescue.of(text)
+  if not rescued.losses.is_empty() { return rescued.progress }
+  json.try_decode<Progress>(text) else rescued.progress
 }
 
 // A save writes over any damage, so that's looked for first.

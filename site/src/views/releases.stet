@@ -3,6 +3,7 @@ import icons { Icon }
 import extra/sortable { Sortable }
 import ../rules/balance
 import ../rules/band { Musician }
+import ../rules/layout { Layout }
 import ../rules/words
 import ../state/planner
 
@@ -26,18 +27,21 @@ pub view Releases() {
 
 // Olga's message has a place of its own by her button, so it's seen without covering anything.
 view Tools() {
-  var has_asked = false
+  var asked_about: Layout? = none
+  live is_stumped = planner.known_win is none
 
   fn ask_olga() {
     planner.take_advice()
-    @has_asked = true
+    @asked_about = planner.layout
     await next_draw()
     Window.scroll_into_view("tools")
   }
 
   <div id="tools">
     <div role="status">
-      if @has_asked and planner.follows_advice {
+      if @is_stumped {
+        <p id="no-advice" class="reason">"Olga has no advice until this layout has three stars."</p>
+      } else if @asked_about == planner.layout and planner.follows_advice {
         <p class="advice">
           "Olga has set the seats, the order and the spin. The aiming is up to you."
         </p>
@@ -50,7 +54,13 @@ view Tools() {
       <button disabled={not planner.can_redo} on.click={planner.step_forward()}>
         <Icon name={icons.redo_2}/>"Redo"
       </button>
-      <button on.click={await ask_olga()}><Icon name={icons.lightbulb}/>"Ask Olga"</button>
+      <button
+        disabled={@is_stumped}
+        aria-describedby={if @is_stumped { "no-advice" }}
+        on.click={await ask_olga()}
+      >
+        <Icon name={icons.lightbulb}/>"Ask Olga"
+      </button>
     </div>
   </div>
 }
