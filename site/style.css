@@ -58,7 +58,7 @@ small { color: var(--dim); }
 }
 
 aside { grid-area: aside; display: flex; flex-direction: column; gap: 0.75rem; }
-.under { grid-area: under; display: flex; gap: 0.75rem; }
+.under { grid-area: under; display: flex; flex-wrap: wrap; gap: 0.75rem; }
 
 .panel {
   display: flex;
@@ -110,9 +110,15 @@ input[type="range"] { width: 100%; margin: 0; }
 #stage.can-grab { cursor: grab; }
 .portrait { flex: none; width: 3rem; height: 3rem; }
 
-.caption {
+.captions {
   position: absolute;
   inset: 0.6rem 0 auto;
+  display: grid;
+  gap: 0.25rem;
+  pointer-events: none;
+}
+
+.caption {
   width: fit-content;
   max-width: 94%;
   margin-inline: auto;
@@ -122,11 +128,19 @@ input[type="range"] { width: 100%; margin: 0; }
   background: #150a1be6;
   text-align: center;
   text-wrap: balance;
-  pointer-events: none;
 }
 
 .caption b { margin-right: 0.25rem; font-family: var(--font-heading); color: var(--gold); }
 .refusal { border-color: var(--alarm); background: #5a1028; }
+
+/* Own Act's layout */
+
+.workshop { flex: 1 0 100%; flex-flow: row wrap; align-items: center; gap: 0.4rem 1.25rem; }
+.workshop h2 { width: 100%; }
+.fields { display: flex; flex: 1 1 16rem; flex-direction: row; align-items: end; gap: 0.375rem; }
+form.fields { flex-basis: 19rem; }
+.fields label { flex: 1; gap: 0; min-width: 0; font-size: 0.75rem; white-space: nowrap; }
+.fields :is(input, select) { width: 100%; min-width: 0; background-color: var(--raised); }
 
 /* Seats and spin */
 
@@ -285,8 +299,8 @@ html { scroll-padding-bottom: 5.5rem; }
   h1 { font-size: 1.15rem; }
   [role="tab"] { justify-content: end; padding-inline: 0.1rem; font-size: 0.72rem; white-space: normal; }
   .caption { font-size: 0.75rem; }
-  .under { flex-direction: column; }
-  .spin { flex: none; }
+  .under { flex-flow: column; }
+  .spin, .workshop { flex: none; }
   .roll-call .portrait { width: 2.5rem; height: 2.5rem; }
 }
 
@@ -308,8 +322,8 @@ html { scroll-padding-bottom: 5.5rem; }
 
   .caption { font-size: 0.75rem; }
   aside { display: flex; }
-  .under { flex-direction: column; }
-  .spin { flex: none; }
+  .under { flex-flow: column; }
+  .spin, .workshop { flex: none; }
 
   /* It can only stick within its own rows. */
   .main-button { grid-row: 1 / -1; align-self: end; }

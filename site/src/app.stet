@@ -12,6 +12,7 @@ import ./views/releases { Releases }
 import ./views/review { RollCall, Verdict }
 import ./views/seating { Seats, StartingSpin }
 import ./views/stage { Stage }
+import ./views/workshop { Workshop }
 
 view Page() {
   var keys = shortcuts.Listener()
@@ -33,7 +34,11 @@ view Page() {
           <div class="under"><Verdict show={show}/></div>
           <aside><RollCall show={show}/></aside>
         } else {
-          <div class="under"><Seats/><StartingSpin/></div>
+          <div class="under">
+            if planner.act == :own { <Workshop/> }
+            <Seats/>
+            <StartingSpin/>
+          </div>
           <aside><Briefing/><Releases/></aside>
         }
         <MainButton/>

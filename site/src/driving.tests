@@ -1,5 +1,5 @@
 // What the page tests share, to work the canvas in meters.
-import test_tabs { BrowserTab, css, open_blank_tab }
+import test_tabs { BrowserTab, css, open_blank_tab, open_tab }
 import ./rules/band { Musician }
 
 pub const stage = css("canvas#stage")
@@ -76,4 +76,38 @@ pub fn slide_through(tab: BrowserTab, slider: Str, shares: [F64]) {
     tab.point_at(slider, box.width * share, box.height / 2.0)
     if index == 0 { tab.pointer_down() }
   }
+}
+
+pub fn open_own_act(browser: Str = "tab") -> BrowserTab {
+  tab = open_tab("/", browser: browser)
+  open_act(tab, "Own Act")
+  tab
+}
+
+pub fn place(tab: BrowserTab, letter: Str, across: Str, up: Str) {
+  tab.type("Cushion", letter)
+  tab.type("Meters right", across)
+  tab.type("Meters up", up)
+  tab.press("enter")
+}
+
+pub fn place_of(tab: BrowserTab, letter: Str) -> Text {
+  tab.type("Cushion", letter)
+  "{tab.value("Meters right")}, {tab.value("Meters up")}"
+}
+
+// These two make samples.wide_layout and samples.wide_plan.
+pub fn widen(tab: BrowserTab) {
+  place(tab, "A", "-9.8", "2.4")
+  place(tab, "B", "-6.7", "1.7")
+}
+
+pub fn aim_wide(tab: BrowserTab) { set_marks(tab, [("Ada", 67), ("Bruno", 345)]) }
+
+// Performs the act, goes back to the plan, and gives what the verdict awarded.
+pub fn earn(tab: BrowserTab) -> Text {
+  perform(tab)
+  stars = tab.name_of(css(".verdict .stars"))
+  tab.click("Back to the plan")
+  stars
 }

@@ -1,6 +1,9 @@
 // Own Act, and the stars that its layouts keep.
-import test_tabs { css, open_tab, role }
-import ./driving { best_stars, open_act, owner_at, perform, set_marks }
+import test_tabs { css, open_tab, role, wait }
+import ./driving {
+  aim_wide, best_stars, color_at, earn, open_act, open_own_act, owner_at, perform, place, place_of,
+  set_marks, widen,
+}
 
 with test_tabs
 
@@ -32,4 +35,65 @@ test "a win in Own Act is its own, and Olga then gives all of that plan but the 
   tab.click("Ask Olga")
   expect tab.value("Starting spin") == "20" and tab.value("Vera's release angle") == "10"
   expect not tab.is_visible(no_advice)
+}
+
+test "a layout of one's own is won, and Rehearsal is untouched" {
+  tab = open_own_act()
+  widen(tab)
+  perform(tab)
+  expect tab.texts(css(".roll-call p")).filter(line => line.contains("sat on")) == [
+    "Vera sat on cushion F",
+    "Pip sat on cushion A",
+    "Tito sat on cushion B",
+    "Dot sat on cushion E",
+  ]
+  tab.click("Back to the plan")
+  expect best_stars(tab, 6) == "1 star" and tab.is_disabled("Ask Olga")
+  aim_wide(tab)
+  perform(tab)
+  expect tab.is_visible("Ada sat on cushion C") and tab.is_visible("Bruno sat on cushion D")
+  expect best_stars(tab, 6) == "3 stars" and not tab.is_visible("Next act")
+  open_act(tab, "Rehearsal")
+  expect best_stars(tab, 1) == "0 stars" and tab.value("Ada's release angle") == "262"
+  expect color_at(tab, -7.5, 2.2) == "#f5bf4b"
+}
+
+test "each layout has its own stars, and changing back brings them back" {
+  tab = open_own_act()
+  widen(tab)
+  aim_wide(tab)
+  expect earn(tab) == "3 stars"
+  place(tab, "A", "-9.7", "2.4")
+  expect best_stars(tab, 6) == "0 stars" and tab.is_disabled("Ask Olga")
+  tab.click("Undo")
+  expect best_stars(tab, 6) == "3 stars"
+  tab.type("Soloist", "Bruno")
+  expect best_stars(tab, 6) == "0 stars" and earn(tab) == "2 stars"
+  tab.reload()
+  expect best_stars(tab, 6) == "2 stars"
+  tab.type("Soloist", "Pip")
+  expect best_stars(tab, 6) == "3 stars" and tab.is_enabled("Ask Olga")
+}
+
+test "a show keeps its layout, and wins stars for it, though another tab moves a cushion" {
+  one = open_own_act()
+  widen(one)
+  aim_wide(one)
+  one.set_frame_rate(4)
+  one.click("Start the act")
+  wait(1s)
+  other = open_tab("/")
+  place(other, "A", "-9.7", "2.4")
+  wait(0.5s)
+  expect color_at(one, -10.52, 2.2) == "#f5bf4b" and color_at(other, -10.52, 2.2) != "#f5bf4b"
+  wait(14s)
+  expect one.name_of(css(".verdict .stars")) == "3 stars"
+  one.click("Back to the plan")
+  for tab in [one, other] {
+    expect place_of(tab, "A") == "-9.7, 2.4" and best_stars(tab, 6) == "0 stars"
+  }
+
+  expect one.is_disabled("Undo")
+  place(one, "A", "-9.8", "2.4")
+  for tab in [one, other] { expect best_stars(tab, 6) == "3 stars" }
 }

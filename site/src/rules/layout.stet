@@ -14,6 +14,9 @@ pub fn Spot.new(x: Int, y: Int) -> Spot { Spot { x, y } }
 
 pub fn Spot.in_meters(self) -> Vector { Vector(F64(@x) / 10.0, F64(@y) / 10.0) }
 
+// A length as it's typed and shown. Its `units` are decimeters.
+pub type Meters = Decimal(1)
+
 // How much of each fall to the floor is sketched while the player plans, in percent.
 pub type Chalk = Int where 50 <= it <= 100 and it % 10 == 0
 
@@ -45,6 +48,8 @@ pub const cushion_gap = 20
 const pole_height = 80
 
 pub type Objection = too_far_out | too_low | too_high | near_pole | near_cushion(Slot)
+
+pub data Misplacement { cushion: Slot, spot: Spot, objection: Objection }
 
 fn find_objection(spots: [Spot; band_size], cushion: Slot, spot: Spot) -> Objection? {
   claim (result is none) == may_stand(spots, cushion, spot)

@@ -17,6 +17,11 @@ pub data Progress {
 
 pub Progress is Json
 
+// All that a player can edit in an act, and so all that Undo brings back.
+pub data Setup { layout: Layout, plan: Plan }
+
+pub fn Progress.setup(self, act: Act) -> Setup { Setup { layout: @layout(act), plan: @plan(act) } }
+
 pub fn Progress.plan(self, act: Act) -> Plan { @plans.get(act) else acts.opening_plan }
 
 pub fn Progress.layout(self, act: Act) -> Layout {
@@ -41,19 +46,36 @@ pub fn Progress.known_win(self, act: Act, layout: Layout) -> Win? {
   Win.of(layout, try known)
 }
 
-// Returns false, and changes nothing, unless the act has the expected plan.
-pub fn Progress.replace_plan(edit self, act: Act, expected: Plan, revised: Plan) -> Bool {
-  claim result == (old @plan(act) == expected)
-  claim if result { identical(@plan(act), revised) } else { identical(self, old self) }
-  claim every other: Act {
-    other == act or identical(@plan(other), (old self).plan(other))
-  }
+// Writes just what an edit has changed, so that one of the layout leaves the plan alone. Only Own
+// Act's layout can be edited.
+pub fn Progress.revise(edit self, act: Act, from: Setup, to: Setup) {
+  claim @plan(act) == if to.plan == from.plan { old @plan(act) } else { to.plan }
+  claim @layout(act)
+    == if act == :own and to.layout != from.layout { to.layout } else { old @layout(act) }
+  claim changes_only_setup_of(act, old self, self)
 
-  claim identical(@best_stars, old @best_stars) and @last_act == old @last_act
+  if to.plan != from.plan { @plans[act] = to.plan }
+  if to.layout != from.layout and act == :own { @own_layout = to.layout }
+}
 
-  if @plan(act) != expected { return false }
-  @plans[act] = revised
+// Returns false, and changes nothing, unless the act has the expected layout and plan.
+pub fn Progress.replace_setup(edit self, act: Act, expected: Setup, revised: Setup) -> Bool {
+  claim result == (old @setup(act) == expected)
+  claim if result { identical(@plan(act), revised.plan) } else { identical(self, old self) }
+  claim @layout(act) == if result and act == :own { revised.layout } else { old @layout(act) }
+  claim changes_only_setup_of(act, old self, self)
+
+  if @setup(act) != expected { return false }
+  @revise(act, expected, revised)
   true
+}
+
+// No other act changes, and no star or winning plan is gained or lost.
+spec fn changes_only_setup_of(act: Act, before: Progress, after: Progress) -> Bool {
+  (every other: Act { other == act or identical(after.setup(other), before.setup(other)) })
+    and identical(after.best_stars, before.best_stars)
+    and identical(after.own_stars, before.own_stars)
+    and after.last_act == before.last_act
 }
 
 // Notes that a plan was performed in this layout, which the act may no longer have.

@@ -1,7 +1,7 @@
 // Puts refusals, landings, verdicts and damage into words.
 import ./balance { Refusal }
 import ./bandstand { cushion_reach }
-import ./layout { cushion_letter }
+import ./layout { Meters, Misplacement, cushion_letter }
 import ./plan { Plan }
 import ./rescue { Loss, Owner }
 import ./show { Show }
@@ -23,6 +23,21 @@ pub fn lean(amount: Int) -> Text {
   side = if amount < 0 { "left" } else { "right" }
   "{amount.abs()} kg·m {side}"
 }
+
+pub fn misplacement(refused: Misplacement) -> Text {
+  reason: Text = match refused.objection {
+    :too_far_out => "too far out. Keep within {meters(layout.farthest_out)} m of the middle"
+    :too_low => "too low. Keep at least {meters(layout.lowest)} m up"
+    :too_high => "too high. Keep at most {meters(layout.highest)} m up"
+    :near_pole => "too near the pole. Keep {meters(layout.pole_clearance)} m from its middle"
+    :near_cushion(other) =>
+      "too near {cushion_letter(other)}. Keep {meters(layout.cushion_gap)} m apart sideways"
+  }
+
+  "({meters(refused.spot.x)}, {meters(refused.spot.y)}) is {reason}."
+}
+
+fn meters(decimeters: Int) -> Text { "{Meters.units(decimeters)}".replace("-", "−") }
 
 pub fn verdict(show: Show) -> Text {
   soloist = show.layout.soloist.nickname

@@ -1,4 +1,4 @@
-// The act that's being planned, and the changes that a player can make to its plan.
+// The act that's being planned, and the changes that a player can make to its plan and its layout.
 import json
 import storage
 import extra/undo
@@ -8,15 +8,15 @@ import ../rules/adjustment { Adjustment }
 import ../rules/balance
 import ../rules/band { Musician, Slot }
 import ../rules/gesture { Gesture }
-import ../rules/layout { Stars }
+import ../rules/layout { Chalk, Layout, Misplacement, Spot, Stars }
 import ../rules/plan { Angle, Plan, Spin }
-import ../rules/progress { Progress }
+import ../rules/progress { Progress, Setup }
 import ../rules/rescue { Rescue }
 import ../rules/show { Show }
 import ../rules/vector { Vector }
 
-// An act's steps to undo and redo, and the plan that they lead away from.
-data History { steps: undo.History<Plan>, present: Plan }
+// An act's steps to undo and redo, and the setup that they lead away from.
+data History { steps: undo.History<Setup>, present: Setup }
 
 var histories = Map<Act, History>()
 
@@ -33,24 +33,28 @@ pub var act = @saved.value.last_act
 // The musician whose circle is drawn.
 pub var chosen = Musician.fiddle
 
-live settled = @saved.value.plan(@act)
+live settled = @saved.value.setup(@act)
 
 // This is the drag or the slide that's under way. It's settled when that ends.
 var draft: Adjustment? = none
 pub var held: Gesture? = none
 
-pub live current = if @draft is some(draft) { draft.applied(@settled) } else { @settled }
-pub live layout = @saved.value.layout(@act)
+// The place that was last refused for a cushion, until the next change.
+pub var misplacement: Misplacement? = none
+
+pub live setup = if @draft is some(draft) { draft.applied(@settled) } else { @settled }
+pub live current = @setup.plan
+pub live layout = @setup.layout
 pub live refusal = balance.find_refusal(@current)
 live history = @histories.get(@act) else History { steps: undo.History.new(), present: @settled }
-pub live can_undo = @history.steps.can_undo() or @current != @settled
+pub live can_undo = @history.steps.can_undo() or @setup != @settled
 pub live can_redo = @history.steps.can_redo()
 
 pub live known_win = @saved.value.known_win(@act, @layout)
 
 // Olga sets the seats, the order and the spin, and leaves the aiming to the player.
-live advice = @known_win.map(won => Plan { ..won.plan, marks: @settled.marks })
-pub live follows_advice = @advice == @settled
+live advice = @known_win.map(won => Plan { ..won.plan, marks: @settled.plan.marks })
+pub live follows_advice = @advice == @settled.plan
 
 pub fn open(next: Act) {
   settle()
@@ -69,9 +73,9 @@ pub fn award(show: Show) {
 
 pub fn choose(musician: Musician) { @chosen = musician }
 
-pub fn move_seat(from: Slot, to: Slot) { change(it => it.seating.move(from, to)) }
+pub fn move_seat(from: Slot, to: Slot) { change(it => it.plan.seating.move(from, to)) }
 
-pub fn move_turn(from: Slot, to: Slot) { change(it => it.order.move(from, to)) }
+pub fn move_turn(from: Slot, to: Slot) { change(it => it.plan.order.move(from, to)) }
 
 pub fn try_spin(spin: Spin) { adjust(:spin(spin)) }
 
@@ -82,8 +86,21 @@ pub fn try_mark(musician: Musician, angle: Angle) {
 
 pub fn take_advice() {
   settle()
-  save_as_step(@advice else return)
+  save_as_step(Setup { ..@settled, plan: @advice else return })
 }
+
+pub fn place_cushion(cushion: Slot, spot: Spot) {
+  change(it => {
+    objection = it.layout.place(cushion, spot) else return
+    @misplacement = Misplacement { cushion, spot, objection }
+  })
+}
+
+pub fn set_soloist(musician: Musician) { change(it => it.layout.soloist = musician) }
+
+pub fn set_gold_cushion(cushion: Slot) { change(it => it.layout.gold_cushion = cushion) }
+
+pub fn set_chalk(chalk: Chalk) { change(it => it.layout.chalk = chalk) }
 
 pub fn step_back() { retrace(it => it.steps.undo(edit it.present)) }
 
@@ -100,13 +117,14 @@ pub fn drag_to(point: Vector) {
 }
 
 pub fn settle() {
-  save_as_step(@current)
+  save_as_step(@setup)
   drop_draft()
 }
 
 pub fn drop_draft() {
   @draft = none
   @held = none
+  @misplacement = none
 }
 
 // Only a rescue tries the winning plans. Reading a sound save as a whole lets stet check that a
@@ -123,31 +141,34 @@ fn save<R: Owned>(make_change: pure fn(edit Progress) -> R) -> R {
   @saved.change(make_change)
 }
 
-fn save_as_step(revised: Plan) {
+fn save_as_step(revised: Setup) {
   if revised == @settled { return }
   var steps = @history.steps
   steps.record(@settled)
-  planned = @act
-  save(it => it.plans[planned] = revised)
+  (planned, before) = (@act, @settled)
+  save(it => it.revise(planned, before, revised))
   @histories[planned] = History { steps, present: revised }
+
+  // The save may have brought another tab's change to light.
+  forget_stale_histories()
 }
 
-// Another browser tab may have saved a plan that this one has yet to hear of, and that one stays.
+// Another browser tab may have saved a setup that this one has yet to hear of, and that one stays.
 fn retrace(take_step: fn(edit History) -> Bool) {
   settle()
   var moved = @history
   if not take_step(edit moved) { return }
   (planned, expected) = (@act, @history.present)
-  if save(it => it.replace_plan(planned, expected, moved.present)) { @histories[planned] = moved }
+  if save(it => it.replace_setup(planned, expected, moved.present)) { @histories[planned] = moved }
 }
 
-// Once another browser tab has changed an act's plan, its Undo here would erase that tab's work.
+// Once another browser tab has changed an act's setup, its Undo here would erase that tab's work.
 fn forget_stale_histories() {
   newest = @saved.value
-  @histories.retain((of, kept) => kept.present == newest.plan(of))
+  @histories.retain((of, kept) => kept.present == newest.setup(of))
 }
 
-fn change(make_change: fn(edit Plan)) {
+fn change(make_change: fn(edit Setup)) {
   settle()
   var revised = copy @settled
   make_change(edit revised)

@@ -12,8 +12,14 @@ const longest_frame_seconds = 0.25
 
 pub var showing: Show? = none
 
-// The flights of the latest finished try at this act, which help with aiming the next.
-pub var last_try: List<Trip> = []
+var last_finished: Show? = none
+
+// The flights of the latest finished try at this act, which help with aiming the next. In another
+// layout, they'd end on cushions that aren't there.
+pub live last_try: List<Trip> = match @last_finished {
+  some(show) if show.layout == planner.layout => show.performance.trips
+  else => []
+}
 
 pub live is_on = @showing is not none
 live is_moving = @showing is some(show) and show.scene != :over
@@ -46,7 +52,7 @@ pub fn leave() { @showing = none }
 pub fn go_to(act: Act) {
   if act == planner.act { return }
   leave()
-  @last_try = []
+  @last_finished = none
   planner.open(act)
 }
 
@@ -56,7 +62,7 @@ fn direct(step: fn(edit Show)) {
   var after = before
   step(edit after)
   if after.has_result() and not before.has_result() {
-    @last_try = after.performance.trips
+    @last_finished = after
     planner.award(after)
   }
 

@@ -4,6 +4,7 @@ import ../paint/camera { stage_width, whole_stage }
 import ../paint/chalk
 import ../paint/scenes
 import ../rules/gesture { Gesture }
+import ../rules/layout { cushion_letter }
 import ../rules/vector { Vector }
 import ../rules/words
 import ../state/damage
@@ -18,7 +19,7 @@ pub view Stage() {
 
   // The stage shrinks while a message about a damaged save is up.
   task repaint {
-    restart on planner.act, planner.current, planner.chosen, theater.showing?.time, damage.losses
+    restart on planner.act, planner.setup, planner.chosen, theater.showing?.time, damage.losses
 
     await next_draw()
     loop {
@@ -58,7 +59,7 @@ pub view Stage() {
       on.pointerup={if is_dragging(event) { planner.settle() }}
       on.pointercancel={if is_dragging(event) { planner.drop_draft() }}
     ></canvas>
-    <Caption/>
+    <div class="captions"><Caption/><Misplaced/></div>
   </div>
 }
 
@@ -75,6 +76,14 @@ view Caption() {
       " {words.refusal_reason(planner.current, refusal)}"
     </p>
   }
+}
+
+view Misplaced() {
+  refused = planner.misplacement else return
+  <p class="caption refusal" role="alert">
+    <b>"{cushion_letter(refused.cushion)} can't go there."</b>
+    " {words.misplacement(refused)}"
+  </p>
 }
 
 fn point_of(event: PointerEvent) -> Vector { whole_stage.point_at(event.x, event.y, event.width) }

@@ -1,0 +1,92 @@
+// Changing Own Act's layout.
+import test_tabs { css, role }
+import ./driving {
+  color_at, open_act, open_own_act, owner_at, place, place_of, plan_in, earn, set_marks,
+}
+
+with test_tabs
+
+const gold = "#f5bf4b"
+const crimson = "#d1304a"
+
+test "a cushion goes just where it's typed, and the sketches follow" {
+  tab = open_own_act()
+  place(tab, "A", "-7.0", "2.4")
+  expect place_of(tab, "A") == "-7.0, 2.4"
+  place(tab, "A", "-11.0", "8.5")
+  expect color_at(tab, -11.0, 8.3) == gold and color_at(tab, -7.0, 2.2) != gold
+  expect owner_at(tab, -11.03, -0.15) == "Pip"
+  place(tab, "A", "-9.8", "2.4")
+  expect owner_at(tab, -11.03, -0.15) == "nobody" and owner_at(tab, -9.8, 2.25) == "Pip"
+  expect tab.count(role(:alert)) == 0
+}
+
+test "any other place is refused with the reason, until the next change" {
+  tab = open_own_act()
+  for (letter, across, up, reason) in [
+    ("A", "-11.1", "2.4", "(−11.1, 2.4) is too far out. Keep within 11.0 m of the middle."),
+    ("A", "-6.9", "8.5", "(−6.9, 8.5) is too near B. Keep 2.0 m apart sideways."),
+    ("C", "-2.5", "2.1", "(−2.5, 2.1) is too near the pole. Keep 6.5 m from its middle."),
+    ("F", "7.5", "0.9", "(7.5, 0.9) is too low. Keep at least 1.0 m up."),
+    ("F", "7.5", "8.6", "(7.5, 8.6) is too high. Keep at most 8.5 m up."),
+  ] {
+    before = place_of(tab, letter)
+    place(tab, letter, across, up)
+    expect tab.texts(role(:alert)) == ["{letter} can't go there. {reason}"]
+    expect place_of(tab, letter) == before and tab.is_disabled("Undo")
+  }
+
+  place(tab, "C", "-2.5", "2.0")
+  expect tab.count(role(:alert)) == 0 and place_of(tab, "C") == "-2.5, 2.0"
+}
+
+test "what isn't a place in tenths of a meter moves nothing" {
+  tab = open_own_act()
+  for across in ["-9.85", "", "99999999999999999999"] { place(tab, "A", across, "2.4") }
+  expect tab.is_disabled("Undo") and color_at(tab, -7.5, 2.2) == gold
+}
+
+test "each change of layout is one step to undo, among the plan's, and leaves the plan alone" {
+  tab = open_own_act()
+  set_marks(tab, [("Bruno", 270)])
+  planned = plan_in(tab)
+  place(tab, "C", "10.0", "3.0")
+  for (field, choice) in [("Soloist", "Bruno"), ("Gold cushion", "C"), ("Chalk", "50%")] {
+    tab.type(field, choice)
+  }
+
+  expect plan_in(tab) == planned and tab.texts(css(".solo b")) == ["Bruno"]
+  expect owner_at(tab, -11.03, -0.15) == "nobody"
+  tab.click("Undo")
+  expect owner_at(tab, -11.03, -0.15) == "Pip" and color_at(tab, 10.4, 2.8) == gold
+  tab.click("Undo")
+  expect color_at(tab, 10.4, 2.8) == crimson and tab.value("Soloist") == "tuba"
+  tab.click("Undo")
+  expect tab.value("Soloist") == "piccolo" and place_of(tab, "C") == "10.0, 3.0"
+  tab.click("Undo")
+  expect place_of(tab, "C") == "-2.5, 1.0" and plan_in(tab) == planned
+  tab.click("Redo")
+  tab.reload()
+  expect place_of(tab, "C") == "10.0, 3.0"
+  open_act(tab, "Rehearsal")
+  expect not tab.is_visible("Place") and color_at(tab, -2.5, 0.8) == crimson
+}
+
+test "the last try is only drawn on the layout that it was flown in" {
+  tab = open_own_act()
+  _ = earn(tab)
+  set_marks(tab, [("Pip", 180)])
+  place(tab, "F", "9", "2.4")
+  expect owner_at(tab, -11.034, 0.0) == "nobody"
+  tab.click("Undo")
+  expect owner_at(tab, -11.034, 0.0) == "Pip"
+}
+
+test "neither a change of plan nor Undo erases a layout that this tab hasn't yet heard of" {
+  tab = open_own_act()
+  place(tab, "A", "-9.8", "2.4")
+  saved = tab.stored(:local, "progress") else panic("nothing was saved")
+  tab.store(:local, "progress", saved.replace("-98", "-97"), is_heard: false)
+  if each(true, false) { tab.click("Undo") } else { tab.type("Starting spin", "16") }
+  expect place_of(tab, "A") == "-9.7, 2.4" and tab.is_disabled("Undo")
+}

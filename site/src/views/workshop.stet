@@ -1,0 +1,71 @@
+// The panel under Own Act's stage, for changing its layout.
+import ../rules/band { Musician, Slot, band_size }
+import ../rules/layout { Meters, Spot, cushion_letter }
+import ../state/planner
+
+pub view Workshop() {
+  <section class="panel workshop">
+    <h2>"Layout"</h2>
+    <Placing/>
+    <Choices/>
+  </section>
+}
+
+// A place is tried as a whole, since a cushion may not be able to get there one way at a time.
+view Placing() {
+  var cushion: Slot = 0
+  var across: Meters? = none
+  var up: Meters? = none
+  live spot = planner.layout.spots[@cushion]
+
+  task follow_cushion {
+    restart on @spot
+
+    show_place()
+  }
+
+  fn show_place() {
+    @across = Meters.units(@spot.x)
+    @up = Meters.units(@spot.y)
+  }
+
+  fn place() {
+    (some(x), some(y)) = (@across, @up) else return
+    planner.place_cushion(@cushion, Spot(x.units, y.units))
+    show_place()
+  }
+
+  <form class="fields" on.submit={place()}>
+    <label>"Cushion" <select value={edit @cushion}><Letters/></select></label>
+    <label>"Meters right" <input type="number" step="0.1" required value={edit @across}/></label>
+    <label>"Meters up" <input type="number" step="0.1" required value={edit @up}/></label>
+    <button>"Place"</button>
+  </form>
+}
+
+view Choices() {
+  <div class="fields">
+    <label>
+      "Soloist"
+      <select value={planner.layout.soloist} on.change={planner.set_soloist(value)}>
+        for musician in Musician.all { <option value={musician.name}>{musician.nickname}</option> }
+      </select>
+    </label>
+    <label>
+      "Gold cushion"
+      <select value={planner.layout.gold_cushion} on.change={planner.set_gold_cushion(value)}>
+        <Letters/>
+      </select>
+    </label>
+    <label>
+      "Chalk"
+      <select value={planner.layout.chalk} on.change={planner.set_chalk(value)}>
+        for percent in [50, 60, 70, 80, 90, 100] { <option value="{percent}">"{percent}%"</option> }
+      </select>
+    </label>
+  </div>
+}
+
+view Letters() {
+  for cushion in 0..band_size { <option value="{cushion}">{cushion_letter(cushion)}</option> }
+}
