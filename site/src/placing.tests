@@ -1,7 +1,8 @@
 // Changing Own Act's layout.
 import test_tabs { css, role }
 import ./driving {
-  color_at, open_act, open_own_act, owner_at, place, place_of, plan_in, earn, set_marks,
+  color_at, drag_through, earn, open_act, open_own_act, owner_at, pixel, place, place_of, plan_in,
+  point, set_marks, stage,
 }
 
 with test_tabs
@@ -89,4 +90,55 @@ test "neither a change of plan nor Undo erases a layout that this tab hasn't yet
   tab.store(:local, "progress", saved.replace("-98", "-97"), is_heard: false)
   if each(true, false) { tab.click("Undo") } else { tab.type("Starting spin", "16") }
   expect place_of(tab, "A") == "-9.7, 2.4" and tab.is_disabled("Undo")
+}
+
+test "a cushion is dragged past the others, keeps its letter, and goes back with one Undo" {
+  tab = open_own_act()
+
+  // It's held 0.3 m right of its place, and 0.2 m below.
+  drag_through(tab, [(-2.2, 0.8), (0.3, 1.0), (5.0, 2.0)])
+  expect color_at(tab, 0.0, 1.0) == crimson and tab.has_text(role(:alert), "too near E")
+  point(tab, 10.3, 2.8)
+  expect color_at(tab, 10.6, 2.8) == crimson and tab.count(role(:alert)) == 0
+  tab.pointer_up()
+  expect tab.value("Meters right") == "10.0" and place_of(tab, "C") == "10.0, 3.0"
+  tab.click("Undo")
+  expect place_of(tab, "C") == "-2.5, 1.0" and tab.is_disabled("Undo")
+}
+
+test "a finger that lets go at a refused place leaves the cushion at its last allowed one" {
+  tab = open_own_act()
+  tab.resize(390, 800)
+  (from, over, to) = (pixel(tab, -7.5, 2.4), pixel(tab, -10.0, 8.5), pixel(tab, -10.0, 12.0))
+  tab.finger_down(stage, from.0, from.1)
+  for (x, y) in [over, to] { tab.finger_move(stage, x, y) }
+  tab.finger_up()
+  expect place_of(tab, "A") == "-10.0, 8.5" and tab.has_text(role(:alert), "too high")
+}
+
+test "no cushion moves after Escape, during a show, or in another act" {
+  tab = open_own_act()
+  path = [(-7.5, 2.2), (-10.0, 5.0)]
+  drag_through(tab, path)
+  tab.press("escape")
+  tab.pointer_up()
+  tab.click("Start the act")
+  drag_through(tab, path)
+  tab.pointer_up()
+  tab.click("Back to the plan")
+  expect place_of(tab, "A") == "-7.5, 2.4" and tab.is_disabled("Undo")
+  open_act(tab, "Rehearsal")
+  drag_through(tab, path)
+  expect color_at(tab, -7.5, 2.2) == gold
+}
+
+test "a drag keeps what another tab does meanwhile, and gives way if its place is taken" {
+  (theirs, ours) = each(("10.0", "-10.0, 5.0"), ("-11.0", "-7.5, 2.4"))
+  (one, other) = (open_own_act(), open_own_act())
+  drag_through(one, [(-7.5, 2.4), (-10.0, 5.0)])
+  place(other, "F", theirs, "2.0")
+  one.pointer_up()
+  for tab in [one, other] {
+    expect place_of(tab, "A") == ours and place_of(tab, "F") == "{theirs}, 2.0"
+  }
 }

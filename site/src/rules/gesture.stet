@@ -1,5 +1,7 @@
 // What it means to drag something on the stage.
 import ./band { Musician, Slot, band_size, seat_meters }
+import ./bandstand { cushion_reach }
+import ./layout { Layout, Spot }
 import ./plan { Plan }
 import ./routine
 import ./vector { Vector }
@@ -45,4 +47,31 @@ fn nearest_seat(point: Vector) -> Slot {
   }
 
   nearest
+}
+
+// A cushion that's being dragged. `offset` leads from the pointer to its place, so that it doesn't
+// jump when it's pressed off center.
+pub data Haul { cushion: Slot, offset: Vector }
+
+// From the top of a cushion down to the middle of its stuffing.
+const half_depth = 0.25
+
+// Takes hold of the nearest cushion, if the press is on it or within `reach` of its middle.
+pub fn Haul.begin(layout: Layout, point: Vector, reach: F64) -> Haul? {
+  offsets = layout.cushions().map(top => top.minus(point))
+  hauls = List.filled_by(band_size, cushion => Haul { cushion, offset: offsets[cushion] })
+  near = hauls.filter(
+    it => it.offset.x.abs() <= max(reach, cushion_reach) and (it.offset.y - half_depth).abs() <= reach
+  )
+  near.min_by(it => it.offset.length())
+}
+
+// Where the cushion would be with the pointer at `point`, whether or not it may stand there.
+pub fn Haul.spot_at(self, point: Vector) -> Spot {
+  top = point.plus(@offset)
+  Spot(decimeters(top.x), decimeters(top.y))
+}
+
+fn decimeters(meters: F64) -> Int {
+  (meters * 10.0).round().to_int() else panic("a pointer is never that far off")
 }

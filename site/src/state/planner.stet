@@ -7,7 +7,7 @@ import ../rules/acts { Act }
 import ../rules/adjustment { Adjustment }
 import ../rules/balance
 import ../rules/band { Musician, Slot }
-import ../rules/gesture { Gesture }
+import ../rules/gesture { Gesture, Haul }
 import ../rules/layout { Chalk, Layout, Misplacement, Spot, Stars }
 import ../rules/plan { Angle, Plan, Spin }
 import ../rules/progress { Progress, Setup }
@@ -17,6 +17,9 @@ import ../rules/vector { Vector }
 
 // An act's steps to undo and redo, and the setup that they lead away from.
 data History { steps: undo.History<Setup>, present: Setup }
+
+// What the pointer has hold of.
+pub type Hold = musician(Gesture) | cushion(Haul)
 
 var histories = Map<Act, History>()
 
@@ -37,7 +40,7 @@ live settled = @saved.value.setup(@act)
 
 // This is the drag or the slide that's under way. It's settled when that ends.
 var draft: Adjustment? = none
-pub var held: Gesture? = none
+pub var held: Hold? = none
 
 // The place that was last refused for a cushion, until the next change.
 pub var misplacement: Misplacement? = none
@@ -62,7 +65,9 @@ pub fn open(next: Act) {
   save(it => it.last_act = next)
 }
 
-pub fn best_stars(of: Act) -> Stars { @saved.value.stars(of) }
+pub fn best_stars(of: Act) -> Stars {
+  if of == @act { @saved.value.stars_in(of, @layout) } else { @saved.value.stars(of) }
+}
 
 // Stars can only come from a show that has its result, and only go to that show's act.
 pub fn award(show: Show) {
@@ -90,10 +95,9 @@ pub fn take_advice() {
 }
 
 pub fn place_cushion(cushion: Slot, spot: Spot) {
-  change(it => {
-    objection = it.layout.place(cushion, spot) else return
-    @misplacement = Misplacement { cushion, spot, objection }
-  })
+  settle()
+  try_spot(cushion, spot)
+  let_go()
 }
 
 pub fn set_soloist(musician: Musician) { change(it => it.layout.soloist = musician) }
@@ -106,14 +110,25 @@ pub fn step_back() { retrace(it => it.steps.undo(edit it.present)) }
 
 pub fn step_forward() { retrace(it => it.steps.redo(edit it.present)) }
 
-pub fn grab(gesture: Gesture) {
+pub fn grab(hold: Hold) {
   settle()
-  @held = gesture
-  @chosen = gesture.musician
+  @held = hold
+  if hold is :musician(gesture) { @chosen = gesture.musician }
 }
 
 pub fn drag_to(point: Vector) {
-  if @held is some(held) { adjust(:drag(held, point)) }
+  match @held {
+    some(:musician(gesture)) => adjust(:drag(gesture, point))
+    some(:cushion(haul)) => try_spot(haul.cushion, haul.spot_at(point))
+    none => {}
+  }
+}
+
+// If a cushion has stopped short of where it was let go, the reason stays up.
+pub fn let_go() {
+  refused = @misplacement
+  settle()
+  @misplacement = refused
 }
 
 pub fn settle() {
@@ -178,4 +193,14 @@ fn change(make_change: fn(edit Setup)) {
 // A slider that ends where it began sends no change event, so it mustn't leave a draft to settle.
 fn adjust(adjustment: Adjustment) {
   @draft = if adjustment.applied(@settled) == @settled { none } else { adjustment }
+  @misplacement = none
+}
+
+// A place that's refused leaves the draft as it was, with the cushion at its last allowed place.
+fn try_spot(cushion: Slot, spot: Spot) {
+  var tried = copy @settled.layout
+  match tried.place(cushion, spot) {
+    some(objection) => @misplacement = Misplacement { cushion, spot, objection }
+    none => adjust(:cushion(cushion, spot))
+  }
 }

@@ -3,12 +3,12 @@ import browser
 import ../paint/camera { stage_width, whole_stage }
 import ../paint/chalk
 import ../paint/scenes
-import ../rules/gesture { Gesture }
+import ../rules/gesture { Gesture, Haul }
 import ../rules/layout { cushion_letter }
 import ../rules/vector { Vector }
 import ../rules/words
 import ../state/damage
-import ../state/planner
+import ../state/planner { Hold }
 import ../state/theater
 
 const finger_pixels = 16.0
@@ -34,16 +34,16 @@ pub view Stage() {
 
   fn press(event: PointerEvent) {
     if event.button != 0 or planner.held is not none { return }
-    found = gesture_at(event) else return
+    found = hold_at(event) else return
     @dragging_pointer = event.id
     planner.grab(found)
   }
 
   fn hover(event: PointerEvent) {
     if planner.held is not none { return }
-    found = gesture_at(event)
+    found = hold_at(event)
     @is_over_handle = found is not none
-    if found is some(gesture) { planner.choose(gesture.musician) }
+    if found is some(:musician(gesture)) { planner.choose(gesture.musician) }
   }
 
   <div class="stage">
@@ -56,7 +56,7 @@ pub view Stage() {
       on.pointermove={
         if is_dragging(event) { planner.drag_to(point_of(event)) } else { hover(event) }
       }
-      on.pointerup={if is_dragging(event) { planner.settle() }}
+      on.pointerup={if is_dragging(event) { planner.let_go() }}
       on.pointercancel={if is_dragging(event) { planner.drop_draft() }}
     ></canvas>
     <div class="captions"><Caption/><Misplaced/></div>
@@ -88,12 +88,14 @@ view Misplaced() {
 
 fn point_of(event: PointerEvent) -> Vector { whole_stage.point_at(event.x, event.y, event.width) }
 
-fn gesture_at(event: PointerEvent) -> Gesture? {
+fn hold_at(event: PointerEvent) -> Hold? {
   if theater.is_on { return none }
 
-  // On a small screen, a mark is easier to hit than it looks.
+  // On a small screen, a mark or a cushion is easier to hit than it looks.
   reach = max(chalk.mark_radius, finger_pixels * stage_width / event.width)
-  Gesture.begin(planner.current, point_of(event), reach)
+  point = point_of(event)
+  if Gesture.begin(planner.current, point, reach) is some(gesture) { return :musician(gesture) }
+  if planner.act == :own { :cushion(try Haul.begin(planner.layout, point, reach)) } else { none }
 }
 
 fn paint(canvas: HTMLCanvasElement) {

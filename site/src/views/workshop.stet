@@ -18,6 +18,12 @@ view Placing() {
   var up: Meters? = none
   live spot = planner.layout.spots[@cushion]
 
+  task follow_pointer {
+    restart on planner.held
+
+    if planner.held is some(:cushion(haul)) { @cushion = haul.cushion }
+  }
+
   task follow_cushion {
     restart on @spot
 
