@@ -136,7 +136,11 @@ input[type="range"] { width: 100%; margin: 0; }
 /* Own Act's layout */
 
 .workshop { flex: 1 0 100%; flex-flow: row wrap; align-items: center; gap: 0.4rem 1.25rem; }
-.workshop h2 { width: 100%; }
+.workshop header { display: flex; align-items: center; gap: 0.75rem; width: 100%; }
+.share, .share label { display: flex; flex: 1; align-items: center; gap: 0.5rem; min-width: 0; }
+.share > div { flex: 1; min-width: 0; text-align: end; }
+.share span { font-size: 0.8rem; line-height: 1.1; color: var(--gold); }
+.share input { flex: 1; width: 0; min-width: 4rem; background-color: var(--raised); }
 .fields { display: flex; flex: 1 1 16rem; flex-direction: row; align-items: end; gap: 0.375rem; }
 form.fields { flex-basis: 19rem; }
 .fields label { flex: 1; gap: 0; min-width: 0; font-size: 0.75rem; white-space: nowrap; }

@@ -1,13 +1,22 @@
 // Own Act, and the stars that its layouts keep.
-import test_tabs { css, open_tab, role, wait }
+import test_tabs { BrowserTab, css, open_tab, role, wait }
 import ./driving {
   aim_wide, best_stars, color_at, earn, open_act, open_own_act, owner_at, perform, place, place_of,
   set_marks, widen,
 }
+import ./rules/link
+import ./rules/samples { wide_layout, wide_plan }
 
 with test_tabs
 
 const no_advice = "Olga has no advice until this layout has three stars."
+
+// Share and Ask Olga are both disabled, and each says why.
+fn is_locked(tab: BrowserTab) -> Bool {
+  tab.is_disabled("Share")
+    and tab.is_disabled("Ask Olga")
+    and tab.texts(css(".reason")) == ["Earn three stars in this layout to share it.", no_advice]
+}
 
 test "on a first visit, Own Act is the sixth and last, and plays as Rehearsal does" {
   tab = open_tab("/")
@@ -16,7 +25,7 @@ test "on a first visit, Own Act is the sixth and last, and plays as Rehearsal do
   rehearsed = tab.texts(css(".roll-call p"))
   open_act(tab, "Own Act")
   expect best_stars(tab, 6) == "0 stars" and owner_at(tab, 4.03, 1.4) == "Bruno"
-  expect tab.is_disabled("Ask Olga") and tab.is_visible(no_advice)
+  expect is_locked(tab)
   perform(tab)
   expect tab.texts(css(".roll-call p")) == rehearsed
 }
@@ -48,7 +57,7 @@ test "a layout of one's own is won, and Rehearsal is untouched" {
     "Dot sat on cushion E",
   ]
   tab.click("Back to the plan")
-  expect best_stars(tab, 6) == "1 star" and tab.is_disabled("Ask Olga")
+  expect best_stars(tab, 6) == "1 star" and is_locked(tab)
   aim_wide(tab)
   perform(tab)
   expect tab.is_visible("Ada sat on cushion C") and tab.is_visible("Bruno sat on cushion D")
@@ -64,7 +73,7 @@ test "each layout has its own stars, and changing back brings them back" {
   aim_wide(tab)
   expect earn(tab) == "3 stars"
   place(tab, "A", "-9.7", "2.4")
-  expect best_stars(tab, 6) == "0 stars" and tab.is_disabled("Ask Olga")
+  expect best_stars(tab, 6) == "0 stars" and is_locked(tab)
   tab.click("Undo")
   expect best_stars(tab, 6) == "3 stars"
   tab.type("Soloist", "Bruno")
@@ -72,7 +81,7 @@ test "each layout has its own stars, and changing back brings them back" {
   tab.reload()
   expect best_stars(tab, 6) == "2 stars"
   tab.type("Soloist", "Pip")
-  expect best_stars(tab, 6) == "3 stars" and tab.is_enabled("Ask Olga")
+  expect best_stars(tab, 6) == "3 stars" and tab.is_enabled("Ask Olga") and tab.is_enabled("Share")
 }
 
 test "a show keeps its layout, and wins stars for it, though another tab moves a cushion" {
@@ -96,4 +105,20 @@ test "a show keeps its layout, and wins stars for it, though another tab moves a
   expect one.is_disabled("Undo")
   place(one, "A", "-9.8", "2.4")
   for tab in [one, other] { expect best_stars(tab, 6) == "3 stars" }
+}
+
+test "Share copies and shows a link with the winning plan, until the layout changes" {
+  tab = open_own_act()
+  widen(tab)
+  aim_wide(tab)
+  expect is_locked(tab) and earn(tab) == "3 stars"
+  tab.type("Starting spin", "16")
+  tab.click("Share")
+  shown = tab.value("Link copied")
+  expect tab.copied() == shown and shown.starts_with("http")
+  sent = link.win_in(shown.cut('#').1 else panic("it has no fragment"))
+  expect sent.layout == wide_layout() and sent.plan == wide_plan()
+  tab.click("Undo")
+  tab.type("Chalk", "90%")
+  expect is_locked(tab) and earn(tab) == "3 stars" and tab.count(css(".share input")) == 0
 }

@@ -75,6 +75,16 @@ fn find_objection(spots: [Spot; band_size], cushion: Slot, spot: Spot) -> Object
   none
 }
 
+// Of two cushions that are too near each other, this names the earlier.
+pub fn find_misplacement(spots: [Spot; band_size]) -> Misplacement? {
+  for cushion, spot in spots {
+    objection = find_objection(spots, cushion, spot) else continue
+    return Misplacement { cushion, spot, objection }
+  }
+
+  none
+}
+
 // Returns none unless every cushion may stand where it is.
 pub fn Layout.of(
   spots: [Spot; band_size],
@@ -84,10 +94,7 @@ pub fn Layout.of(
 ) -> Layout? {
   claim (result is not none) == every i in 0..band_size { may_stand(spots, i, spots[i]) }
 
-  for cushion in 0..band_size {
-    if find_objection(spots, cushion, spots[cushion]) is not none { return none }
-  }
-
+  if find_misplacement(spots) is not none { return none }
   Layout { spots, soloist, gold_cushion, chalk }
 }
 

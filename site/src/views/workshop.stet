@@ -1,11 +1,12 @@
-// The panel under Own Act's stage, for changing its layout.
+// The panel under Own Act's stage, for changing its layout and sharing it.
+import ./share { Share }
 import ../rules/band { Musician, Slot, band_size }
 import ../rules/layout { Meters, Spot, cushion_letter }
 import ../state/planner
 
 pub view Workshop() {
   <section class="panel workshop">
-    <h2>"Layout"</h2>
+    <header><h2>"Layout"</h2><Share/></header>
     <Placing/>
     <Choices/>
   </section>
