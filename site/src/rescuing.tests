@@ -1,7 +1,9 @@
 // A save that's damaged gives up only its damaged parts, and the player is told which.
+import json
 import test_tabs { BrowserTab, css, open_tab }
 import ./driving { best_stars, open_act, open_saved }
-import ./rules/acts { Act }
+import ./rules/progress { Progress }
+import ./rules/samples { wide_layout, wide_plan }
 import ./rules/wrecks { Wreck }
 
 with test_tabs
@@ -78,7 +80,8 @@ test "whichever parts are damaged, just the sound ones are loaded, and the rest 
   wreck = Wreck(each(1, 2, 3, 4, 5))
   tab = open_saved(wreck.text)
   expect tab.has_text(css("[aria-selected=true]"), wreck.sound.last_act.title)
-  for act in Act.all {
+  expect tab.count(css("[role=tab]")) == wreck.sound.bill().size
+  for act in wreck.sound.bill() {
     open_act(tab, act.title)
     kept = wreck.sound.plan(act)
     expect tab.value("Starting spin") == "{kept.spin}"
@@ -87,4 +90,12 @@ test "whichever parts are damaged, just the sound ones are loaded, and the rest 
   }
 
   expect wreck.lost.all(part => tab.has_text(message, part))
+}
+
+test "a winning plan that doesn't win costs its layout's stars, though it's all that's wrong" {
+  var saved = Progress { last_act: :own, own_layout: wide_layout() }
+  saved.award(:own, wide_layout(), wide_plan())
+  tab = open_saved(json.encode(saved).replace("345", "275"))
+  expect tab.texts(message) == ["Your save was damaged. Own Act's stars for 1 layout were lost."]
+  expect best_stars(tab, 6) == "0 stars" and tab.value("Meters right") == "-9.8"
 }

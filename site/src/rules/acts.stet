@@ -13,15 +13,17 @@ pub table Act | title: Str     | is_fixed: Bool {
   organ_pipes | "Organ Pipes"  | true
   finale      | "Grand Finale" | true
   own         | "Own Act"      | false
+  guest | "Guest Act" | false
 }
 
 pub Act is Json
 
 pub const fixed_acts = Act.all.filter(act => act.is_fixed)
 
+// Guest Act's is never seen, since it isn't on the bill until a link has given it another.
 pub fn Act.first_layout(self) -> Layout {
   allowed = match self {
-    :rehearsal | :own => Layout.of(
+    :rehearsal | :own | :guest => Layout.of(
       [Spot(-75, 24), Spot(-50, 17), Spot(-25, 10), Spot(25, 10), Spot(50, 17), Spot(75, 24)],
       soloist: :piccolo,
       gold_cushion: 0,
@@ -55,8 +57,6 @@ pub fn Act.first_layout(self) -> Layout {
 
   allowed else panic("a cushion is where none may stand")
 }
-
-pub fn Act.next(self) -> Act? { Act.all.get(Int(self) + 1) }
 
 // Every act starts from this plan, which is balanced but badly aimed.
 pub const opening_plan = Plan {
@@ -99,7 +99,7 @@ pub fn Act.solution(self) -> Plan? {
       spin: 25,
       marks: [135, 264, 90, 222, 145, 244],
     }
-    :own => none
+    :own | :guest => none
   }
 }
 

@@ -13,12 +13,21 @@ pub data Progress {
   best_stars: Map<Act, Stars> = Map(),
   own_layout: Layout = Act.own.first_layout(),
   own_stars: Scorebook = Scorebook(),
+  // Guest Act's layout and its sender's plan, once a link has brought them.
+  invitation: Setup? = none,
+  guest_stars: Scorebook = Scorebook(),
 }
 
 pub Progress is Json
 
 // All that a player can edit in an act, and so all that Undo brings back.
 pub data Setup { layout: Layout, plan: Plan }
+
+pub Setup is Json
+
+pub fn Progress.bill(self) -> List<Act> {
+  Act.all.filter(act => act != :guest or @invitation is not none)
+}
 
 pub fn Progress.setup(self, act: Act) -> Setup { Setup { layout: @layout(act), plan: @plan(act) } }
 
@@ -27,22 +36,33 @@ pub fn Progress.plan(self, act: Act) -> Plan { @plans.get(act) else acts.opening
 pub fn Progress.layout(self, act: Act) -> Layout {
   claim if act.is_fixed { result == act.first_layout() }
 
-  if act == :own { @own_layout } else { act.first_layout() }
+  if act == :own { return @own_layout }
+  if act == :guest and @invitation is some(sent) { sent.layout } else { act.first_layout() }
 }
 
 pub fn Progress.stars(self, act: Act) -> Stars { @stars_in(act, @layout(act)) }
 
 // A fixed act has just one layout, so there it doesn't matter which is given.
 pub fn Progress.stars_in(self, act: Act, layout: Layout) -> Stars {
-  if act == :own { @own_stars.stars(layout) } else { @best_stars.get(act) else 0 }
+  match act {
+    :own => @own_stars.stars(layout)
+    :guest => @guest_stars.stars(layout)
+    else => @best_stars.get(act) else 0
+  }
 }
 
 // What Olga advises from, if she knows a way to win this act in this layout.
 pub fn Progress.known_win(self, act: Act, layout: Layout) -> Win? {
   claim if result is some(won) { won.layout == layout }
   claim if act == :own and result is some(won) { @own_stars.winning_plan(layout) == won.plan }
+  claim if act == :guest and result is some(won) { @invitation?.plan == won.plan }
 
-  known = if act == :own { @own_stars.winning_plan(layout) } else { act.solution() }
+  known = match act {
+    :own => @own_stars.winning_plan(layout)
+    :guest => @invitation?.plan
+    else => act.solution()
+  }
+
   Win.of(layout, try known)
 }
 
@@ -70,11 +90,28 @@ pub fn Progress.replace_setup(edit self, act: Act, expected: Setup, revised: Set
   true
 }
 
+// Makes a link's layout Guest Act's, unless it already is.
+pub fn Progress.invite(edit self, won: Win) {
+  claim @invitation is not none and @layout(:guest) == won.layout
+  claim if old @invitation?.layout == won.layout {
+    identical(self, old self)
+  } else {
+    @plan(:guest) == acts.opening_plan and @invitation?.plan == won.plan
+  }
+
+  claim changes_only_setup_of(:guest, old self, self)
+
+  if @invitation?.layout == won.layout { return }
+  @invitation = Setup { layout: won.layout, plan: won.plan }
+  @plans[:guest] = acts.opening_plan
+}
+
 // No other act changes, and no star or winning plan is gained or lost.
 spec fn changes_only_setup_of(act: Act, before: Progress, after: Progress) -> Bool {
   (every other: Act { other == act or identical(after.setup(other), before.setup(other)) })
     and identical(after.best_stars, before.best_stars)
     and identical(after.own_stars, before.own_stars)
+    and identical(after.guest_stars, before.guest_stars)
     and after.last_act == before.last_act
 }
 
@@ -96,10 +133,11 @@ pub fn Progress.award(edit self, act: Act, layout: Layout, plan: Plan) {
   }
 
   claim identical(@plans, old @plans) and @own_layout == old @own_layout
+  claim identical(@invitation, old @invitation)
 
-  if act == :own {
-    @own_stars.record(layout, plan)
-  } else {
-    @best_stars[act] = max(stars_earned(layout, plan), @stars_in(act, layout))
+  match act {
+    :own => @own_stars.record(layout, plan)
+    :guest => @guest_stars.record(layout, plan)
+    else => @best_stars[act] = max(stars_earned(layout, plan), @stars_in(act, layout))
   }
 }

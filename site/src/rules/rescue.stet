@@ -4,8 +4,9 @@ import json { Json }
 import ./acts { Act, fixed_acts }
 import ./layout { Layout, Stars }
 import ./plan { Plan }
-import ./progress { Progress }
+import ./progress { Progress, Setup }
 import ./scorebook { Best, Scorebook }
+import ./win { stars_earned }
 
 pub type Owner = named(Act) | unknown | every_act
 
@@ -14,6 +15,7 @@ pub type Loss =
   | stars(Owner)
   | layout_stars(Act, layouts: Int)
   | own_layout
+  | guest_act
   | last_act
   | everything
 
@@ -23,7 +25,7 @@ pub data Rescue { progress: Progress, losses: List<Loss> }
 const forgiving = json.Options { allow_duplicates: true, keep_deeper_raw: true }
 
 // A save from when there were only the fixed acts has none of these.
-const later_fields = ["own_layout", "own_stars"]
+const later_fields = ["own_layout", "own_stars", "invitation", "guest_stars"]
 
 // The page saves every field that it knows of, so one that's missing has been lost.
 pub fn Rescue.of(text: Str) -> Rescue {
@@ -54,6 +56,20 @@ fn Rescue.read_later_fields(edit self, save: json.Node) {
   }
 
   @progress.own_stars = by_layout(save.at("own_stars"), :own, edit @losses)
+  @read_invitation(save.at("invitation"))
+  @progress.guest_stars = by_layout(save.at("guest_stars"), :guest, edit @losses)
+}
+
+// A save has no invitation until a link is opened, and from then on it has Guest Act's plan too.
+fn Rescue.read_invitation(edit self, saved: json.Node) {
+  if sound<Setup>(saved) is some(sent) and stars_earned(sent.layout, sent.plan) == 3 {
+    @progress.invitation = sent
+  } else if saved.has_value() or @progress.plans.has(:guest) or @progress.last_act == :guest {
+    @progress.plans.retain((act, _) => act != :guest)
+    if @progress.last_act == :guest { @progress.last_act = :rehearsal }
+    @losses.retain(loss => loss != :plan(:named(:guest)))
+    @losses.push(:guest_act)
+  }
 }
 
 // Reads an act's scorebook, whose results are [layout, best] pairs, and notes what's lost of it.

@@ -10,7 +10,9 @@ test "whatever the page saves opens whole" (
 ) {
   var saved = Progress { last_act, best_stars, own_layout: scatter.layout() }
   saved.best_stars.retain((act, _) => act.is_fixed)
+  saved.invitation = Setup { layout: wide_layout(), plan: wide_plan() }
   saved.award(:own, wide_layout(), wide_plan())
+  saved.award(:guest, wide_layout(), acts.opening_plan)
   for (act, shuffle) in plans { saved.plans[act] = shuffle.plan() }
   expect Rescue.of(json.encode(saved)) == Rescue { progress: saved, losses: [] }
 }
@@ -57,7 +59,23 @@ expect words.damage(Rescue.of(`{"best_stars":[["finale",4]]}`).losses)
 test "a later field is only missed from a save that shows signs of having had it" {
   expect Rescue.of(`{"last_act":"finale","plans":[],"best_stars":[]}`).losses.is_empty()
   expect words.damage(Rescue.of(`{"last_act":"own","plans":[],"best_stars":[]}`).losses)
-    == "Your save was damaged. Own Act's layout and Own Act's stars were lost."
+    == "Your save was damaged. Own Act's layout, Own Act's stars and Guest Act's stars were lost."
   expect words.damage(Rescue.of(json.encode(Progress {}).replace("own_stars", "x")).losses)
     == "Your save was damaged. Own Act's stars were lost."
+}
+
+test "Guest Act goes with its plan, and no stars, if its invitation is damaged or missing" {
+  var kept = Progress {}
+  kept.award(:guest, wide_layout(), acts.opening_plan)
+  invitation = Setup { layout: wide_layout(), plan: wide_plan() }
+  var saved = Progress { ..kept, last_act: :guest, invitation }
+  saved.plans[:guest] = acts.opening_plan
+  (fair, foul) = each(
+    ("345", "275"),
+    ("invitation", "x"),
+    (`"layout":{"spots":[{"x":-`, `"layout":{"spots":[{"x":-1`),
+  )
+  rescued = Rescue.of(json.encode(saved).replace(fair, foul))
+  expect rescued.progress == kept
+  expect words.damage(rescued.losses) == "Your save was damaged. Guest Act was lost."
 }

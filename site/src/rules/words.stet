@@ -125,6 +125,7 @@ fn lost_part(loss: Loss) -> Text {
     :layout_stars(act, layouts) =>
       "{whose(:named(act))} stars for {layouts.with_noun("layout", "layouts")}"
     :own_layout => "Own Act's layout"
+    :guest_act => "Guest Act"
     :last_act => "the record of your last act"
     :everything => "everything"
   }

@@ -2,8 +2,8 @@
 import json
 import random
 import ./acts { Act, fixed_acts, opening_plan }
-import ./progress { Progress }
-import ./samples { Shuffle, solution_to, wide_layout }
+import ./progress { Progress, Setup }
+import ./samples { Shuffle, solution_to, wide_layout, wide_plan }
 import ./scorebook { Best, Scorebook }
 
 // `sound` has the parts that weren't damaged, and `lost` names the others in the player's words.
@@ -84,6 +84,7 @@ pub fn Wreck.new(seed: u32) -> Wreck {
   }
 
   own_stars = scorebook_text(:own, edit wreck.sound.own_stars, edit wreck.lost, edit rng)
+  guest_stars = scorebook_text(:guest, edit wreck.sound.guest_stars, edit wreck.lost, edit rng)
 
   wreck.sound.last_act = Act.all[rng.below(Act.all.size)]
   var last_act = json.encode(wreck.sound.last_act)
@@ -93,6 +94,7 @@ pub fn Wreck.new(seed: u32) -> Wreck {
     wreck.lost.push("the record of your last act")
   }
 
+  invitation = wreck.invitation_text(edit rng)
   wreck.text = `{"last_act":`
     + last_act
     + `,"plans":[`
@@ -103,8 +105,26 @@ pub fn Wreck.new(seed: u32) -> Wreck {
     + own_layout
     + `,"own_stars":`
     + own_stars
+    + `,"invitation":`
+    + invitation
+    + `,"guest_stars":`
+    + guest_stars
     + `}`
   wreck
+}
+
+fn Wreck.invitation_text(edit self, edit rng: random.Rng) -> Text {
+  sent = Setup { layout: wide_layout(), plan: wide_plan() }
+  if rng.below(2) == 0 {
+    @sound.invitation = sent
+    return json.encode(sent)
+  }
+
+  _ = @sound.plans.swap_remove(:guest)
+  if @sound.last_act == :guest { @sound.last_act = :rehearsal }
+  @lost.retain(part => part != "Guest Act's plan")
+  @lost.push("Guest Act")
+  spoiled(json.encode(sent), if rng.below(2) == 0 { layout_flaws[..] } else { plan_flaws[..] }, edit rng)
 }
 
 fn spoiled(written: Str, flaws: [(Str, Str)], edit rng: random.Rng) -> Text {
@@ -150,5 +170,5 @@ fn scorebook_text(
 }
 
 fn possessive(act: Act) -> Str {
-  ["Rehearsal's", "Staircase's", "Royal Boxes'", "Organ Pipes'", "Grand Finale's", "Own Act's"][Int(act)]
+  ["Rehearsal's", "Staircase's", "Royal Boxes'", "Organ Pipes'", "Grand Finale's", "Own Act's", "Guest Act's"][Int(act)]
 }

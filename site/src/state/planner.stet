@@ -30,6 +30,8 @@ live saved = storage.slot(
   on.outside_change: forget_stale_histories(),
 )
 
+pub live bill = @saved.value.bill()
+
 // Each browser tab keeps to its own act.
 pub var act = @saved.value.last_act
 

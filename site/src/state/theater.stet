@@ -36,6 +36,14 @@ task play {
   }
 }
 
+// Damage to the save can take Guest Act off the bill while it's open.
+task leave_lost_act {
+  run while not planner.bill.has(planner.act)
+
+  planner.drop_draft()
+  go_to(:rehearsal)
+}
+
 pub fn start() {
   planner.settle()
   approved = balance.approve(planner.current) else return

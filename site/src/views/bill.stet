@@ -12,13 +12,14 @@ table introduction(act: Act) -> Str {
   :organ_pipes => "Three tall pipes need a lot of spin, and that leaves Olga little to spare for balance."
   :finale      => "There's only half the chalk, and the poster promises a flying tuba."
   :own => "Drag the cushions where you like, win three stars there, and challenge a friend."
+  :guest => "A friend set out these cushions, and won three stars here. Can you?"
 }
 
 pub view ActTabs() {
   <tabs.Tabs
     id="acts"
     aria-label="Acts"
-    items={Act.all}
+    items={planner.bill}
     selected={planner.act}
     on.select={theater.go_to(value)}
   >

@@ -5,6 +5,7 @@ import ../rules/band { band_size }
 import ../rules/layout { Stars }
 import ../rules/show { Show }
 import ../rules/words
+import ../state/planner
 import ../state/theater
 
 pub view RollCall(show: Show) {
@@ -49,7 +50,7 @@ pub view Verdict(show: Show) {
     if not show.has_result() {
       <button on.click={theater.skip()}>"Skip to the result"</button>
     } else {
-      if show.stars() > 0 and show.act.next() is some(next) {
+      if show.stars() > 0 and planner.bill.get(Int(show.act) + 1) is some(next) {
         <button on.click={theater.go_to(next)}>"Next act" <Icon name={icons.arrow_right}/></button>
       }
       <StarRating stars={show.stars()}/>
