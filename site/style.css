@@ -18,8 +18,8 @@ html, body, .circus { background: var(--night); color: var(--cream); }
 
 /* The page is only as wide as lets the stage and its controls fit the window's height. */
 .circus {
-  --losses-height: 0rem;
-  max-width: max(66rem, (100dvh - 15.5rem - var(--losses-height)) * 5 / 3 + 24rem);
+  --notices-height: 0rem;
+  max-width: max(66rem, (100dvh - 15.5rem - var(--notices-height)) * 5 / 3 + 24rem);
   margin: 0 auto;
   padding: 0 1rem 0.75rem;
 }
@@ -73,15 +73,16 @@ aside { grid-area: aside; display: flex; flex-direction: column; gap: 0.75rem; }
 }
 
 .panel h2 { display: flex; flex-wrap: wrap; justify-content: space-between; align-items: baseline; }
-button:not(.primary, .ghost, [role="tab"], ul *) { background: var(--edge); color: var(--cream); }
+button:not(.primary, .danger, .ghost, [role="tab"], ul *) { background: var(--edge); color: var(--cream); }
 button:hover:enabled { filter: brightness(1.15); }
 input[type="range"] { width: 100%; margin: 0; }
 
-/* A damaged save */
+/* Word of a damaged save or a bad link */
 
-.circus:has(.losses) { --losses-height: 3rem; }
+.circus:has(.notice) { --notices-height: 3rem; }
+.circus:has(.notice + .notice) { --notices-height: 6rem; }
 
-.losses {
+.notice {
   display: flex;
   align-items: center;
   gap: 0.5rem;
@@ -93,7 +94,7 @@ input[type="range"] { width: 100%; margin: 0; }
   background: #5a1028;
 }
 
-.losses p { flex: 1; padding-block: 0.25rem; }
+.notice p { flex: 1; padding-block: 0.25rem; }
 
 /* The stage */
 
@@ -262,15 +263,15 @@ html { scroll-padding-bottom: 5.5rem; }
 .stars { color: #63436a; white-space: nowrap; }
 .stars .earned { color: var(--gold); }
 
-/* Help */
+/* Dialogs */
 
-.help {
-  width: min(36rem, 100vw - 2rem);
+.help, dialog.confirm {
   border: 1px solid var(--edge);
   background: var(--plum);
   color: var(--cream);
 }
 
+.help { width: min(36rem, 100vw - 2rem); }
 .help[open] { display: grid; gap: 0.9rem; }
 .help > * { margin: 0; }
 .help h2 { font-size: 1.4rem; outline: 0; }
@@ -321,7 +322,7 @@ html { scroll-padding-bottom: 5.5rem; }
     position: sticky;
     top: 0.5rem;
     place-self: start center;
-    width: min(100%, (100svh - 7rem - var(--losses-height)) * 5 / 3);
+    width: min(100%, (100svh - 7rem - var(--notices-height)) * 5 / 3);
   }
 
   .caption { font-size: 0.75rem; }

@@ -1,4 +1,5 @@
 import icons { Icon }
+import widgets/dialog
 import widgets/shortcuts
 import widgets/tabs
 import ./sound/speaker
@@ -7,7 +8,7 @@ import ./state/planner
 import ./state/theater
 import ./views/bill { ActTabs, Briefing }
 import ./views/help { Help }
-import ./views/losses { Losses }
+import ./views/notices { Notices }
 import ./views/releases { Releases }
 import ./views/review { RollCall, Verdict }
 import ./views/seating { Seats, StartingSpin }
@@ -27,7 +28,7 @@ view Page() {
       <div class="extras"><MuteButton/><Help/></div>
     </header>
     <main>
-      <Losses/>
+      <Notices/>
       <tabs.Panel id="acts" class="act">
         <Stage/>
         if theater.showing is some(show) {
@@ -44,6 +45,7 @@ view Page() {
         <MainButton/>
       </tabs.Panel>
     </main>
+    <dialog.ConfirmDialog/>
   </div>
 }
 

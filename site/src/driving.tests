@@ -1,4 +1,5 @@
 // What the page tests share, to work the canvas in meters.
+import codec
 import test_tabs { BrowserTab, css, open_blank_tab, open_tab }
 import ./rules/band { Musician }
 
@@ -111,3 +112,19 @@ pub fn earn(tab: BrowserTab) -> Text {
   tab.click("Back to the plan")
   stars
 }
+
+// What a link to the wide layout carries. It's spelled out, since links that have been sent must go
+// on working.
+pub const wide_parcel = `{"spots":[{"x":-98,"y":24},{"x":-67,"y":17},{"x":-25,"y":10},`
+  + `{"x":25,"y":10},{"x":50,"y":17},{"x":75,"y":24}],`
+  + `"soloist":"piccolo","gold_cushion":0,"chalk":100,"plan":{`
+  + `"seating":{"musicians":["piccolo","trumpet","tuba","drum","accordion","fiddle"]},`
+  + `"order":{"musicians":["fiddle","piccolo","accordion","trumpet","drum","tuba"]},`
+  + `"spin":20,"marks":[135,225,120,67,235,345]}}`
+
+pub fn link_to(parcel: Str) -> Text { "/#act={codec.base64_url(parcel)}" }
+
+pub const first_link = link_to(wide_parcel)
+
+// This has Bruno as the soloist, and D as the gold cushion.
+pub const second_link = link_to(wide_parcel.replace(`"piccolo","gold_cushion":0`, `"tuba","gold_cushion":3`))

@@ -1,11 +1,9 @@
 // Own Act, and the stars that its layouts keep.
 import test_tabs { BrowserTab, css, open_tab, role, wait }
 import ./driving {
-  aim_wide, best_stars, color_at, earn, open_act, open_own_act, owner_at, perform, place, place_of,
-  set_marks, widen,
+  aim_wide, best_stars, color_at, earn, first_link, open_act, open_own_act, owner_at, perform,
+  place, place_of, set_marks, widen,
 }
-import ./rules/link
-import ./rules/samples { wide_layout, wide_plan }
 
 with test_tabs
 
@@ -115,9 +113,7 @@ test "Share copies and shows a link with the winning plan, until the layout chan
   tab.type("Starting spin", "16")
   tab.click("Share")
   shown = tab.value("Link copied")
-  expect tab.copied() == shown and shown.starts_with("http")
-  sent = link.win_in(shown.cut('#').1 else panic("it has no fragment"))
-  expect sent.layout == wide_layout() and sent.plan == wide_plan()
+  expect tab.copied() == shown and shown.starts_with("http") and shown.ends_with(first_link)
   tab.click("Undo")
   tab.type("Chalk", "90%")
   expect is_locked(tab) and earn(tab) == "3 stars" and tab.count(css(".share input")) == 0

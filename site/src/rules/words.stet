@@ -1,7 +1,8 @@
-// Puts refusals, landings, verdicts and damage into words.
+// Puts refusals, landings, verdicts, bad links and damage into words.
 import ./balance { Refusal }
 import ./bandstand { cushion_reach }
 import ./layout { Meters, Misplacement, cushion_letter }
+import ./link { Fault }
 import ./plan { Plan }
 import ./rescue { Loss, Owner }
 import ./show { Show }
@@ -103,6 +104,19 @@ fn nearest_empty(trip: Trip, trips: [Trip], cushions: [Vector]) -> Int {
 
 fn closest_approach(path: [Vector], target: Vector) -> F64 {
   path.map(point => point.distance_to(target)).min() else panic("a path has points")
+}
+
+pub fn bad_link(fault: Fault) -> Text {
+  reason: Text = match fault {
+    :unreadable => "That link can't be read. It may have been cut short."
+    :forbidden_layout(none) => "That link has a forbidden layout."
+    :forbidden_layout(some(refused)) =>
+      "That link has a forbidden layout. {cushion_letter(refused.cushion)} at {misplacement(refused)}"
+    :refused(plan, refusal) => "Olga refuses that link's plan. {refusal_reason(plan, refusal)}"
+    :too_few_stars(stars) => "That link's plan earns {stars.with_noun("star", "stars")}, and needs 3."
+  }
+
+  "{reason} Nothing was changed."
 }
 
 pub fn damage(losses: [Loss]) -> Text {

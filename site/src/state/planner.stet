@@ -14,6 +14,7 @@ import ../rules/progress { Progress, Setup }
 import ../rules/rescue { Rescue }
 import ../rules/show { Show }
 import ../rules/vector { Vector }
+import ../rules/win { Win }
 
 // An act's steps to undo and redo, and the setup that they lead away from.
 data History { steps: undo.History<Setup>, present: Setup }
@@ -76,6 +77,19 @@ pub fn award(show: Show) {
   proved require show.has_result()
 
   save(it => it.award(show.act, show.layout, show.performance.plan()))
+}
+
+// Another browser tab may have opened a link that this one has yet to hear of.
+pub fn newest_guest_layout() -> Layout? {
+  @saved.read_again()
+  @saved.value.invitation?.layout
+}
+
+pub fn invite(won: Win) {
+  settle()
+  save(it => it.invite(won))
+  forget_stale_histories()
+  open(:guest)
 }
 
 pub fn choose(musician: Musician) { @chosen = musician }

@@ -57,10 +57,14 @@ pub fn replay(trip: Trip) { direct(it => it.replay(trip)) }
 
 pub fn leave() { @showing = none }
 
-pub fn go_to(act: Act) {
-  if act == planner.act { return }
+pub fn clear_stage() {
   leave()
   @last_finished = none
+}
+
+pub fn go_to(act: Act) {
+  if act == planner.act { return }
+  clear_stage()
   planner.open(act)
 }
 

@@ -8,6 +8,7 @@ import ../rules/layout { cushion_letter }
 import ../rules/vector { Vector }
 import ../rules/words
 import ../state/damage
+import ../state/inbox
 import ../state/planner { Hold }
 import ../state/theater
 
@@ -17,9 +18,10 @@ pub view Stage() {
   var is_over_handle = false
   var dragging_pointer = 0
 
-  // The stage shrinks while a message about a damaged save is up.
+  // The stage shrinks while a notice is up.
   task repaint {
-    restart on planner.act, planner.setup, planner.chosen, theater.showing?.time, damage.losses
+    restart on planner.act, planner.setup, planner.chosen, theater.showing?.time, damage.losses,
+      inbox.fault
 
     await next_draw()
     loop {
