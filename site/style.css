@@ -39,14 +39,17 @@ h1, p { margin: 0; }
 small { color: var(--dim); }
 
 .extras { display: flex; }
-[role="tablist"] { margin-inline: auto; gap: 0.25rem; border: 0; box-shadow: none; }
+[role="tablist"] { margin-inline: auto; gap: 0; border: 0; box-shadow: none; }
 
 [role="tab"] {
+  flex: initial;
   flex-direction: column;
   gap: 0;
+  justify-content: end;
   height: auto;
-  padding: 0.3rem 0.7rem;
+  padding: 0.3rem 0.5rem;
   line-height: 1.25;
+  white-space: normal;
 }
 
 .act {
@@ -79,10 +82,10 @@ input[type="range"] { width: 100%; margin: 0; }
 
 /* Word of a damaged save or a bad link */
 
-.circus:has(.notice) { --notices-height: 3rem; }
-.circus:has(.notice + .notice) { --notices-height: 6rem; }
+.circus:has(.bulletin) { --notices-height: 3rem; }
+.circus:has(.bulletin + .bulletin) { --notices-height: 6rem; }
 
-.notice {
+.bulletin {
   display: flex;
   align-items: center;
   gap: 0.5rem;
@@ -94,7 +97,7 @@ input[type="range"] { width: 100%; margin: 0; }
   background: #5a1028;
 }
 
-.notice p { flex: 1; padding-block: 0.25rem; }
+.bulletin p { flex: 1; padding-block: 0.25rem; }
 
 /* The stage */
 
@@ -137,14 +140,17 @@ input[type="range"] { width: 100%; margin: 0; }
 /* Own Act's layout */
 
 .workshop { flex: 1 0 100%; flex-flow: row wrap; align-items: center; gap: 0.4rem 1.25rem; }
+.workshop h2 { margin: 0; }
 .workshop header { display: flex; align-items: center; gap: 0.75rem; width: 100%; }
 .share, .share label { display: flex; flex: 1; align-items: center; gap: 0.5rem; min-width: 0; }
 .share > div { flex: 1; min-width: 0; text-align: end; }
 .share span { font-size: 0.8rem; line-height: 1.1; color: var(--gold); }
 .share input { flex: 1; width: 0; min-width: 4rem; background-color: var(--raised); }
-.fields { display: flex; flex: 1 1 16rem; flex-direction: row; align-items: end; gap: 0.375rem; }
+.fields { display: flex; flex: 1 1 14rem; flex-direction: row; align-items: end; gap: 0.375rem; }
 form.fields { flex-basis: 19rem; }
-.fields label { flex: 1; gap: 0; min-width: 0; font-size: 0.75rem; white-space: nowrap; }
+.fields label { flex: 1; gap: 0; min-width: 0; }
+.fields span { font-size: 0.75rem; white-space: nowrap; }
+.fields button { align-self: end; }
 .fields :is(input, select) { width: 100%; min-width: 0; background-color: var(--raised); }
 
 /* Seats and spin */
@@ -282,11 +288,25 @@ html { scroll-padding-bottom: 5.5rem; }
   html { font-size: 90%; }
 }
 
+/* The acts' titles wrap before the header does. */
+@media (width > 60rem) {
+  .circus > header { flex-wrap: nowrap; }
+  h1, .extras { flex: none; }
+}
+
+/* The stage gives up the height that Own Act's layout takes. */
+@media (width > 60rem) and (height > 40rem) {
+  .act:has(.workshop) .stage {
+    justify-self: center;
+    width: min(100%, (100dvh - 23.5rem - var(--notices-height)) * 5 / 3);
+  }
+}
+
 /* On a narrow screen everything is in one column. */
 @media (max-width: 60rem) {
   .circus { padding-inline: 0.5rem; }
   .circus > header { justify-content: space-between; column-gap: 0; padding-block: 0.5rem; }
-  [role="tablist"] { order: 1; width: 100%; gap: 0; }
+  [role="tablist"] { order: 1; width: 100%; }
   [role="tab"] { flex: auto; }
   .act { display: flex; flex-direction: column; }
   aside { display: contents; }
@@ -302,7 +322,7 @@ html { scroll-padding-bottom: 5.5rem; }
 
 @media (max-width: 40rem) and (orientation: portrait) {
   h1 { font-size: 1.15rem; }
-  [role="tab"] { justify-content: end; padding-inline: 0.1rem; font-size: 0.72rem; white-space: normal; }
+  [role="tab"] { flex: 1 0 min-content; padding-inline: 0.1rem; font-size: 0.72rem; }
   .caption { font-size: 0.75rem; }
   .under { flex-flow: column; }
   .spin, .workshop { flex: none; }

@@ -1,6 +1,8 @@
 // What can be seen at once, in a window that's too small for the whole page.
-import test_tabs { BrowserTab, css, open_tab, role }
-import ./driving { stage }
+import test_tabs { BrowserTab, css, open_blank_tab, open_tab, role }
+import ./driving {
+  aim_wide, earn, first_link, link_to, open_act, second_link, stage, wide_parcel, widen,
+}
 
 with test_tabs
 
@@ -125,4 +127,44 @@ test "in any window, word of a damaged save is in the clear, even after a reload
   tab.reload()
   expect_in_the_clear(tab, "Your save couldn't be read, so every act starts afresh.", height)
   expect_stage_in_view(tab, height)
+}
+
+test "in any window, seven tabs and Own Act fit, and word of a bad link is in the clear" {
+  set_time_limit(120s)
+  (width, height) = each(windows)
+  tab = open_tab(first_link)
+  tab.resize(width, height)
+  open_act(tab, "Own Act")
+  expect not tab.overflows_horizontally(css("[role=tablist], [role=tab], .fields label"))
+  expect_stage_in_view(tab, height)
+  tab.scroll_by(css(".tools"), 0.0, 5000.0)
+  expect_stage_in_view(tab, height)
+
+  tab.visit(link_to(wide_parcel.replace(`"spin":20`, `"spin":28`)))
+  expect_in_the_clear(tab, tab.texts(role(:alert))[0], height)
+  expect_stage_in_view(tab, height)
+}
+
+test "on a phone, every tab can be tapped, and an act can be built, shared and replaced" {
+  set_time_limit(120s)
+  tab = open_blank_tab()
+  tab.add_touch_screen()
+  tab.resize(390, 800)
+  tab.visit(first_link)
+  for number in [1, 2, 3, 4, 5, 7, 6] {
+    act = css("[role=tab]:nth-of-type({number})")
+    tab.tap(act)
+    expect tab.attribute(act, "aria-selected") == "true"
+  }
+
+  widen(tab)
+  aim_wide(tab)
+  expect earn(tab) == "3 stars"
+  tab.focus("Share")
+  tab.tap("Share")
+  expect tab.value("Link copied").ends_with(first_link) and is_in_view(tab, "Link copied", 800)
+  expect not tab.overflows_horizontally(css("html, .panel, [role=tablist]"))
+  tab.visit(second_link)
+  tab.tap("Replace it")
+  expect tab.texts(css(".solo b")) == ["Bruno"]
 }

@@ -51,4 +51,8 @@ view Instructions() {
     "Seat four for one star, and all six for two. "
     "For the third, the soloist must also have the gold cushion."
   </p>
+  <p>
+    "In Own Act, you set out the cushions. "
+    "Win three stars there, and Share gives you a link to challenge a friend."
+  </p>
 }

@@ -5,7 +5,7 @@ import ../state/inbox
 
 // What a damaged save has cost, and why a link was rejected.
 pub view Notices() {
-  <div id="notices">
+  <div id="bulletins">
     if not damage.losses.is_empty() {
       <Notice class="losses" message={words.damage(damage.losses)} on.dismiss={damage.dismiss()}/>
     }
@@ -22,10 +22,10 @@ view Notice(message: Str, on.dismiss, ...div) {
     restart on message
 
     _ = await Window.next_frame()
-    Window.scroll_into_view("notices")
+    Window.scroll_into_view("bulletins")
   }
 
-  <div class="notice" ...>
+  <div class="bulletin" ...>
     <p role="alert">{message}</p>
     <button class="ghost icon" aria-label="Dismiss" on.click={on.dismiss()}>
       <Icon name={icons.x}/>

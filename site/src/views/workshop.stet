@@ -43,9 +43,9 @@ view Placing() {
   }
 
   <form class="fields" on.submit={place()}>
-    <label>"Cushion" <select value={edit @cushion}><Letters/></select></label>
-    <label>"Meters right" <input type="number" step="0.1" required value={edit @across}/></label>
-    <label>"Meters up" <input type="number" step="0.1" required value={edit @up}/></label>
+    <label><span>"Cushion"</span> <select value={edit @cushion}><Letters/></select></label>
+    <label><span>"Meters right"</span> <input type="number" step="0.1" required value={edit @across}/></label>
+    <label><span>"Meters up"</span> <input type="number" step="0.1" required value={edit @up}/></label>
     <button>"Place"</button>
   </form>
 }
@@ -53,19 +53,19 @@ view Placing() {
 view Choices() {
   <div class="fields">
     <label>
-      "Soloist"
+      <span>"Soloist"</span>
       <select value={planner.layout.soloist} on.change={planner.set_soloist(value)}>
         for musician in Musician.all { <option value={musician.name}>{musician.nickname}</option> }
       </select>
     </label>
     <label>
-      "Gold cushion"
+      <span>"Gold cushion"</span>
       <select value={planner.layout.gold_cushion} on.change={planner.set_gold_cushion(value)}>
         <Letters/>
       </select>
     </label>
     <label>
-      "Chalk"
+      <span>"Chalk"</span>
       <select value={planner.layout.chalk} on.change={planner.set_chalk(value)}>
         for percent in [50, 60, 70, 80, 90, 100] { <option value="{percent}">"{percent}%"</option> }
       </select>
