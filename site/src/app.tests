@@ -1,5 +1,5 @@
 import test_tabs { css, open_tab, role }
-import ./driving { color_at, perform, riders }
+import ./driving { color_at, first_link, open_act, perform, riders }
 
 with test_tabs
 
@@ -51,7 +51,9 @@ test "the page fits a phone, a tablet and a laptop" {
 
 test "random use never breaks the page" {
   set_time_limit(120s)
-  tab = open_tab("/")
+  (address, title) = each(("/", "Rehearsal"), (first_link[..], "Own Act"))
+  tab = open_tab(address)
+  open_act(tab, title)
   tab.set_frame_rate(4)
   tab.run_random_steps(80)
 }

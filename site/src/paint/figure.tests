@@ -1,11 +1,12 @@
 import ../rules/acts { Act }
-import ../rules/samples { Shuffle }
+import ../rules/samples { Scatter, Shuffle }
 
 test "everyone is drawn hanging, tumbling and then at rest, and never jumps" (
   shuffle: Shuffle,
   act: Act,
+  scatter: Scatter,
 ) {
-  performance = Performance(shuffle.accepted(), act.first_layout().cushions())
+  performance = Performance(shuffle.accepted(), scatter.layout_for(act).cushions())
   for trip in performance.trips {
     var last = Figure.performing(performance, trip, 0.0), time = 0.0
     var postures: List<Posture> = [last.posture]
@@ -22,7 +23,7 @@ test "everyone is drawn hanging, tumbling and then at rest, and never jumps" (
     expect postures
       == [:hanging, :tumbling, if trip.outcome is :seated(_) { :playing } else { :dazed }]
     height = if trip.outcome is :seated(cushion) {
-      act.first_layout().cushions()[cushion].y
+      scatter.layout_for(act).cushions()[cushion].y
     } else {
       0.0
     }

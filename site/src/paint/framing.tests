@@ -1,6 +1,6 @@
 import ../rules/acts { Act }
 import ../rules/balance
-import ../rules/samples { Shuffle, high_plan }
+import ../rules/samples { Scatter, Shuffle, high_plan }
 
 const frame_seconds = 0.02
 
@@ -110,18 +110,23 @@ fn expect_replays_in_sight(take show: Show, caption: CaptionPercent) {
   }
 }
 
-test "every flyer is wholly in sight, with the cushions" (shuffle: Shuffle, act: Act) {
+test "every flyer is wholly in sight, with the cushions" (
+  shuffle: Shuffle,
+  act: Act,
+  scatter: Scatter,
+) {
   set_time_limit(120s)
-  expect_act_in_sight(Show(act, act.first_layout(), each(shuffle.accepted(), lofty(shuffle))))
+  expect_act_in_sight(Show(act, scatter.layout_for(act), each(shuffle.accepted(), lofty(shuffle))))
 }
 
 test "whoever is replayed is wholly in sight" (
   shuffle: Shuffle,
   act: Act,
+  scatter: Scatter,
   caption: CaptionPercent,
 ) {
   expect_replays_in_sight(
-    Show(act, act.first_layout(), each(shuffle.accepted(), lofty(shuffle))),
+    Show(act, scatter.layout_for(act), each(shuffle.accepted(), lofty(shuffle))),
     caption,
   )
 }
@@ -137,9 +142,13 @@ test "a flight to 18.5 m is in sight from end to end" {
   expect_replays_in_sight(show, each(0, 25, 60))
 }
 
-test "an act in which nobody nears the top keeps to the usual view" (shuffle: Shuffle, act: Act) {
+test "an act in which nobody nears the top keeps to the usual view" (
+  shuffle: Shuffle,
+  act: Act,
+  scatter: Scatter,
+) {
   opening = balance.approve(acts.opening_plan) else panic("it's balanced")
-  var show = Show(act, act.first_layout(), each(opening, shuffle.accepted()))
+  var show = Show(act, scatter.layout_for(act), each(opening, shuffle.accepted()))
   if show.performance.plan() != opening.plan and has_flight_above(show, 11.7) { return }
   while show.scene is :flying | :bandstand {
     expect camera_for(show) == camera.whole_stage

@@ -6,7 +6,7 @@ import ./band { Musician }
 import ./bandstand { Outcome }
 import ./performance { Performance }
 import ./plan { Plan }
-import ./samples { Shuffle }
+import ./samples { Scatter, Shuffle }
 import ./vector { Vector }
 
 data Weight { rider: Musician?, kilograms: F64, at: Vector }
@@ -119,12 +119,12 @@ fn arrivals(made: [Throw], cushions: [Vector]) -> List<Arrival> {
   ends
 }
 
-test "every act goes as the plain model says" (shuffle: Shuffle) {
+test "every act goes as the plain model says" (shuffle: Shuffle, scatter: Scatter) {
   approved = shuffle.accepted()
   made = throws(approved.plan)
   for act in Act.all {
-    ends = arrivals(made, act.first_layout().cushions())
-    for turn, trip in Performance(approved, act.first_layout().cushions()).trips {
+    ends = arrivals(made, scatter.layout_for(act).cushions())
+    for turn, trip in Performance(approved, scatter.layout_for(act).cushions()).trips {
       expect trip.flight.since.is_near(made[turn].time, 1e-9)
       expect trip.flight.start.distance_to(made[turn].from) < 1e-9
       expect trip.flight.velocity.distance_to(made[turn].velocity) < 1e-9

@@ -1,14 +1,14 @@
-import ./acts { Act }
-import ./samples { Shuffle, low_cushions, steady_plan }
+import ./acts { fixed_acts }
+import ./samples { Scatter, Shuffle, low_cushions, steady_plan }
 
-// The five acts' own bandstands, and a low one.
-fn bandstands() -> List<List<Vector>> {
-  Act.all.map(act => act.first_layout().cushions()) + [low_cushions]
+// The fixed acts' bandstands, a low one and a drawn one.
+fn bandstands(scatter: Scatter) -> List<List<Vector>> {
+  fixed_acts.map(act => act.first_layout().cushions()) + [low_cushions, scatter.layout().cushions()]
 }
 
 // This measures the motion that's drawn, and doesn't use the formula for a seat's velocity.
-test "nobody jumps or swerves as they let go" (shuffle: Shuffle) {
-  act = Performance(shuffle.accepted(), each(bandstands()))
+test "nobody jumps or swerves as they let go" (shuffle: Shuffle, scatter: Scatter) {
+  act = Performance(shuffle.accepted(), each(bandstands(scatter)))
   for trip in act.trips {
     (seat, release) = (act.plan().seating.slot_of(trip.musician), trip.flight.since)
     before = act.pole_at(release - 1e-6).seat_position(seat)
@@ -19,8 +19,9 @@ test "nobody jumps or swerves as they let go" (shuffle: Shuffle) {
 
 test "everyone rides, flies and lands, on their cushion or on the floor of the tent" (
   shuffle: Shuffle,
+  scatter: Scatter,
 ) {
-  cushions = each(bandstands())
+  cushions = each(bandstands(scatter))
   act = Performance(shuffle.accepted(), cushions)
   for trip in act.trips {
     places = [0.0, trip.flight.since, act.last_landing()].map(time => trip.place_at(time))
@@ -35,8 +36,8 @@ test "everyone rides, flies and lands, on their cushion or on the floor of the t
   }
 }
 
-test "nobody bounces off an empty cushion" (shuffle: Shuffle) {
-  act = Performance(shuffle.accepted(), each(bandstands()))
+test "nobody bounces off an empty cushion" (shuffle: Shuffle, scatter: Scatter) {
+  act = Performance(shuffle.accepted(), each(bandstands(scatter)))
   for trip in act.trips {
     :bumped(cushion) = trip.outcome else continue
     expect act.trips.any(

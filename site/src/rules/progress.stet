@@ -59,7 +59,7 @@ pub fn Progress.known_win(self, act: Act, layout: Layout) -> Win? {
 
   known = match act {
     :own => @own_stars.winning_plan(layout)
-    :guest => @invitation?.plan
+    :guest => copy @invitation?.plan
     else => act.solution()
   }
 
@@ -108,7 +108,9 @@ pub fn Progress.invite(edit self, won: Win) {
 
 // No other act changes, and no star or winning plan is gained or lost.
 spec fn changes_only_setup_of(act: Act, before: Progress, after: Progress) -> Bool {
-  (every other: Act { other == act or identical(after.setup(other), before.setup(other)) })
+  (every other: Act {
+    other == act or identical(after.setup(other), before.setup(other))
+  })
     and identical(after.best_stars, before.best_stars)
     and identical(after.own_stars, before.own_stars)
     and identical(after.guest_stars, before.guest_stars)
@@ -119,7 +121,9 @@ spec fn changes_only_setup_of(act: Act, before: Progress, after: Progress) -> Bo
 pub fn Progress.award(edit self, act: Act, layout: Layout, plan: Plan) {
   // A bad night never costs a star that has been earned.
   claim every other: Act {
-    every where_won: Layout { @stars_in(other, where_won) >= (old self).stars_in(other, where_won) }
+    every where_won: Layout {
+      @stars_in(other, where_won) >= (old self).stars_in(other, where_won)
+    }
   }
 
   claim @stars_in(act, layout) == max(stars_earned(layout, plan), old @stars_in(act, layout))

@@ -86,6 +86,10 @@ pub fn Scatter.layout(self) -> Layout {
   scattered
 }
 
+pub fn Scatter.layout_for(self, act: Act) -> Layout {
+  if act.is_fixed { act.first_layout() } else { @layout() }
+}
+
 // Rehearsal's, with A at (-9.8, 2.4) and B at (-6.7, 1.7). The opening plan earns one star here.
 pub fn wide_layout() -> Layout {
   moved(moved(Act.rehearsal.first_layout(), 0, Spot(-98, 24)), 1, Spot(-67, 17))

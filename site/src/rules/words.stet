@@ -110,10 +110,10 @@ pub fn bad_link(fault: Fault) -> Text {
   reason: Text = match fault {
     :unreadable => "That link can't be read. It may have been cut short."
     :forbidden_layout(none) => "That link has a forbidden layout."
-    :forbidden_layout(some(refused)) =>
-      "That link has a forbidden layout. {cushion_letter(refused.cushion)} at {misplacement(refused)}"
+    :forbidden_layout(some(refused)) => "That link has a forbidden layout. {cushion_letter(refused.cushion)} at {misplacement(refused)}"
     :refused(plan, refusal) => "Olga refuses that link's plan. {refusal_reason(plan, refusal)}"
-    :too_few_stars(stars) => "That link's plan earns {stars.with_noun("star", "stars")}, and needs 3."
+    :too_few_stars(stars) =>
+      "That link's plan earns {stars.with_noun("star", "stars")}, and needs 3."
   }
 
   "{reason} Nothing was changed."

@@ -1,7 +1,7 @@
 import ./acts { Act }
 import ./flight { Flight }
 import ./plan { Angle }
-import ./samples { Shuffle, steady_plan }
+import ./samples { Scatter, Shuffle, steady_plan }
 
 expect refusal_reason(steady_plan(), Refusal { gone: 0, lean: 395, limit: 320 })
   == "With everyone aboard, the pole leans 395 kg·m right. At 20 rpm, Olga's limit is 320."
@@ -81,9 +81,9 @@ fn expect_miss_by(figure: Str, way: F64, flight: Flight, top: Vector) {
   expect not is_caught(flight, top.plus(Vector(way * (meters - 0.1), 0.0)))
 }
 
-test "the words for a landing are true of it, in any act" (shuffle: Shuffle) {
+test "the words for a landing are true of it, in any act" (shuffle: Shuffle, scatter: Scatter) {
   act = each(Act.all)
-  var show = Show(act, act.first_layout(), shuffle.accepted())
+  var show = Show(act, scatter.layout_for(act), shuffle.accepted())
   show.skip_to_bandstand()
   (trips, tops) = (show.performance.trips, show.layout.cushions())
   for trip in trips {
