@@ -169,7 +169,9 @@ fn sound_parts(text: Str) -> Progress? {
 // A save writes over any damage, so that's looked for first.
 fn save<R: Owned>(make_change: pure fn(edit Progress) -> R) -> R {
   damage.inspect()
-  @saved.change(make_change)
+  outcome = @saved.change(make_change)
+  if not @saved.has_failed { damage.note_own_save() }
+  outcome
 }
 
 fn save_as_step(revised: Setup) {
