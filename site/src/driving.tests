@@ -127,4 +127,5 @@ pub fn link_to(parcel: Str) -> Text { "/#act={codec.base64_url(parcel)}" }
 pub const first_link = link_to(wide_parcel)
 
 // This has Bruno as the soloist, and D as the gold cushion.
-pub const second_link = link_to(wide_parcel.replace(`"piccolo","gold_cushion":0`, `"tuba","gold_cushion":3`))
+pub const second_link =
+  link_to(wide_parcel.replace(`"piccolo","gold_cushion":0`, `"tuba","gold_cushion":3`))

@@ -68,7 +68,10 @@ fn paint_spoke(pen: Pen, departure: Departure) {
 // An arrow beyond each end of the pole shows which way that end will go.
 pub fn paint_turning(pen: Pen) {
   for end in [0.0, 180.0] {
-    arc = List.filled_by(13, i => routine.grip.plus(Vector.toward(end + F64(3 * i - 18)).times(5.1)))
+    arc = List.filled_by(
+      13,
+      i => routine.grip.plus(Vector.toward(end + F64(3 * i - 18)).times(5.1)),
+    )
     pen.line(arc, 0.12, cream)
     pen.at(arc[12], () => pen.fill(arrowhead, cream), tilt: -(end + 108.0).to_radians(), size: 1.7)
   }

@@ -13,7 +13,7 @@ pub table Act | title: Str     | is_fixed: Bool {
   organ_pipes | "Organ Pipes"  | true
   finale      | "Grand Finale" | true
   own         | "Own Act"      | false
-  guest | "Guest Act" | false
+  guest       | "Guest Act"    | false
 }
 
 pub Act is Json

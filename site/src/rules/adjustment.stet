@@ -7,7 +7,11 @@ import ./vector { Vector }
 
 // Where a slide or a drag has got to. It holds no copy of the rest of the setup, which another
 // browser tab may change meanwhile.
-pub type Adjustment = spin(Spin) | mark(Musician, Angle) | drag(Gesture, Vector) | cushion(Slot, Spot)
+pub type Adjustment =
+  | spin(Spin)
+  | mark(Musician, Angle)
+  | drag(Gesture, Vector)
+  | cushion(Slot, Spot)
 
 pub fn Adjustment.applied(self, take setup: Setup) -> Setup {
   match self {

@@ -61,7 +61,8 @@ pub fn Haul.begin(layout: Layout, point: Vector, reach: F64) -> Haul? {
   offsets = layout.cushions().map(top => top.minus(point))
   hauls = List.filled_by(band_size, cushion => Haul { cushion, offset: offsets[cushion] })
   near = hauls.filter(
-    it => it.offset.x.abs() <= max(reach, cushion_reach) and (it.offset.y - half_depth).abs() <= reach
+    it => it.offset.x.abs() <= max(reach, cushion_reach)
+      and (it.offset.y - half_depth).abs() <= reach
   )
   near.min_by(it => it.offset.length())
 }

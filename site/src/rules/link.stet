@@ -47,6 +47,16 @@ fn unwrapped(fragment: Str) -> Parcel? {
 }
 
 pub fn win_in(fragment: Str) -> Win fails Fault {
+  claim succeeds
+    == (unwrapped(fragment) is some(sent)
+      and sent.layout() is some(allowed)
+      and stars_earned(allowed, sent.plan) == 3)
+  claim if succeeds {
+    unwrapped(fragment) is some(sent)
+      and sent.layout() == result.layout
+      and sent.plan == result.plan
+  }
+
   sent = unwrapped(fragment) else fail Fault.unreadable
   allowed = sent.layout() else fail Fault.forbidden_layout(find_misplacement(sent.spots))
   if balance.find_refusal(sent.plan) is some(refusal) { fail Fault.refused(sent.plan, refusal) }

@@ -56,6 +56,7 @@ pub fn Progress.known_win(self, act: Act, layout: Layout) -> Win? {
   claim if result is some(won) { won.layout == layout }
   claim if act == :own and result is some(won) { @own_stars.winning_plan(layout) == won.plan }
   claim if act == :guest and result is some(won) { @invitation?.plan == won.plan }
+  claim if act == :own and @stars_in(act, layout) < 3 { result is none }
 
   known = match act {
     :own => @own_stars.winning_plan(layout)

@@ -96,7 +96,9 @@ pub fn wide_layout() -> Layout {
 }
 
 // This wins the wide layout. It's the opening plan, with Ada at 67 degrees and Bruno at 345.
-pub fn wide_plan() -> Plan { Plan { ..steady_plan(), marks: [135, 225, 120, 67, 235, 345] } }
+pub fn wide_plan() -> Plan {
+  Plan { ..steady_plan(), marks: [135, 225, 120, 67, 235, 345] }
+}
 
 pub fn moved(take layout: Layout, cushion: Slot, spot: Spot) -> Layout {
   if layout.place(cushion, spot) is not none { panic("it can't stand there") }

@@ -5,6 +5,7 @@ import ./balance { Approved }
 import ./layout { Layout, Stars }
 import ./performance { Performance }
 import ./trip { Trip }
+import ./win { stars_earned }
 
 part proofs/show
 
@@ -31,6 +32,10 @@ pub type Show {
 }
   claim identical(@performance.cushions, @layout.cushions())
   claim if @act.is_fixed { @layout == @act.first_layout() }
+  // The stars that it shows are the ones that are recorded for its layout and plan.
+  claim if stars_earned(@layout, @performance.plan()) returns earned {
+    earned == @layout.stars(@performance.trips)
+  }
   // Playing, skipping and replaying never change how the act went.
   claim every method {
     @act == old @act and @layout == old @layout and identical(@performance, old @performance)

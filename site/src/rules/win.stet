@@ -20,3 +20,13 @@ pub fn Win.of(layout: Layout, plan: Plan) -> Win? {
 
   if stars_earned(layout, plan) == 3 { Win { layout, plan } } else { none }
 }
+
+// Olga sets the seats, the order and the spin, and leaves the aiming to the player.
+pub fn Win.advice_for(self, draft: Plan) -> Plan {
+  claim result.marks == draft.marks
+
+  // Whoever takes her advice is only ever six marks away from three stars.
+  claim if stars_earned(@layout, Plan { ..result, marks: @plan.marks }) returns stars { stars == 3 }
+
+  Plan { ..@plan, marks: draft.marks }
+}

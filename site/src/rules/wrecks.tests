@@ -124,7 +124,11 @@ fn Wreck.invitation_text(edit self, edit rng: random.Rng) -> Text {
   if @sound.last_act == :guest { @sound.last_act = :rehearsal }
   @lost.retain(part => part != "Guest Act's plan")
   @lost.push("Guest Act")
-  spoiled(json.encode(sent), if rng.below(2) == 0 { layout_flaws[..] } else { plan_flaws[..] }, edit rng)
+  spoiled(
+    json.encode(sent),
+    if rng.below(2) == 0 { layout_flaws[..] } else { plan_flaws[..] },
+    edit rng,
+  )
 }
 
 fn spoiled(written: Str, flaws: [(Str, Str)], edit rng: random.Rng) -> Text {
@@ -170,5 +174,8 @@ fn scorebook_text(
 }
 
 fn possessive(act: Act) -> Str {
-  ["Rehearsal's", "Staircase's", "Royal Boxes'", "Organ Pipes'", "Grand Finale's", "Own Act's", "Guest Act's"][Int(act)]
+  [
+    "Rehearsal's", "Staircase's", "Royal Boxes'", "Organ Pipes'", "Grand Finale's", "Own Act's",
+    "Guest Act's",
+  ][Int(act)]
 }

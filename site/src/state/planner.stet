@@ -57,9 +57,7 @@ pub live can_undo = @history.steps.can_undo() or @setup != @settled
 pub live can_redo = @history.steps.can_redo()
 
 pub live known_win = @saved.value.known_win(@act, @layout)
-
-// Olga sets the seats, the order and the spin, and leaves the aiming to the player.
-live advice = @known_win.map(won => Plan { ..won.plan, marks: @settled.plan.marks })
+live advice = @known_win.map(won => won.advice_for(@settled.plan))
 pub live follows_advice = @advice == @settled.plan
 
 pub fn open(next: Act) {

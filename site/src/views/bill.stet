@@ -11,8 +11,8 @@ table introduction(act: Act) -> Str {
   :royal_boxes => "It takes a fast seat to reach the boxes. The pole speeds up as it empties, so try leaving late."
   :organ_pipes => "Three tall pipes need a lot of spin, and that leaves Olga little to spare for balance."
   :finale      => "There's only half the chalk, and the poster promises a flying tuba."
-  :own => "Drag the cushions where you like, win three stars there, and challenge a friend."
-  :guest => "A friend set out these cushions, and won three stars here. Can you?"
+  :own         => "Drag the cushions where you like, win three stars there, and challenge a friend."
+  :guest       => "A friend set out these cushions, and won three stars here. Can you?"
 }
 
 pub view ActTabs() {

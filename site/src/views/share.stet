@@ -24,8 +24,15 @@ pub view Share() {
         <p id="no-sharing" class="reason">"Earn three stars in this layout to share it."</p>
       } else if @shared is some(shared) and planner.known_win == shared.won {
         <label>
-          <span>if shared.is_copied { "Link copied" } else { "Copy this link" }</span>
-          <input id="link" readonly value={shared.address} on.focus={document.element("input#link").select()}/>
+          <span>
+            if shared.is_copied { "Link copied" } else { "Copy this link" }
+          </span>
+          <input
+            id="link"
+            readonly
+            value={shared.address}
+            on.focus={document.element("input#link").select()}
+          />
         </label>
       }
     </div>

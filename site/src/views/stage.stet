@@ -20,7 +20,11 @@ pub view Stage() {
 
   // The stage shrinks while a notice is up.
   task repaint {
-    restart on planner.act, planner.setup, planner.chosen, theater.showing?.time, damage.losses,
+    restart on planner.act,
+      planner.setup,
+      planner.chosen,
+      theater.showing?.time,
+      damage.losses,
       inbox.fault
 
     await next_draw()
@@ -82,6 +86,7 @@ view Caption() {
 
 view Misplaced() {
   refused = planner.misplacement else return
+
   <p class="caption refusal" role="alert">
     <b>"{cushion_letter(refused.cushion)} can't go there."</b>
     " {words.misplacement(refused)}"

@@ -44,8 +44,12 @@ view Placing() {
 
   <form class="fields" on.submit={place()}>
     <label><span>"Cushion"</span> <select value={edit @cushion}><Letters/></select></label>
-    <label><span>"Meters right"</span> <input type="number" step="0.1" required value={edit @across}/></label>
-    <label><span>"Meters up"</span> <input type="number" step="0.1" required value={edit @up}/></label>
+    <label>
+      <span>"Meters right"</span> <input type="number" step="0.1" required value={edit @across}/>
+    </label>
+    <label>
+      <span>"Meters up"</span> <input type="number" step="0.1" required value={edit @up}/>
+    </label>
     <button>"Place"</button>
   </form>
 }
@@ -55,7 +59,9 @@ view Choices() {
     <label>
       <span>"Soloist"</span>
       <select value={planner.layout.soloist} on.change={planner.set_soloist(value)}>
-        for musician in Musician.all { <option value={musician.name}>{musician.nickname}</option> }
+        for musician in Musician.all {
+          <option value={musician.name}>{musician.nickname}</option>
+        }
       </select>
     </label>
     <label>
@@ -74,5 +80,7 @@ view Choices() {
 }
 
 view Letters() {
-  for cushion in 0..band_size { <option value="{cushion}">{cushion_letter(cushion)}</option> }
+  for cushion in 0..band_size {
+    <option value="{cushion}">{cushion_letter(cushion)}</option>
+  }
 }
