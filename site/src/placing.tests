@@ -142,3 +142,14 @@ test "a drag keeps what another tab does meanwhile, and gives way if its place i
     expect place_of(tab, "A") == ours and place_of(tab, "F") == "{theirs}, 2.0"
   }
 }
+
+test "the keys alone nudge a cushion, and undo that" {
+  tab = open_own_act()
+  tab.focus("Meters up")
+  for key in ["up", "up", "enter"] { tab.press(key) }
+  expect tab.value("Meters up") == "2.6" and color_at(tab, -7.5, 2.4) == gold
+  tab.press("ctrl+z")
+  expect tab.value("Meters up") == "2.4" and tab.is_disabled("Undo")
+  tab.press("ctrl+shift+z")
+  expect tab.value("Meters up") == "2.6"
+}

@@ -1,7 +1,9 @@
 // The panel under Own Act's stage, for changing its layout and sharing it.
+import widgets/shortcuts
 import ./share { Share }
 import ../rules/band { Musician, Slot, band_size }
 import ../rules/layout { Meters, Spot, cushion_letter }
+import ../state/commands
 import ../state/planner
 
 pub view Workshop() {
@@ -42,7 +44,16 @@ view Placing() {
     show_place()
   }
 
-  <form class="fields" on.submit={place()}>
+  // A field would keep these keys for its own text, even once that has been placed.
+  fn pass_on_undo(event: KeyEvent) {
+    if @across?.units != @spot.x or @up?.units != @spot.y or not event.in_text_field { return }
+    command = commands.all.first_where(it => shortcuts.keys_of(event) == it.keys) else return
+    if command.id is not :undo | :redo { return }
+    event.prevent_default()
+    commands.run(command.id)
+  }
+
+  <form class="fields" on.submit={place()} on.keydown={pass_on_undo(event)}>
     <label><span>"Cushion"</span> <select value={edit @cushion}><Letters/></select></label>
     <label>
       <span>"Meters right"</span> <input type="number" step="0.1" required value={edit @across}/>
