@@ -150,3 +150,16 @@ test "damage that removes Guest Act while it's open leads to Rehearsal, and cost
   paste_link(tab, first_link)
   expect shown(tab) == "Guest Act 3 stars, Pip, 262" and tab.is_disabled("Undo")
 }
+
+test "a link opens, and costs no stars, when nothing can be saved" {
+  tab = open_tab(first_link)
+  tab.set_storage_full(true)
+  aim_wide(tab)
+  for button in ["Start the act", "Skip to the result"] { tab.press_in(button, "enter") }
+  for address in [second_link, first_link] {
+    paste_link(tab, address)
+    tab.press_in("Replace it", "enter")
+  }
+
+  expect shown(tab) == "Guest Act 3 stars, Pip, 262"
+}
