@@ -57,9 +57,12 @@ stars changes nothing, and a message above the stage says which.
 | A released musician keeps the velocity of that seat. | Each flight starts with the position and velocity that are worked out for that musician's seat, the next time that it reaches their mark. They come from the whirl that the performance shows up to that moment. That whirl takes up where the departure before left the pole, and turns about the balance point of those still aboard. The flyer keeps to that flight until they meet something. | That this velocity agrees with how the seat is seen to move, that the pace keeps the spin's energy, and the wind-up and the braking. |
 | A plan over the balance limit is refused with the reason. | A plan is refused just when its lean is over the limit, at the lift or after any departure, and a refused plan can't be performed. So at no moment of an act is the lean over the limit. The refusal has the first such moment, its lean and the limit. The lean is the sum of weight times distance for those aboard. In an accepted plan, it never puts the balance point as far out as a seat. | The limit's own figures, and the wording of the reason. |
 | The show plays through unattended. | It goes from the act to the bandstand, replays each miss once and nobody else, and ends, given frames that each take from a millisecond to a second. The result comes just as the last one lands. Each replay starts with its musician on the pole, and runs until they've landed. A skip keeps every replay, and asking for one drops the rest. None of that changes how the act went. | How long the scenes take, that only a miss has a replay button, and that the page supplies the frames. |
-| Stars are earned, and kept. | Four seated earns one, all six two, and the soloist on the gold cushion three. The planner's award is only ever given a show that has its result. Recording a result never lowers an act's best stars, or changes another act's. | That the award is made, to the right act, and is saved. No claim stops other code from changing the saved stars. |
-| Undo and Redo never change another act's plan, or erase another tab's work. | The change that they make to a save touches just one act's plan, and is made just when that's still the plan that was expected. | That they ask for the right act and plans, and when a history is kept or forgotten. Two tabs take random steps beside a plain model. |
-| Damage to one part of a readable save never costs a sound part, and no damaged part is loaded. | Nothing. Each part is checked against its type's rules whenever it's read. | All of it, on saves with a drawn mix of sound and damaged parts. |
+| Stars are earned, and kept. | Four seated earns one, all six two, and the soloist on the gold cushion three. The planner's award is only ever given a show that has its result. Recording a result gives the stars that its plan earns in its layout, which are the ones that the show displays. It never lowers a best, or changes another act's or another layout's. A three-star plan becomes that layout's winning plan, and no other does. The writes for an edit, an Undo and a link change no stars and no layout's winning plan. | That the award is made, to the show's own act and layout, and is saved, and that each tab shows its present layout's stars. No claim stops other code from changing the saved stars. |
+| Undo and Redo never change another act's plan, or erase another tab's work. | The change that they make to a save touches just one act's plan and layout, and is made just when those are still what was expected. | That they ask for the right act and plans, and when a history is kept or forgotten. For plans, two tabs take random steps beside a plain model. Layouts have examples. |
+| A cushion only stands where it may. | Every layout keeps all three limits, wherever it came from. A cushion is moved just when its new place is allowed, nothing else moves with it, and the reason for a refusal is true. An edit can change no layout but Own Act's. | That a drag or an entry asks for the right place, and the wording of the reason. |
+| An act that's shared or accepted can be won from Olga's advice. | A link can only be written, and advice only given, from a layout and a plan that earns three stars in it. That's checked by flying the plan each time that one is taken from a save or a link. Her advice keeps the player's marks, and wins with that plan's. A link is accepted just when it decodes to an allowed layout and such a plan. | That a link decodes to what was shared, that Share and Ask Olga are enabled once there's a win, and which reason a bad link is given. |
+| A link never changes another act. | Its write changes just Guest Act's layout, sender's plan and plan, which becomes the opening plan. It changes nothing if Guest Act already has that layout. | That the page asks first, writes nothing for a link that's bad or declined, and doesn't open one twice. |
+| Damage to one part of a readable save never costs a sound part, and no damaged part is loaded. | Nothing. Each part is checked against its type's rules whenever it's read, and each winning plan is flown again. | All of it, on saves with a drawn mix of sound and damaged parts. |
 
 **Checked at run time.** The prover can't follow a sine, so it doesn't know where a seat is. Each
 release is checked to start in midair, well clear of the floor and the walls and at a sane speed, and
@@ -69,17 +72,18 @@ and order, at the top spin and for the worst marks, and finds that none comes ne
 **Where the proofs stop.**
 
 - The claims share the formulas for a seat's position and velocity, the pace and the arc of a fall
-  with the code. rules/model.tests checks those: it compares generated plans, in all five acts, with
-  a plain model that has its own physics.
+  with the code. rules/model.tests checks those: it compares generated plans, in the five fixed
+  acts and in drawn layouts, with a plain model that has its own physics.
 - They allow for rounding, of a millionth of a degree or a meter. A flight is proved to be noticed at
   a cushion's height only if it has been a centimeter above it. Closer ones are tested.
 - Their bounds on time are loose, and only say that things end.
 - They say nothing of a call that panics, or of what the page draws.
 
-The words for each landing are only tested, on generated plans in all five acts. So are which notes
-are played, how the musicians are posed, and what the camera keeps in sight. The controls, saving,
-two tabs at work on one plan, the layout, and that every act can be won are tested by examples. No
-test listens to the sound.
+The words for each landing are only tested, on generated plans and layouts. So are which sketches
+are crossed out, how the musicians are posed, and what the camera keeps in sight. The notes are
+tested on generated plans. The controls, saving, two tabs at work on one act, how the page fits a
+window, and that the five fixed acts have their old layouts and can be won are tested by examples.
+No test listens to the sound.
 
 ## A damaged save
 
@@ -142,4 +146,6 @@ It uses Stet's look, icons, tabs, dialog, shortcuts, extra/sortable and extra/un
 extra/data_table, since the releases are a list to drag into order, and the results are six
 sentences with no columns. It leaves out toasts, which float over the page and would cover its
 controls. Drags on the canvas use plain pointer events and not extra/sortable/dragging, which would
-make a finger rest on a mark before it could aim.
+make a finger rest on a mark before it could aim. The layout's choices are plain selects and not
+comboboxes, since each has only six. A disabled button's reason is written beside it and not in a
+tooltip, which a finger couldn't bring up.

@@ -70,7 +70,7 @@ pub fn best_stars(of: Act) -> Stars {
   if of == @act { @saved.value.stars_in(of, @layout) } else { @saved.value.stars(of) }
 }
 
-// Stars can only come from a show that has its result, and only go to that show's act.
+// Stars can only come from a show that has its result, and only go to that show's act and layout.
 pub fn award(show: Show) {
   proved require show.has_result()
 
