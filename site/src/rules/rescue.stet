@@ -41,7 +41,7 @@ pub fn Rescue.of(text: Str) -> Rescue {
     losses: planless.map(it => Loss.plan(it)) + starless.map(it => Loss.stars(it)),
   }
 
-  is_old = later_fields.all(name => not document.at(name).has_value())
+  is_old = later_fields.all(name => document.root().get(name) is none)
     and plans.all((act, _) => act.is_fixed)
     and rescued.progress.last_act.is_fixed
   if not is_old { rescued.read_later_fields(document.root()) }
@@ -56,15 +56,18 @@ fn Rescue.read_later_fields(edit self, save: json.Node) {
   }
 
   @progress.own_stars = by_layout(save.at("own_stars"), :own, edit @losses)
-  @read_invitation(save.at("invitation"))
+  @read_invitation(save)
   @progress.guest_stars = by_layout(save.at("guest_stars"), :guest, edit @losses)
 }
 
 // A save has no invitation until a link is opened, and from then on it has Guest Act's plan too.
-fn Rescue.read_invitation(edit self, saved: json.Node) {
-  if sound<Setup>(saved) is some(sent) and stars_earned(sent.layout, sent.plan) == 3 {
+fn Rescue.read_invitation(edit self, save: json.Node) {
+  if sound<Setup>(save.at("invitation")) is some(sent)
+      and stars_earned(sent.layout, sent.plan) == 3 {
     @progress.invitation = sent
-  } else if saved.has_value() or @progress.plans.has(:guest) or @progress.last_act == :guest {
+  } else if save.get("invitation") is not none
+      or @progress.plans.has(:guest)
+      or @progress.last_act == :guest {
     @progress.plans.retain((act, _) => act != :guest)
     if @progress.last_act == :guest { @progress.last_act = :rehearsal }
     @losses.retain(loss => loss != :plan(:named(:guest)))

@@ -79,3 +79,8 @@ test "Guest Act goes with its plan, and no stars, if its invitation is damaged o
   expect rescued.progress == kept
   expect words.damage(rescued.losses) == "Your save was damaged. Guest Act was lost."
 }
+
+test "an invitation that's null is damage, since the page would have left it out" {
+  nulled = json.encode(Progress {}).replace(`"plans"`, `"invitation":null,"plans"`)
+  expect Rescue.of(nulled).losses == [:guest_act]
+}
