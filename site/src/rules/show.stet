@@ -32,14 +32,20 @@ pub type Show {
 }
   claim identical(@performance.cushions, @layout.cushions())
   claim if @act.is_fixed { @layout == @act.first_layout() }
-  // The stars that it shows are the ones that are recorded for its layout and plan.
-  claim if stars_earned(@layout, @performance.plan()) returns earned {
-    earned == @layout.stars(@performance.trips)
-  }
+  claim shows_what_is_recorded(@layout, @performance)
   // Playing, skipping and replaying never change how the act went.
   claim every method {
     @act == old @act and @layout == old @layout and identical(@performance, old @performance)
   }
+
+// The stars that a show displays are the ones that are recorded for its layout and plan.
+spec fn shows_what_is_recorded(layout: Layout, performance: Performance) -> Bool {
+  opaque
+
+  if stars_earned(layout, performance.plan()) returns earned {
+    earned == layout.stars(performance.trips)
+  }
+}
 
 // The scene that's on, and then those still to come.
 spec fn Show.running_order(self) -> [Scene] {
