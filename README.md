@@ -26,7 +26,7 @@ Each act has its own **Undo** and **Redo**. They last until a reload, or until a
 changes that act's plan or layout.
 
 Arrows round the pole show that it turns clockwise. Where sketches end on the same cushion, all but
-the first to arrive are crossed out.
+the first to arrive are crossed out. A small flag marks each landing of the last try.
 
 ## An act of your own
 
@@ -41,6 +41,16 @@ reason, unless it's:
 
 Each exact layout keeps its own best stars, and its latest three-star plan. Once it has one, Olga
 advises from that plan, and **Share** copies and shows a link that carries the layout and the plan.
+
+A *touch-up* is a change of chalk, or a move of one cushion by at most 0.3 m sideways and 0.3 m up or
+down. A drag counts from where it began to where the cushion is left. Touching up a three-star layout
+gives the new one those stars and the same winning plan, with no show, unless it has three already.
+Fewer stars are never carried over, and no other edit, Undo or Redo gives any.
+
+**The winning plan must still win there.** Even a small move can take a cushion out from under its
+musician, and that layout then gets nothing. This departs from the ticket, which carries the stars
+over every touch-up. But whatever is shared must be winnable from Olga's advice: a friend's page
+would reject that link, and a reload would report those stars as damage.
 
 A link opens as **Guest Act**, with the opening plan and a layout that can't be edited. Olga advises
 from the sender's plan. Its stars are kept by layout too, apart from Own Act's. A link to the layout
@@ -128,6 +138,8 @@ message.
 - **A sketch that stops short ends on no cushion,** so it isn't crossed out, and crosses out no
   other. The crosses give away nothing that the chalk hides.
 - **The last try's flights** are only drawn on the layout that they were flown in.
+- **A drag that Undo cuts short** is canceled, so it's no touch-up. One that's ended in another way,
+  such as by starting the act, leaves its cushion where it is, and counts.
 - **The reason for a refused place** stays over the stage until the next change, or Escape.
 - **Next act** leads from Grand Finale to Own Act, and from there to Guest Act if there is one.
 - **A link is dealt with** once it's opened, declined or rejected, and then leaves the address. A
