@@ -111,6 +111,39 @@ pub fn Layout.place(edit self, cushion: Slot, spot: Spot) -> Objection? {
   objection
 }
 
+// How far a touch-up may move a cushion, both sideways and up or down.
+const touch_up_reach = 3
+
+// Whether this is `before` with other chalk, or with one cushion moved a little.
+pub fn Layout.is_touch_up_of(self, before: Layout) -> Bool {
+  claim result
+    == (@soloist == before.soloist
+      and @gold_cushion == before.gold_cushion
+      and if @chalk != before.chalk {
+        @spots == before.spots
+      } else {
+        any cushion in 0..band_size { is_only_nudge(before.spots, @spots, cushion) }
+      })
+
+  if @soloist != before.soloist or @gold_cushion != before.gold_cushion { return false }
+  if @spots == before.spots { return @chalk != before.chalk }
+  var moved = 0
+  for cushion, spot in @spots {
+    was = before.spots[cushion]
+    if max((spot.x - was.x).abs(), (spot.y - was.y).abs()) > touch_up_reach { return false }
+    if spot != was { moved += 1 }
+  }
+
+  moved == 1 and @chalk == before.chalk
+}
+
+spec fn is_only_nudge(before: [Spot; band_size], after: [Spot; band_size], cushion: Int) -> Bool {
+  after[cushion] != before[cushion]
+    and -3 <= after[cushion].x - before[cushion].x <= 3
+    and -3 <= after[cushion].y - before[cushion].y <= 3
+    and every other in 0..band_size { other == cushion or after[other] == before[other] }
+}
+
 pub fn cushion_letter(cushion: Int) -> Str { ["A", "B", "C", "D", "E", "F"][cushion] }
 
 pub fn Layout.cushions(self) -> List<Vector> {

@@ -1,4 +1,5 @@
 import ./acts { Act }
+import ./samples
 
 fn objection_to(cushion: Slot, x: Int, y: Int) -> Objection? {
   var moved = Act.rehearsal.first_layout()
@@ -42,4 +43,26 @@ test "a forbidden layout can't be read" {
     (":0", ":6"),
   )
   expect json.try_decode<Layout>(written.replace(fair, foul)) is none
+}
+
+test "a touch-up moves a cushion by at most 0.3 m each way" {
+  before = Act.rehearsal.first_layout()
+  for across in -4..=4 {
+    for up in -4..=4 {
+      expect samples.moved(before, 5, Spot(75 + across, 24 + up)).is_touch_up_of(before)
+        == (across.abs() < 4 and up.abs() < 4 and (across, up) != (0, 0))
+    }
+  }
+}
+
+test "a change of chalk is a touch-up, but no other choice is, and nor are two changes" {
+  before = Act.rehearsal.first_layout()
+  nudged = samples.moved(before, 0, Spot(-76, 24))
+  var others = [before, before, before, nudged, nudged, samples.moved(nudged, 5, Spot(76, 24))]
+  others[0].chalk = 50
+  others[1].soloist = :tuba
+  others[2].gold_cushion = 1
+  others[3].chalk = 50
+  others[4].soloist = :tuba
+  expect others.map(it => it.is_touch_up_of(before)) == [true, false, false, false, false, false]
 }

@@ -79,6 +79,34 @@ pub fn Progress.revise(edit self, act: Act, from: Setup, to: Setup) {
   if to.layout != from.layout and act == :own { @own_layout = to.layout }
 }
 
+// Notes that the player changed Own Act's layout from one to the other, which may be a touch-up.
+pub fn Progress.touch_up(edit self, from: Layout, to: Layout) {
+  spec before = old @own_stars
+  claim if to.is_touch_up_of(from) and before.winning_plan(from) is some(plan) {
+    stars_earned(to, plan) < 3 or @stars_in(:own, to) == 3
+  }
+
+  // No star or winning plan is lost, and no plan, layout or other act changes.
+  claim every layout: Layout { @own_stars.stars(layout) >= before.stars(layout) }
+  claim every layout: Layout {
+    if before.winning_plan(layout) is some(plan) { @own_stars.winning_plan(layout) == plan }
+  }
+
+  claim identical(self, Progress { ..old self, own_stars: @own_stars })
+
+  // Nothing else gains a star, and nor does a layout that Olga's advice couldn't win.
+  claim every layout: Layout {
+    @own_stars.stars(layout) == before.stars(layout)
+      or (layout == to
+        and to.is_touch_up_of(from)
+        and before.winning_plan(from) is some(plan)
+        and @own_stars.winning_plan(to) == plan
+        and stars_earned(to, plan) == 3)
+  }
+
+  @own_stars.touch_up(from, to)
+}
+
 // Returns false, and changes nothing, unless the act has the expected layout and plan.
 pub fn Progress.replace_setup(edit self, act: Act, expected: Setup, revised: Setup) -> Bool {
   claim result == (old @setup(act) == expected)

@@ -53,6 +53,27 @@ pub fn Scorebook.record(edit self, layout: Layout, plan: Plan) {
   }
 }
 
+// Carries three stars over a touch-up, with their plan. Even a small move can take a cushion out
+// from under its musician, so the plan is flown again, and nothing is carried unless it still wins.
+pub fn Scorebook.touch_up(edit self, from: Layout, to: Layout) {
+  claim if to.is_touch_up_of(from)
+      and old @stars(to) < 3
+      and old @winning_plan(from) is some(plan)
+      and stars_earned(to, plan) == 3 {
+    @winning_plan(to) == plan
+  } else {
+    identical(self, old self)
+  }
+
+  claim every other: Layout {
+    other == to or identical(@bests.get(other), (old @bests).get(other))
+  }
+
+  if not to.is_touch_up_of(from) or @stars(to) == 3 { return }
+  winning = @winning_plan(from) else return
+  if stars_earned(to, winning) == 3 { @bests[to] = :won(winning) }
+}
+
 // Takes back a result from a save. Returns false, and changes nothing, if its winning plan doesn't
 // win or its layout is already here.
 pub fn Scorebook.restore(edit self, layout: Layout, best: Best) -> Bool {

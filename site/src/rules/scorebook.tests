@@ -37,3 +37,14 @@ test "a winning plan that doesn't win isn't taken back, and nor is a second resu
   expect book.restore(wide_layout(), :won(wide_plan()))
   expect not book.restore(wide_layout(), :stars(1)) and book.stars(wide_layout()) == 3
 }
+
+// Tito comes down at -7.196 m, so he misses B once it's at (-6.4, 1.4). The plan still earns a star
+// there, which isn't given either.
+test "a touch-up carries nothing if the winning plan would miss" {
+  var book = Scorebook()
+  book.record(wide_layout(), wide_plan())
+  (before, spoiled) = (copy book, moved(wide_layout(), 1, Spot(-64, 14)))
+  book.touch_up(wide_layout(), spoiled)
+  expect spoiled.is_touch_up_of(wide_layout()) and stars_earned(spoiled, wide_plan()) == 1
+  expect book == before
+}
