@@ -113,6 +113,14 @@ pub fn earn(tab: BrowserTab) -> Text {
   stars
 }
 
+pub fn open_won_act() -> BrowserTab {
+  tab = open_own_act()
+  widen(tab)
+  aim_wide(tab)
+  expect earn(tab) == "3 stars"
+  tab
+}
+
 // What a link to the wide layout carries. It's spelled out, since links that have been sent must go
 // on working.
 pub const wide_parcel = `{"spots":[{"x":-98,"y":24},{"x":-67,"y":17},{"x":-25,"y":10},`

@@ -70,7 +70,7 @@ test "each layout has its own stars, and changing back brings them back" {
   widen(tab)
   aim_wide(tab)
   expect earn(tab) == "3 stars"
-  place(tab, "A", "-9.7", "2.4")
+  place(tab, "A", "-9.4", "2.4")
   expect best_stars(tab, 6) == "0 stars" and is_locked(tab)
   tab.click("Undo")
   expect best_stars(tab, 6) == "3 stars"
@@ -116,5 +116,7 @@ test "Share copies and shows a link with the winning plan, until the layout chan
   expect tab.copied() == shown and shown.starts_with("http") and shown.ends_with(first_link)
   tab.click("Undo")
   tab.type("Chalk", "90%")
+  expect tab.is_enabled("Share") and tab.count(css(".share input")) == 0
+  place(tab, "A", "-9.4", "2.4")
   expect is_locked(tab) and earn(tab) == "3 stars" and tab.count(css(".share input")) == 0
 }

@@ -70,7 +70,7 @@ pub fn best_stars(of: Act) -> Stars {
   if of == @act { @saved.value.stars_in(of, @layout) } else { @saved.value.stars(of) }
 }
 
-// Stars can only come from a show that has its result, and only go to that show's act and layout.
+// Stars are only earned by a show that has its result, and go to that show's act and layout.
 pub fn award(show: Show) {
   proved require show.has_result()
 
@@ -177,7 +177,11 @@ fn save_as_step(revised: Setup) {
   var steps = @history.steps
   steps.record(@settled)
   (planned, before) = (@act, @settled)
-  save(it => it.revise(planned, before, revised))
+  save(it => {
+    it.revise(planned, before, revised)
+    if planned == :own { it.touch_up(before.layout, revised.layout) }
+  })
+
   @histories[planned] = History { steps, present: revised }
 
   // The save may have brought another tab's change to light.

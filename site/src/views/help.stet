@@ -53,6 +53,8 @@ view Instructions() {
   </p>
   <p>
     "In Own Act, you set out the cushions. "
-    "Win three stars there, and Share gives you a link to challenge a friend."
+    "Win three stars there, and Share gives you a link to challenge a friend. "
+    "You keep all three when you change the chalk, or move one cushion by up to 0.3 m each way, "
+    "as long as your winning plan still wins there."
   </p>
 }

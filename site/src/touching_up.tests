@@ -1,0 +1,150 @@
+// Changing a won layout a little, without winning it again.
+import test_tabs { BrowserTab, css, open_tab, role }
+import ./driving {
+  aim_wide, best_stars, earn, link_to, open_own_act, open_won_act, place, place_of, plan_in,
+  wide_parcel, widen,
+}
+
+with test_tabs
+
+// Own Act's stars, given that Share and Ask Olga work just when there are three.
+fn stars(tab: BrowserTab) -> Text {
+  shown = best_stars(tab, 6)
+  for button in ["Share", "Ask Olga"] { expect tab.is_enabled(button) == (shown == "3 stars") }
+  shown
+}
+
+fn stars_with_a_at(tab: BrowserTab, across: Str, up: Str = "2.4") -> Text {
+  place(tab, "A", across, up)
+  stars(tab)
+}
+
+fn shared_link(tab: BrowserTab) -> Text {
+  tab.click("Share")
+  "/#{tab.value("Link copied").cut('#').1 else panic("the link has no fragment")}"
+}
+
+fn advised_spin(tab: BrowserTab) -> Text {
+  tab.click("Ask Olga")
+  tab.value("Starting spin")
+}
+
+fn has_message(tab: BrowserTab) -> Bool { tab.count(role(:alert)) > 0 }
+
+test "less chalk keeps the stars, through a reload, and the link carries it" {
+  tab = open_won_act()
+  tab.type("Chalk", "50%")
+  link = shared_link(tab)
+  expect stars(tab) == "3 stars" and link == link_to(wide_parcel.replace(":100", ":50"))
+  tab.reload()
+  expect stars(tab) == "3 stars" and shared_link(tab) == link and not has_message(tab)
+  friend = open_tab(link, browser: "friend")
+  expect friend.name_of(css("[aria-selected=true]")) == "Guest Act 0 stars"
+  expect friend.stored(:local, "progress") is some(saved) and saved.contains(`"chalk":50`)
+}
+
+test "small moves keep the winning plan, and leave alone the plan on screen and the other acts" {
+  tab = open_won_act()
+  tab.type("Starting spin", "24")
+  planned = plan_in(tab)
+  expect stars_with_a_at(tab, "-9.5", "2.7") == "3 stars"
+  expect tab.value("Starting spin") == "24" and plan_in(tab) == planned
+  expect advised_spin(tab) == "20"
+  place(tab, "B", "-6.9", "1.5")
+  expect stars(tab) == "3 stars"
+  expect shared_link(tab)
+    == link_to(wide_parcel.replace(`-98,"y":24`, `-95,"y":27`).replace(`-67,"y":17`, `-69,"y":15`))
+  for act in 1..=5 { expect best_stars(tab, act) == "0 stars" }
+}
+
+test "a bigger move, another soloist or another gold cushion is no touch-up" {
+  tab = open_won_act()
+  for (across, up) in [("-9.4", "2.4"), ("-9.8", "2.8")] {
+    expect stars_with_a_at(tab, across, up) == "0 stars"
+    tab.click("Undo")
+  }
+
+  for (field, choice) in [("Soloist", "Bruno"), ("Gold cushion", "B")] {
+    tab.type(field, choice)
+    expect stars(tab) == "0 stars"
+    tab.click("Undo")
+  }
+
+  expect stars_with_a_at(tab, "-9.7") == "3 stars"
+}
+
+test "one touch-up follows another, each is a step to undo, and each layout keeps its stars" {
+  tab = open_won_act()
+  for across in ["-9.5", "-9.2"] { expect stars_with_a_at(tab, across) == "3 stars" }
+  for _ in 0..2 { tab.click("Undo") }
+  expect place_of(tab, "A") == "-9.8, 2.4" and stars(tab) == "3 stars"
+  expect stars_with_a_at(tab, "-9.2") == "3 stars"
+}
+
+test "one star isn't carried over, and is raised to three" {
+  tab = open_own_act()
+  widen(tab)
+  expect earn(tab) == "1 star"
+  expect stars_with_a_at(tab, "-9.7") == "0 stars" and earn(tab) == "1 star"
+  place(tab, "A", "-9.8", "2.4")
+  aim_wide(tab)
+  expect earn(tab) == "3 stars"
+  expect stars_with_a_at(tab, "-9.7") == "3 stars"
+}
+
+test "a layout that has three stars keeps its own winning plan" {
+  tab = open_won_act()
+  place(tab, "A", "-9.7", "2.4")
+  tab.type("Starting spin", "19")
+  expect earn(tab) == "3 stars"
+  for (across, spin) in [("-9.8", "20"), ("-9.7", "19")] {
+    place(tab, "A", across, "2.4")
+    expect advised_spin(tab) == spin
+  }
+}
+
+test "neither Undo nor Redo gives stars, though it moves a won layout's cushion a hair" {
+  (one, other) = (open_own_act(), open_own_act())
+  widen(one)
+  aim_wide(one)
+  for across in ["-9.7", "-9.8", "-9.9"] { place(one, "A", across, "2.4") }
+  one.click("Undo")
+
+  // The show is in another tab, and changes no plan, so it leaves the history as it is.
+  expect earn(other) == "3 stars" and stars(one) == "3 stars"
+  (button, reached) = each(("Undo", "-9.7, 2.4"), ("Redo", "-9.9, 2.4"))
+  one.click(button)
+  expect place_of(one, "A") == reached and stars(one) == "0 stars"
+}
+
+// Pip comes down at -9.84 m, and a cushion reaches 0.85 m from its place.
+test "a touch-up that makes the winning plan miss can't be shared, and does the save no damage" {
+  tab = open_won_act()
+  for across in ["-9.5", "-9.2"] { place(tab, "A", across, "2.4") }
+  expect stars_with_a_at(tab, "-8.9") == "0 stars"
+  tab.reload()
+  expect stars(tab) == "0 stars" and not has_message(tab)
+  expect earn(tab) == "1 star" and stars_with_a_at(tab, "-9.2") == "3 stars"
+}
+
+test "a touch-up keeps a winning plan that this tab hasn't yet heard of" {
+  tab = open_won_act()
+  first = tab.stored(:local, "progress") else panic("nothing was saved")
+  place(tab, "A", "-9.7", "2.4")
+  tab.type("Starting spin", "19")
+  expect earn(tab) == "3 stars"
+  place(tab, "A", "-9.8", "2.4")
+  theirs = tab.stored(:local, "progress") else panic("nothing was saved")
+  tab.store(:local, "progress", first)
+  tab.reload()
+  tab.store(:local, "progress", theirs, is_heard: false)
+  place(tab, "A", "-9.7", "2.4")
+  expect shared_link(tab)
+    == link_to(wide_parcel.replace("-98", "-97").replace(`"spin":20`, `"spin":19`))
+}
+
+test "How to play tells of touch-ups" {
+  tab = open_tab("/")
+  tab.click("How to play")
+  expect tab.has_text(role(:dialog), "change the chalk, or move one cushion by up to 0.3 m")
+}
