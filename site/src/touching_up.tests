@@ -1,8 +1,8 @@
 // Changing a won layout a little, without winning it again.
 import test_tabs { BrowserTab, css, open_tab, role }
 import ./driving {
-  aim_wide, best_stars, earn, link_to, open_own_act, open_won_act, place, place_of, plan_in,
-  wide_parcel, widen,
+  aim_wide, best_stars, drag_through, earn, link_to, open_own_act, open_won_act, place, place_of,
+  plan_in, wide_parcel, widen,
 }
 
 with test_tabs
@@ -141,6 +141,60 @@ test "a touch-up keeps a winning plan that this tab hasn't yet heard of" {
   place(tab, "A", "-9.7", "2.4")
   expect shared_link(tab)
     == link_to(wide_parcel.replace("-98", "-97").replace(`"spin":20`, `"spin":19`))
+}
+
+fn stars_after_drag(tab: BrowserTab, path: [(F64, F64)]) -> Text {
+  drag_through(tab, path)
+  tab.pointer_up()
+  stars(tab)
+}
+
+test "a drag counts from where it began to where it ends, and its way there gets nothing" {
+  tab = open_won_act()
+  expect stars_after_drag(tab, [(-9.8, 2.4), (-9.6, 2.4), (-8.8, 2.4)]) == "0 stars"
+  expect stars_with_a_at(tab, "-9.6") == "0 stars" and stars_with_a_at(tab, "-9.8") == "3 stars"
+  expect stars_after_drag(tab, [(-9.8, 2.4), (-11.0, 5.0), (-9.7, 2.4)]) == "3 stars"
+  expect place_of(tab, "A") == "-9.7, 2.4"
+}
+
+test "a refused place gets nothing, but the place where a drag leaves the cushion counts" {
+  tab = open_won_act()
+  saved = tab.stored(:local, "progress")
+  place(tab, "C", "-2.5", "0.9")
+  expect tab.has_text(role(:alert), "too low") and tab.stored(:local, "progress") == saved
+  expect stars_after_drag(tab, [(-9.8, 2.4), (-10.0, 2.4), (-12.0, 2.4)]) == "3 stars"
+  expect place_of(tab, "A") == "-10.0, 2.4" and tab.has_text(role(:alert), "too far out")
+}
+
+test "a drag that Escape or Undo cancels gets nothing" {
+  tab = open_won_act()
+  saved = tab.stored(:local, "progress")
+  drag_through(tab, [(-9.8, 2.4), (-9.6, 2.4)])
+  tab.press(each("escape", "ctrl+z"))
+  tab.pointer_up()
+  expect place_of(tab, "A") == "-9.8, 2.4" and tab.stored(:local, "progress") == saved
+}
+
+test "a drag counts from where it began, though another tab moves that cushion meanwhile" {
+  (theirs, ours, expected) = each(("-9.5", -9.3, "0 stars"), ("-11.0", -9.6, "3 stars"))
+  (one, other) = (open_won_act(), open_own_act())
+  drag_through(one, [(-9.8, 2.4), (ours, 2.4)])
+  place(other, "A", theirs, "2.4")
+  one.pointer_up()
+  for tab in [one, other] {
+    expect place_of(tab, "A") == "{ours}, 2.4" and stars(tab) == expected
+  }
+}
+
+test "a small drag is a touch-up of the layout that another tab makes meanwhile" {
+  (field, choice, expected) = each(("Chalk", "50%", "3 stars"), ("Gold cushion", "B", "0 stars"))
+  (one, other) = (open_won_act(), open_own_act())
+  drag_through(one, [(-9.8, 2.4), (-9.6, 2.4)])
+  other.type(field, choice)
+  one.pointer_up()
+  for tab in [one, other] {
+    expect place_of(tab, "A") == "-9.6, 2.4" and stars(tab) == expected
+  }
 }
 
 test "How to play tells of touch-ups" {

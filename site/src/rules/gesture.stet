@@ -51,7 +51,7 @@ fn nearest_seat(point: Vector) -> Slot {
 
 // A cushion that's being dragged. `offset` leads from the pointer to its place, so that it doesn't
 // jump when it's pressed off center.
-pub data Haul { cushion: Slot, offset: Vector }
+pub data Haul { cushion: Slot, began_at: Spot, offset: Vector }
 
 // From the top of a cushion down to the middle of its stuffing.
 const half_depth = 0.25
@@ -59,7 +59,7 @@ const half_depth = 0.25
 // Takes hold of the nearest cushion, if the press is on it or within `reach` of its middle.
 pub fn Haul.begin(layout: Layout, point: Vector, reach: F64) -> Haul? {
   offsets = layout.cushions().map(top => top.minus(point))
-  hauls = List.filled_by(band_size, cushion => Haul { cushion, offset: offsets[cushion] })
+  hauls = List.filled_by(band_size, cushion => Haul { cushion, began_at: layout.spots[cushion], offset: offsets[cushion] })
   near = hauls.filter(
     it => it.offset.x.abs() <= max(reach, cushion_reach)
       and (it.offset.y - half_depth).abs() <= reach

@@ -120,7 +120,12 @@ pub fn set_gold_cushion(cushion: Slot) { change(it => it.layout.gold_cushion = c
 
 pub fn set_chalk(chalk: Chalk) { change(it => it.layout.chalk = chalk) }
 
-pub fn step_back() { retrace(it => it.steps.undo(edit it.present)) }
+// A drag that's under way is the step that's undone, so it's settled first, and as no touch-up.
+pub fn step_back() {
+  save_as_step(@setup)
+  drop_draft()
+  retrace(it => it.steps.undo(edit it.present))
+}
 
 pub fn step_forward() { retrace(it => it.steps.redo(edit it.present)) }
 
@@ -146,7 +151,7 @@ pub fn let_go() {
 }
 
 pub fn settle() {
-  save_as_step(@setup)
+  save_as_step(@setup, edited_from: layout_before_drag())
   drop_draft()
 }
 
@@ -172,14 +177,17 @@ fn save<R: Owned>(make_change: pure fn(edit Progress) -> R) -> R {
   outcome
 }
 
-fn save_as_step(revised: Setup) {
+// A change of layout is only tried as a touch-up if it says which layout it counts from.
+fn save_as_step(revised: Setup, edited_from: Layout? = none) {
   if revised == @settled { return }
   var steps = @history.steps
   steps.record(@settled)
   (planned, before) = (@act, @settled)
   save(it => {
     it.revise(planned, before, revised)
-    if planned == :own { it.touch_up(before.layout, revised.layout) }
+    if planned == :own and revised.layout != before.layout and edited_from is some(from) {
+      it.touch_up(from, revised.layout)
+    }
   })
 
   @histories[planned] = History { steps, present: revised }
@@ -207,7 +215,14 @@ fn change(make_change: fn(edit Setup)) {
   settle()
   var revised = copy @settled
   make_change(edit revised)
-  save_as_step(revised)
+  save_as_step(revised, edited_from: @settled.layout)
+}
+
+// A drag counts from where it began, even if another browser tab has moved that cushion since.
+fn layout_before_drag() -> Layout? {
+  var before = copy @settled.layout
+  some(:cushion(haul)) = @held else return before
+  if before.place(haul.cushion, haul.began_at) is none { before } else { none }
 }
 
 // A slider that ends where it began sends no change event, so it mustn't leave a draft to settle.
