@@ -1,7 +1,7 @@
 // These read the picture back, and compare it with positions that were worked out separately.
 import json
 import test_tabs { BrowserTab, css, open_tab, wait }
-import ./driving { color_at, open_act, open_saved, owner_at, perform, pixel, stage }
+import ./driving { color_at, open_act, open_saved, open_won_act, owner_at, perform, pixel, stage }
 import ./rules/progress { Progress }
 import ./rules/samples { high_plan }
 
@@ -134,4 +134,24 @@ test "Bruno's sketch is crossed out, and Dot's isn't, for as long as she gets th
   expect owner_at(tab, 4.99, 1.4) == "nobody" and owner_at(tab, 5.29, 1.55) == "Dot"
   tab.type("Dot's release angle", "180")
   expect owner_at(tab, 4.03, 1.4) == "nobody" and owner_at(tab, 4.63, 1.4) == "nobody"
+}
+
+test "a perfect try leaves a flag on each cushion, and no cross" {
+  landings = [
+    ("Pip", -9.84, 2.4), ("Tito", -7.2, 1.7), ("Ada", -2.92, 1.0),
+    ("Bruno", 2.34, 1.0), ("Dot", 5.3, 1.7), ("Vera", 7.41, 2.4),
+  ]
+
+  tab = open_won_act()
+  tab.type("Starting spin", "16")
+  for (name, x, y) in landings {
+    inward = if x < 0.0 { 0.2 } else { -0.2 }
+    expect owner_at(tab, x, y + 0.3) == name and owner_at(tab, x + inward, y + 0.62) == name
+  }
+
+  // Bruno's ring is on his flag's foot, where a cross would have its lower arms.
+  tab.type("Bruno's release angle", "180")
+  for (name, x, y) in landings {
+    for side in [-0.13, 0.13] { expect owner_at(tab, x + side, y - 0.13) != name }
+  }
 }

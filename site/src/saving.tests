@@ -78,7 +78,7 @@ test "each act keeps its own plan, even with two tabs at work" {
   expect one.value("Starting spin") == "16"
 }
 
-test "a cross shows where the last try landed, until the act changes" {
+test "a flag shows where the last try landed, until the act changes" {
   tab = open_tab("/")
   perform(tab)
   tab.click("Back to the plan")

@@ -43,11 +43,18 @@ pub fn paint_last_try(pen: Pen, trips: [Trip]) {
   for trip in trips {
     color = trip.musician.color
     pen.faded(0.3, () => pen.line(trip.path(trip.touched), 0.05, color))
-    pen.at(
-      trip.position_at(trip.touched),
-      () => pen.stroke("M-0.14 -0.14 L0.14 0.14 M-0.14 0.14 L0.14 -0.14", 0.08, color),
-    )
+    paint_flag(pen, trip.position_at(trip.touched), color)
   }
+}
+
+// It stands clear of a sketch's ring on the same spot, and flies away from the nearer curtain.
+fn paint_flag(pen: Pen, foot: Vector, color: Str) {
+  flag = "M0 0 V0.8 L{if foot.x < 0.0 { 0.45 } else { -0.45 }} 0.62 L0 0.44"
+  pen.at(foot, () => {
+    pen.stroke(flag, 0.18, ink)
+    pen.stroke(flag, 0.09, color)
+    pen.fill(flag, color)
+  })
 }
 
 // The circle that a musician is on by the time they leave. It goes behind the performers.
@@ -94,7 +101,6 @@ fn paint_tip(pen: Pen, drawn: Sketch) {
   }
 }
 
-// This is outlined, and much bigger than the cross that a last try leaves.
 fn paint_cross(pen: Pen, drawn: Sketch) {
   cross = "M-0.36 -0.36 L0.36 0.36 M-0.36 0.36 L0.36 -0.36"
   pen.at(drawn.trip.position_at(drawn.until), () => {

@@ -44,7 +44,7 @@ view Instructions() {
       <b>"Aim. "</b>
       "Drag each numbered mark round its circle, or nudge its slider with the arrow keys. "
       "A sketch is crossed out if another gets to its cushion first. "
-      "A small cross shows where your last try came down."
+      "A small flag shows where your last try came down."
     </li>
   </ol>
   <p>
