@@ -67,7 +67,8 @@ stars changes nothing, and a message above the stage says which.
 | A released musician keeps the velocity of that seat. | Each flight starts with the position and velocity that are worked out for that musician's seat, the next time that it reaches their mark. They come from the whirl that the performance shows up to that moment. That whirl takes up where the departure before left the pole, and turns about the balance point of those still aboard. The flyer keeps to that flight until they meet something. | That this velocity agrees with how the seat is seen to move, that the pace keeps the spin's energy, and the wind-up and the braking. |
 | A plan over the balance limit is refused with the reason. | A plan is refused just when its lean is over the limit, at the lift or after any departure, and a refused plan can't be performed. So at no moment of an act is the lean over the limit. The refusal has the first such moment, its lean and the limit. The lean is the sum of weight times distance for those aboard. In an accepted plan, it never puts the balance point as far out as a seat. | The limit's own figures, and the wording of the reason. |
 | The show plays through unattended. | It goes from the act to the bandstand, replays each miss once and nobody else, and ends, given frames that each take from a millisecond to a second. The result comes just as the last one lands. Each replay starts with its musician on the pole, and runs until they've landed. A skip keeps every replay, and asking for one drops the rest. None of that changes how the act went. | How long the scenes take, that only a miss has a replay button, and that the page supplies the frames. |
-| Stars are earned, and kept. | Four seated earns one, all six two, and the soloist on the gold cushion three. The planner's award is only ever given a show that has its result. Recording a result gives the stars that its plan earns in its layout, which are the ones that the show displays. It never lowers a best, or changes another act's or another layout's. A three-star plan becomes that layout's winning plan, and no other does. The writes for an edit, an Undo and a link change no stars and no layout's winning plan. | That the award is made, to the show's own act and layout, and is saved, and that each tab shows its present layout's stars. No claim stops other code from changing the saved stars. |
+| Stars are earned, and kept. | Four seated earns one, all six two, and the soloist on the gold cushion three. The planner's award is only ever given a show that has its result. Recording a result gives the stars that its plan earns in its layout, which are the ones that the show displays. It never lowers a best, or changes another act's or another layout's. A three-star plan becomes that layout's winning plan, and no other does. The writes that set an act's plan or layout, for an edit, an Undo or a link, change no stars and no layout's winning plan. A touch-up adds a write of its own, which has the next row. | That the award is made, to the show's own act and layout, and is saved, and that each tab shows its present layout's stars. No claim stops other code from changing the saved stars. |
+| A touch-up carries a win over, and costs nothing. | A change counts as a touch-up just when it's of the chalk alone, or moves one cushion by at most 0.3 m each way. Its write gives the new layout three stars and the old one's winning plan just when it has fewer and that plan wins there, which is checked by flying it each time. It lowers no stars, replaces no winning plan, gives no other layout any, and changes nothing else in the save. For any other change of layout, it gives none. | That the page makes that write for each edit, from the right layout, and not for Undo, Redo, a refused place or a drag that's canceled or under way. That a change of chalk always leaves the plan winning. |
 | Undo and Redo never change another act's plan, or erase another tab's work. | The change that they make to a save touches just one act's plan and layout, and is made just when those are still what was expected. | That they ask for the right act and plans, and when a history is kept or forgotten. For plans, two tabs take random steps beside a plain model. Layouts have examples. |
 | A cushion only stands where it may. | Every layout keeps all three limits, wherever it came from. A cushion is moved just when its new place is allowed, nothing else moves with it, and the reason for a refusal is true. An edit can change no layout but Own Act's. | That a drag or an entry asks for the right place, and the wording of the reason. |
 | An act that's shared or accepted can be won from Olga's advice. | A link can only be written, and advice only given, from a layout and a plan that earns three stars in it. That's checked by flying the plan each time that one is taken from a save or a link. Her advice keeps the player's marks, and wins with that plan's. A link is accepted just when it decodes to an allowed layout and such a plan. | That a link decodes to what was shared, that Share and Ask Olga are enabled once there's a win, and which reason a bad link is given. |
