@@ -59,7 +59,12 @@ const half_depth = 0.25
 // Takes hold of the nearest cushion, if the press is on it or within `reach` of its middle.
 pub fn Haul.begin(layout: Layout, point: Vector, reach: F64) -> Haul? {
   offsets = layout.cushions().map(top => top.minus(point))
-  hauls = List.filled_by(band_size, cushion => Haul { cushion, began_at: layout.spots[cushion], offset: offsets[cushion] })
+  hauls = List.filled_by(band_size, cushion => Haul {
+    cushion,
+    began_at: layout.spots[cushion],
+    offset: offsets[cushion],
+  })
+
   near = hauls.filter(
     it => it.offset.x.abs() <= max(reach, cushion_reach)
       and (it.offset.y - half_depth).abs() <= reach
