@@ -60,20 +60,87 @@ stars changes nothing, and a message above the stage says which.
 
 ## The rules that it keeps
 
-| Rule | Proved | Only tested |
-|-|-|-|
-| Each musician is always on the pole, in flight or landed. | Everyone has just one seat, one turn and one trip. Each starts on the pole, flies for some time and lands, given the check below, and nobody goes back. At every moment, those on the pole are just those whom the lean counts as aboard. | That a miss ends on the floor inside the tent, and that everyone is drawn where they are. |
-| A cushion holds only one. | No two musicians are seated on the same cushion. A trip's outcome comes from the first thing that its flight meets: the floor, a curtain or one of that act's cushions. Whoever meets a cushion is seated and stays on it, unless its sitter got there no later. | Who wins a dead heat, a cushion's width, and that it's drawn where it catches. |
-| A released musician keeps the velocity of that seat. | Each flight starts with the position and velocity that are worked out for that musician's seat, the next time that it reaches their mark. They come from the whirl that the performance shows up to that moment. That whirl takes up where the departure before left the pole, and turns about the balance point of those still aboard. The flyer keeps to that flight until they meet something. | That this velocity agrees with how the seat is seen to move, that the pace keeps the spin's energy, and the wind-up and the braking. |
-| A plan over the balance limit is refused with the reason. | A plan is refused just when its lean is over the limit, at the lift or after any departure, and a refused plan can't be performed. So at no moment of an act is the lean over the limit. The refusal has the first such moment, its lean and the limit. The lean is the sum of weight times distance for those aboard. In an accepted plan, it never puts the balance point as far out as a seat. | The limit's own figures, and the wording of the reason. |
-| The show plays through unattended. | It goes from the act to the bandstand, replays each miss once and nobody else, and ends, given frames that each take from a millisecond to a second. The result comes just as the last one lands. Each replay starts with its musician on the pole, and runs until they've landed. A skip keeps every replay, and asking for one drops the rest. None of that changes how the act went. | How long the scenes take, that only a miss has a replay button, and that the page supplies the frames. |
-| Stars are earned, and kept. | Four seated earns one, all six two, and the soloist on the gold cushion three. The planner's award is only ever given a show that has its result. Recording a result gives the stars that its plan earns in its layout, which are the ones that the show displays. It never lowers a best, or changes another act's or another layout's. A three-star plan becomes that layout's winning plan, and no other does. The writes that set an act's plan or layout, for an edit, an Undo or a link, change no stars and no layout's winning plan. A touch-up adds a write of its own, which has the next row. | That the award is made, to the show's own act and layout, and is saved, and that each tab shows its present layout's stars. No claim stops other code from changing the saved stars. |
-| A touch-up carries a win over, and costs nothing. | A change counts as a touch-up just when it's of the chalk alone, or moves one cushion by at most 0.3 m each way. Its write gives the new layout three stars and the old one's winning plan just when it has fewer and that plan wins there, which is checked by flying it each time. It lowers no stars, replaces no winning plan, gives no other layout any, and changes nothing else in the save. For any other change of layout, it gives none. | That the page makes that write for each edit, from the right layout, and not for Undo, Redo, a refused place or a drag that's canceled or under way. That a change of chalk always leaves the plan winning. |
-| Undo and Redo never change another act's plan, or erase another tab's work. | The change that they make to a save touches just one act's plan and layout, and is made just when those are still what was expected. | That they ask for the right act and plans, and when a history is kept or forgotten. For plans, two tabs take random steps beside a plain model. Layouts have examples. |
-| A cushion only stands where it may. | Every layout keeps all three limits, wherever it came from. A cushion is moved just when its new place is allowed, nothing else moves with it, and the reason for a refusal is true. An edit can change no layout but Own Act's. | That a drag or an entry asks for the right place, and the wording of the reason. |
-| An act that's shared or accepted can be won from Olga's advice. | A link can only be written, and advice only given, from a layout and a plan that earns three stars in it. That's checked by flying the plan each time that one is taken from a save or a link. Her advice keeps the player's marks, and wins with that plan's. A link is accepted just when it decodes to an allowed layout and such a plan. | That a link decodes to what was shared, that Share and Ask Olga are enabled once there's a win, and which reason a bad link is given. |
-| A link never changes another act. | Its write changes just Guest Act's layout, sender's plan and plan, which becomes the opening plan. It changes nothing if Guest Act already has that layout. | That the page asks first, writes nothing for a link that's bad or declined, and doesn't open one twice. |
-| Damage to one part of a readable save never costs a sound part, and no damaged part is loaded. | Nothing. Each part is checked against its type's rules whenever it's read, and each winning plan is flown again. | All of it, on saves with a drawn mix of sound and damaged parts. |
+The proofs are about the rules, and not about the page. That a control calls the right rule, with the
+right act, layout and plan, and that the answer is drawn and saved, is only tested. Other gaps that
+several rules share come after the list.
+
+**Each musician is always on the pole, in flight or landed.**
+- *Proved:* Everyone has one seat and one turn. Each starts on the pole, flies and lands, and nobody
+  goes back. The lean always counts just those who are on the pole.
+- *Only tested:* That a miss ends on the floor, inside the tent.
+
+**A cushion holds only one.**
+- *Proved:* No two musicians sit on the same cushion. The first thing that a flight meets decides how
+  it ends: the floor, a curtain or a cushion. Whoever meets a cushion sits and stays there, unless
+  someone else has it who arrived no later.
+- *Only tested:* Who wins a dead heat, how wide a cushion is, and that it's drawn where it catches.
+
+**A released musician keeps the velocity of that seat.**
+- *Proved:* Each lets go the next time that their seat reaches their mark, with that seat's position
+  and velocity, and falls freely until they meet something. The pole carries on from where the last
+  departure left it, and turns about the balance point of those still aboard.
+- *Only tested:* The formulas for that position and velocity and for the fall, that the spin keeps
+  its energy, and the wind-up and the braking.
+
+**A plan over the balance limit is refused with the reason.**
+- *Proved:* A plan is refused just when its lean is over the limit, at the lift or after any
+  departure. The lean is the sum of weight times distance for those aboard. The refusal has the first
+  such moment, its lean and the limit. A refused plan can't be performed. In any other, the balance
+  point never gets as far out as a seat.
+- *Only tested:* The limit's own figures, and the wording of the reason.
+
+**The show plays through unattended.**
+- *Proved:* It goes from the act to the bandstand, replays each miss once and nobody else, and ends,
+  if each frame takes from a millisecond to a second. Unless you skip, the result comes just as the
+  last one lands. A replay runs from the pole to the landing. Skipping keeps every replay, asking for
+  one drops the rest, and neither changes the result.
+- *Only tested:* How long the scenes take, and that only a miss has a replay button.
+
+**Stars are earned, and kept.**
+- *Proved:* Four seated earns one, all six two, and all six with the soloist on the gold cushion
+  three. A show's stars are only recorded once it has its result, and are the ones that it displays.
+  Recording them lowers no best, and changes no other act's or layout's stars. Changing a plan or a
+  layout, Undo, Redo and links change no stars or winning plans, apart from a touch-up.
+- *Only tested:* That a layout's winning plan is the latest to win a show there, and that a show
+  leaves other layouts' winning plans alone. No claim stops other code from changing the saved stars.
+
+**A touch-up carries a win over, and costs nothing.**
+- *Proved:* A touch-up is just a change of chalk, or a move of one cushion by at most 0.3 m each way.
+  It gives the new layout three stars and the old one's winning plan, just when the new one has fewer
+  and that plan still wins there. That's checked by flying the plan each time. It lowers no stars,
+  replaces no winning plan, and changes nothing else in the save.
+- *Only tested:* That a drag counts from where it began. That Undo, Redo, a refused place and a
+  canceled or unfinished drag get nothing. That a change of chalk always leaves the plan winning.
+
+**Undo and Redo never change another act's plan, or erase another tab's work.**
+- *Proved:* A step changes no other act's plan or layout. It's made just when the act's saved plan
+  and layout are still the ones that this tab expects.
+- *Only tested:* That the tab expects the right ones, and when it keeps or forgets its steps. For
+  plans, two tabs take random steps beside a plain model. Layouts have examples.
+
+**A cushion only stands where it may.**
+- *Proved:* Every layout keeps all three limits, and one from a save or a link is checked as it's
+  read. A cushion moves just when its new place is allowed, and nothing else moves with it. The
+  reason for a refusal is true. Only Own Act's layout can be edited.
+- *Only tested:* Reading the place from a drag or from what's typed, and the wording of the reason.
+
+**An act that's shared or accepted can be won from Olga's advice.**
+- *Proved:* Share and Olga only ever work from a plan that earns three stars in that layout, which is
+  checked by flying it each time. Her advice leaves your marks alone, and wins with that plan's
+  marks. A link is accepted just when it reads as an allowed layout and such a plan.
+- *Only tested:* That a link reads as what was shared, and which reason a bad one is given. That
+  Share and Ask Olga are available once there's a win. That Guest Act keeps the sender's plan while
+  you edit your own: no claim stops an edit or an Undo from changing it.
+
+**A link never changes another act.**
+- *Proved:* Accepting one gives Guest Act the link's layout, the sender's plan to advise from, and
+  the opening plan. No other act changes. If Guest Act already has that layout, it stays as it is.
+- *Only tested:* That the page asks first, saves nothing for a link that's bad or declined, and
+  doesn't open one twice.
+
+**Damage to one part of a readable save never costs a sound part, and no damaged part is loaded.**
+- *Proved:* Nothing. Each part is checked as it's read, and each winning plan is flown again.
+- *Only tested:* All of it, on saves with a random mix of sound and damaged parts.
 
 **Checked at run time.** The prover can't follow a sine, so it doesn't know where a seat is. Each
 release is checked to start in midair, well clear of the floor and the walls and at a sane speed, and
@@ -82,11 +149,12 @@ and order, at the top spin and for the worst marks, and finds that none comes ne
 
 **Where the proofs stop.**
 
-- The claims share the formulas for a seat's position and velocity, the pace and the arc of a fall
-  with the code. rules/model.tests checks those: it compares generated plans, in the five fixed
-  acts and in drawn layouts, with a plain model that has its own physics.
-- They allow for rounding, of a millionth of a degree or a meter. A flight is proved to be noticed at
-  a cushion's height only if it has been a centimeter above it. Closer ones are tested.
+- The claims use the code's own formulas for a seat's position and velocity, the pole's speed and
+  the arc of a fall, so they can't catch a mistake in those. rules/model.tests checks them: it
+  compares random plans, in the five fixed acts and in random layouts, with a plain model that has
+  its own physics.
+- They allow for rounding, of a millionth of a degree or of a meter. A cushion is only proved to
+  catch someone who has been at least a centimeter above it. Closer flights are tested.
 - Their bounds on time are loose, and only say that things end.
 - They say nothing of a call that panics, or of what the page draws.
 
