@@ -56,3 +56,70 @@ All of it was on the built page, in Chromium.
 - Saves that were cut short or empty, or had extreme numbers or repeated, missing or unknown parts.
 
 Nobody listened to the sound, and no other browser was tried.
+
+## 2027-01-08, second review, at 2443e5f
+
+This looked where the first didn't, and found four more bugs. The code hasn't changed since, so the
+first review's two still stand. *The win* is the one in TICKET.md.
+
+### Bugs
+
+1. **A win can be erased by work on another act in a second window.**
+   - *Input:* Open the page in two windows, side by side. In the first, set up the win, and start
+     the act. In the second, open Staircase, and hold an arrow key on Vera's slider (30 repeats a
+     second) as the first gets its result. Holding Ctrl+Z there, with steps to undo, does it too.
+   - *Right answer:* Own Act has three stars, and Staircase has its change. README.md says that stars
+     are kept, and that Undo and Redo never erase another tab's work.
+   - *What it did:* The verdict showed three stars, but Own Act then had none, Share was disabled,
+     and the save had no winning plan. There was no message. That happened in 8 of 60 tries with the
+     arrow key and 7 of 60 with Ctrl+Z, using Skip to the result. It also happened once in some two
+     dozen Rehearsals that were left to play through, and a reload didn't bring those stars back.
+2. **The stage can jump during a cushion's drag, so that a touch-up loses its stars.**
+   - *Input:* In a 1366×740 viewport with ordinary scrollbars, get the win and go back to the plan.
+     Ask Olga. Press on A, move the mouse 5 pixels straight to the right, a pixel at a time, and let
+     go. That's 0.2 m.
+   - *Right answer:* A is at (−9.6, 2.4) with three stars, as the ticket says of a touch-up, and as
+     happens at 1366×800.
+   - *What it did:* The stage slid 17 pixels down under the pointer. A ended at (−9.6, 3.1), with no
+     stars and Share disabled. Without Ask Olga, it ended at (−9.3, 2.4), also with none. Undo brings
+     them back.
+   - *Other sizes:* After Ask Olga, the stars also went at 1280×650 and 1366×641, and at 1366×680 a
+     drag to the right moved A left. Without her, they also went at 1366×660. Most sizes were fine.
+3. **A slider's change can be shown, but not saved.**
+   - *Input:* At 390×800, in a fresh browser, slide the spin to 25 by finger, and have the touch
+     canceled, as a phone does when it interrupts one (`touchCancel` in DevTools). Reload.
+   - *Right answer:* The spin is the same before and after the reload. Either the slide is dropped,
+     as a canceled drag on the stage is, or it's saved.
+   - *What it did:* It went on showing 25 rpm, saved nothing, and had 20 after the reload. A release
+     angle goes the same way. Random steps by mouse also left the screen and the save apart once,
+     after Ctrl+Shift+Z in mid-slide.
+4. **A place that's pasted with the page's own minus sign goes to the other side of the ring.**
+   - *Input:* In a fresh Own Act, place A at `-9.8` and `0.5`. The reason for the refusal has
+     "(−9.8, 0.5)". Paste that `−9.8` (U+2212) over Meters right, with Meters up at 2.4, and press
+     Enter.
+   - *Right answer:* A moves to (−9.8, 2.4), or the text is refused, as `-9,8` is.
+   - *What it did:* The field dropped the sign, and A moved to (9.8, 2.4) with no message.
+
+### For the owner to decide
+
+- **Scrolling by finger can change the plan.** At 390×800, a swipe straight up that began on the
+  spin's track scrolled the page, and also changed 20 rpm to 15 and saved it. That's how Chromium's
+  sliders work, and Undo is offered, but seven of them lie in the thumb's way.
+
+### What else was tried, and held
+
+All of it was on the built page, in headless Chromium.
+
+- About 1,500 random steps by mouse and keyboard, with keys pressed in mid-drag, comparing the screen
+  with the save after each. Nothing panicked, and they differed only that once, in bug 3.
+- Shortcuts with nothing focused, in a select, under How to play, and with a seat or a turn lifted.
+- Own Act in 29 windows, from 320×256 to 3440×1300. Every control could be reached, except perhaps
+  in the two that were under 260 pixels high, where some tabs and seats were off to the side or
+  covered.
+- Going Back to the page after another tab's change, with and without the browser's page cache.
+- Storage that's blocked, storage that's cleared during Guest Act's show, and a link that's opened
+  onto a damaged save. A link from /index.html, and one with a tracking query.
+- Huge numbers, exponents and signs in a cushion's fields.
+- A full band's show started all 114 of its notes, none late, and a muted one started none.
+
+Nobody listened to the sound, and no other browser or real phone was tried.
