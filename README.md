@@ -8,7 +8,7 @@ It's written in Stet, whose web pages are experimental. It has only been tried i
 
     stet run --watch                    # serves the page, and needs Node 22.15 or later
     stet prove --thorough
-    stet test --thorough --scripts      # needs Chromium
+    stet test --thorough --scripts      # needs Chromium, and Python 3 for the scripts
 
 ## How to play
 
@@ -118,6 +118,12 @@ several rules share come after the list.
 - *Only tested:* That the tab expects the right ones, and when it keeps or forgets its steps. For
   plans, two tabs take random steps beside a plain model. Layouts have examples.
 
+**Work on one act never costs another act anything, in this window or any other.**
+- *Proved:* When two windows' saves are merged, each act and layout gets the better of their stars. A
+  plan, a layout or a winning plan gives way just to a later change of that same one.
+- *Only tested:* That each change is dated, and that the windows merge their saves, and then stop.
+  Real windows are made to save at the same instant, and one of them is then closed.
+
 **A cushion only stands where it may.**
 - *Proved:* Every layout keeps all three limits, and one from a save or a link is checked as it's
   read. A cushion moves just when its new place is allowed, and nothing else moves with it. The
@@ -163,6 +169,16 @@ are crossed out, how the musicians are posed, and what the camera keeps in sight
 tested on generated plans. The controls, saving, two tabs at work on one act, how the page fits a
 window, and that the five fixed acts have their old layouts and can be won are tested by examples.
 No test listens to the sound.
+
+## Two windows
+
+A browser has no lock on its storage, so a window can save over a change that it has yet to hear of.
+It usually hears within a few milliseconds, or as soon as it's no longer busy, and either window then
+puts back what was lost. If both change the same act's plan, or the same layout, one change stays.
+
+**The earlier change is lost if both windows are closed or reloaded in that moment.** A browser
+that's killed can also lose its last minute of saves. A save that's damaged or cleared is taken as it
+stands, and so is one from a window that's still running a version of the page without this merging.
 
 ## A damaged save
 
@@ -221,7 +237,7 @@ message.
 In site/src, rules/ has the physics and the claims, with no page in it. Start with
 rules/performance.stet, which works out a whole act before it's shown. rules/proofs/ has the lemmas,
 state/ the vars, views/ the markup, paint/ the canvas, and sound/ the tune. The page tests are beside
-app.stet.
+app.stet. The scripts in test/ drive real windows, and so does the one in slow/, which is run by hand.
 
 It uses Stet's look, icons, tabs, dialog, shortcuts, extra/sortable and extra/undo. It leaves out
 extra/data_table, since the releases are a list to drag into order, and the results are six

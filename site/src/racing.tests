@@ -99,3 +99,12 @@ test "work on different acts at the same instant ends as it would have in turn" 
     expect_same_work(other, second)
   }
 }
+
+test "a save that's cleared, or that an older page has written, is taken as it stands" {
+  tab = open_tab("/")
+  tab.type("Starting spin", "16")
+  older = `{"last_act":"rehearsal","plans":[],"best_stars":[]}`
+  theirs = each(none, some(older))
+  tab.store(:local, "progress", theirs)
+  expect tab.value("Starting spin") == "20" and saved_text(tab) == theirs
+}

@@ -135,7 +135,7 @@ test "a touch-up keeps a winning plan that this tab hasn't yet heard of" {
   expect earn(tab) == "3 stars"
   place(tab, "A", "-9.8", "2.4")
   theirs = tab.stored(:local, "progress") else panic("nothing was saved")
-  tab.store(:local, "progress", first)
+  tab.store(:local, "progress", first, is_heard: false)
   tab.reload()
   tab.store(:local, "progress", theirs, is_heard: false)
   place(tab, "A", "-9.7", "2.4")
@@ -166,13 +166,21 @@ test "a refused place gets nothing, but the place where a drag leaves the cushio
   expect place_of(tab, "A") == "-10.0, 2.4" and tab.has_text(role(:alert), "too far out")
 }
 
+// Undo saves the drag before it takes it back, which gives the layout a later date.
+fn undated_save(tab: BrowserTab) -> Text {
+  saved = tab.stored(:local, "progress") else panic("nothing was saved")
+  saved.cut_text(`"changed_at"`).0
+}
+
 test "a drag that Escape or Undo cancels gets nothing" {
   tab = open_won_act()
-  saved = tab.stored(:local, "progress")
+  (saved, undated) = (tab.stored(:local, "progress"), undated_save(tab))
   drag_through(tab, [(-9.8, 2.4), (-9.6, 2.4)])
-  tab.press(each("escape", "ctrl+z"))
+  key = each("escape", "ctrl+z")
+  tab.press(key)
   tab.pointer_up()
-  expect place_of(tab, "A") == "-9.8, 2.4" and tab.stored(:local, "progress") == saved
+  expect place_of(tab, "A") == "-9.8, 2.4" and undated_save(tab) == undated
+  if key == "escape" { expect tab.stored(:local, "progress") == saved }
 }
 
 test "a drag counts from where it began, though another tab moves that cushion meanwhile" {

@@ -16,9 +16,18 @@ pub data Progress {
   // Guest Act's layout and its sender's plan, once a link has brought them.
   invitation: Setup? = none,
   guest_stars: Scorebook = Scorebook(),
+  // When two windows' saves differ in a part, this tells which has the later change.
+  changed_at: Dates = Map(),
 }
 
 pub Progress is Json
+
+// What a change can replace. Stars aren't here, since they only ever go up.
+pub type Part = plan(Act) | own_layout | invitation | own_win(Layout) | guest_win(Layout)
+
+pub Part is Json
+
+pub type Dates = Map<Part, Moment>
 
 // All that a player can edit in an act, and so all that Undo brings back.
 pub data Setup { layout: Layout, plan: Plan }

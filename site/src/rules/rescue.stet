@@ -4,7 +4,7 @@ import json { Json }
 import ./acts { Act, fixed_acts }
 import ./layout { Layout, Stars }
 import ./plan { Plan }
-import ./progress { Progress, Setup }
+import ./progress { Dates, Progress, Setup }
 import ./scorebook { Best, Scorebook }
 import ./win { stars_earned }
 
@@ -19,7 +19,8 @@ pub type Loss =
   | last_act
   | everything
 
-pub data Rescue { progress: Progress, losses: List<Loss> }
+// An older page's save has no dates. Nor has one whose dates are damaged, which costs no work.
+pub data Rescue { progress: Progress, losses: List<Loss>, is_dated: Bool = true }
 
 // A repeated name or deep nesting only spoils the part that it's in.
 const forgiving = json.Options { allow_duplicates: true, keep_deeper_raw: true }
@@ -46,8 +47,16 @@ pub fn Rescue.of(text: Str) -> Rescue {
     and rescued.progress.last_act.is_fixed
   if not is_old { rescued.read_later_fields(document.root()) }
   if last_act is none { rescued.losses.push(:last_act) }
+  match take sound<Dates>(document.at("changed_at")) {
+    some(dates) => rescued.progress.changed_at = dates
+    none => rescued.is_dated = false
+  }
+
   rescued
 }
+
+// Only then is it safe to take anything that the save lacks for another window's oversight.
+pub fn Rescue.can_merge(self) -> Bool { @losses.is_empty() and @is_dated }
 
 fn Rescue.read_later_fields(edit self, save: json.Node) {
   match sound<Layout>(save.at("own_layout")) {

@@ -74,6 +74,39 @@ pub fn Scorebook.touch_up(edit self, from: Layout, to: Layout) {
   if stars_earned(to, winning) == 3 { @bests[to] = :won(winning) }
 }
 
+// The layouts whose winning plan has been replaced by another.
+pub fn Scorebook.won_again_since(self, before: Scorebook) -> List<Layout> {
+  var found = List<Layout>()
+  if self == before { return found }
+  for layout, best in before.bests {
+    if best is :won(_) and @bests.get(layout) != best { found.push(layout) }
+  }
+
+  found
+}
+
+// Takes each result that's better in `other`, and each winning plan that's later there.
+pub fn Scorebook.merge(edit self, other: Scorebook, is_later: pure fn(Layout) -> Bool) {
+  claim every layout: Layout {
+    @stars(layout) == max(old @stars(layout), other.stars(layout))
+  }
+
+  claim every layout: Layout {
+    if other.stars(layout) == 3 and (old @stars(layout) < 3 or is_later(layout)) {
+      @winning_plan(layout) == other.winning_plan(layout)
+    } else {
+      @winning_plan(layout) == old @winning_plan(layout)
+    }
+  }
+
+  for layout, best in other.bests {
+    if @bests.get(layout) == best { continue }
+    if other.stars(layout) > @stars(layout) or (best is :won(_) and is_later(layout)) {
+      @bests[layout] = best
+    }
+  }
+}
+
 // Takes back a result from a save. Returns false, and changes nothing, if its winning plan doesn't
 // win or its layout is already here.
 pub fn Scorebook.restore(edit self, layout: Layout, best: Best) -> Bool {

@@ -10,23 +10,26 @@ pub var losses: List<Loss> = []
 // Damage that's been dismissed isn't reported again, until a reload.
 var reported_text: Text? = none
 
-// An inspection flies every winning plan again, so what this tab has just saved is spared one.
-var own_text: Text? = none
+// An inspection flies every winning plan again, so a text that's known to be sound is spared one.
+var sound_text: Text? = none
 
-live other_tabs = storage.watch(progress_key, on.outside_change: inspect())
+live other_tabs = storage.watch(progress_key, on.outside_change: _ = inspect())
 
-task inspect_on_opening { inspect() }
+task inspect_on_opening { _ = inspect() }
 
-pub fn inspect() {
-  text = Storage.get(:local, progress_key) else return
-  if @own_text == text { return }
-  found = Rescue.of(text).losses
-  if found.is_empty() { return }
+// Returns whether there's a save that can be merged with another.
+pub fn inspect() -> Bool {
+  text = Storage.get(:local, progress_key) else return false
+  if @sound_text == text { return true }
+  found = Rescue.of(text)
+  if found.can_merge() { @sound_text = text }
+  if found.losses.is_empty() { return found.can_merge() }
   _ = Storage.set(:local, "{progress_key}.unread", text)
-  if @reported_text != text { @losses = found }
+  if @reported_text != text { @losses = found.losses }
   @reported_text = text
+  false
 }
 
-pub fn note_own_save() { @own_text = Storage.get(:local, progress_key) }
+pub fn note_own_save() { @sound_text = Storage.get(:local, progress_key) }
 
 pub fn dismiss() { @losses = [] }

@@ -1,8 +1,6 @@
 // The act that's being planned, and the changes that a player can make to its plan and its layout.
-import json
-import storage
 import extra/undo
-import ./damage { progress_key }
+import ./archive
 import ../rules/acts { Act }
 import ../rules/adjustment { Adjustment }
 import ../rules/balance
@@ -10,8 +8,7 @@ import ../rules/band { Musician, Slot }
 import ../rules/gesture { Gesture, Haul }
 import ../rules/layout { Chalk, Layout, Misplacement, Spot, Stars }
 import ../rules/plan { Angle, Plan, Spin }
-import ../rules/progress { Progress, Setup }
-import ../rules/rescue { Rescue }
+import ../rules/progress { Setup }
 import ../rules/show { Show }
 import ../rules/vector { Vector }
 import ../rules/win { Win }
@@ -24,12 +21,7 @@ pub type Hold = musician(Gesture) | cushion(Haul)
 
 var histories = Map<Act, History>()
 
-live saved = storage.slot(
-  progress_key,
-  Progress {},
-  from_text: sound_parts,
-  on.outside_change: forget_stale_histories(),
-)
+live saved = archive.shared_progress(on.outside_change: forget_stale_histories())
 
 pub live bill = @saved.value.bill()
 
@@ -63,7 +55,7 @@ pub live follows_advice = @advice == @settled.plan
 pub fn open(next: Act) {
   settle()
   @act = next
-  save(it => it.last_act = next)
+  @saved.change(it => it.last_act = next)
 }
 
 pub fn best_stars(of: Act) -> Stars {
@@ -74,7 +66,7 @@ pub fn best_stars(of: Act) -> Stars {
 pub fn award(show: Show) {
   proved require show.has_result()
 
-  save(it => it.award(show.act, show.layout, show.performance.plan()))
+  @saved.change(it => it.award(show.act, show.layout, show.performance.plan()))
 }
 
 // Another browser tab may have opened a link that this one has yet to hear of.
@@ -85,7 +77,7 @@ pub fn newest_guest_layout() -> Layout? {
 
 pub fn invite(won: Win) {
   settle()
-  save(it => it.invite(won))
+  @saved.change(it => it.invite(won))
   forget_stale_histories()
   open(:guest)
 }
@@ -161,29 +153,13 @@ pub fn drop_draft() {
   @misplacement = none
 }
 
-// Only a rescue tries the winning plans. Reading a sound save as a whole lets stet check that a
-// change to Progress still opens old ones.
-fn sound_parts(text: Str) -> Progress? {
-  rescued = Rescue.of(text)
-  if not rescued.losses.is_empty() { return rescued.progress }
-  json.try_decode<Progress>(text) else rescued.progress
-}
-
-// A save writes over any damage, so that's looked for first.
-fn save<R: Owned>(make_change: pure fn(edit Progress) -> R) -> R {
-  damage.inspect()
-  outcome = @saved.change(make_change)
-  if not @saved.has_failed { damage.note_own_save() }
-  outcome
-}
-
 // A change of layout is only tried as a touch-up if it says which layout it counts from.
 fn save_as_step(revised: Setup, edited_from: Layout? = none) {
   if revised == @settled { return }
   var steps = @history.steps
   steps.record(@settled)
   (planned, before) = (@act, @settled)
-  save(it => {
+  @saved.change(it => {
     it.revise(planned, before, revised)
     if planned == :own and revised.layout != before.layout and edited_from is some(from) {
       it.touch_up(from, revised.layout)
@@ -202,7 +178,9 @@ fn retrace(take_step: fn(edit History) -> Bool) {
   var moved = @history
   if not take_step(edit moved) { return }
   (planned, expected) = (@act, @history.present)
-  if save(it => it.replace_setup(planned, expected, moved.present)) { @histories[planned] = moved }
+  if @saved.change(it => it.replace_setup(planned, expected, moved.present)) {
+    @histories[planned] = moved
+  }
 }
 
 // Once another browser tab has changed an act's setup, its Undo here would erase that tab's work.
