@@ -167,7 +167,7 @@ and order, at the top spin and for the worst marks, and finds that none comes ne
 The words for each landing are only tested, on generated plans and layouts. So are which sketches
 are crossed out, how the musicians are posed, and what the camera keeps in sight. The notes are
 tested on generated plans. The controls, saving, two tabs at work on one act, how the page fits a
-window, and that the five fixed acts have their old layouts and can be won are tested by examples.
+window, that the stage holds still, and that the five fixed acts have their old layouts and can be won are tested by examples.
 No test listens to the sound.
 
 ## Two windows
@@ -225,6 +225,9 @@ message.
 - **The last try's flights** are only drawn on the layout that they were flown in.
 - **A drag that Undo cuts short** is canceled, so it's no touch-up. One that's ended in another way,
   such as by starting the act, leaves its cushion where it is, and counts.
+- **The stage holds still from a press on a cushion, a mark or a musician until it's let go,** even if
+  the page scrolls or a notice comes up. Share and Ask Olga wait for a drag to end, and the stars in
+  the act's tab follow it.
 - **The reason for a refused place** stays over the stage until the next change, or Escape.
 - **Next act** leads from Grand Finale to Own Act, and from there to Guest Act if there is one.
 - **A link is dealt with** once it's opened, declined or rejected, and then leaves the address. A

@@ -112,6 +112,7 @@ input[type="range"] { width: 100%; margin: 0; }
 }
 
 #stage.can-grab { cursor: grab; }
+#stage.pinned { position: fixed; }
 .portrait { flex: none; width: 3rem; height: 3rem; }
 
 .captions {

@@ -1,6 +1,9 @@
 // The stage holds still from a press on it until the pointer lets go.
-import test_tabs { BrowserTab, css }
-import ./driving { best_stars, drag_through, open_won_act, place_of, point, stage, veras_mark }
+import test_tabs { BrowserTab, css, open_tab }
+import ./driving {
+  best_stars, drag_through, first_link, open_act, open_won_act, place_of, point, second_link, stage,
+  veras_mark,
+}
 
 with test_tabs
 
@@ -25,8 +28,12 @@ fn cause(tab: BrowserTab, upset: Upset) {
 fn drag_with(tab: BrowserTab, upset: Upset, from: (F64, F64), to: (F64, F64)) {
   tab.click("Ask Olga")
   tab.scroll_by(css(".tools"), 0.0, 5000.0)
+
+  // Pointing may scroll the page, so the stage is measured just before the press.
+  point(tab, from.0, from.1)
   before = tab.bounding_box(stage)
-  drag_through(tab, [from, ((from.0 + to.0) / 2.0, (from.1 + to.1) / 2.0)])
+  tab.pointer_down()
+  point(tab, (from.0 + to.0) / 2.0, (from.1 + to.1) / 2.0)
   expect tab.bounding_box(stage) == before
   cause(tab, upset)
   expect tab.bounding_box(stage) == before
@@ -48,4 +55,16 @@ test "in any window, whatever the rest of the page does, a drag goes just as far
 
   drag_with(tab, :damage_notice, veras_mark, (0.022, 11.478))
   expect tab.value("Vera's release angle") == "270"
+}
+
+test "the stage stays pinned though the drag is cut short, and no longer than the press" {
+  tab = open_tab(first_link)
+  open_act(tab, "Own Act")
+  before = tab.bounding_box(stage)
+  drag_through(tab, [(-7.5, 2.2), (-7.7, 2.2)])
+  if each(true, false) { tab.press("s") } else { tab.visit(second_link) }
+  expect tab.bounding_box(stage) == before
+  tab.pointer_up()
+  tab.resize(390, 800)
+  expect tab.bounding_box(stage).width == 374.0
 }

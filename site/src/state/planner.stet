@@ -31,7 +31,7 @@ pub var act = @saved.value.last_act
 // The musician whose circle is drawn.
 pub var chosen = Musician.fiddle
 
-live settled = @saved.value.setup(@act)
+pub live settled = @saved.value.setup(@act)
 
 // This is the drag or the slide that's under way. It's settled when that ends.
 var draft: Adjustment? = none
@@ -48,7 +48,8 @@ live history = @histories.get(@act) else History { steps: undo.History.new(), pr
 pub live can_undo = @history.steps.can_undo() or @setup != @settled
 pub live can_redo = @history.steps.can_redo()
 
-pub live known_win = @saved.value.known_win(@act, @layout)
+// This waits for a drag to end, since the messages that follow it change the page's height.
+pub live known_win = @saved.value.known_win(@act, @settled.layout)
 live advice = @known_win.map(won => won.advice_for(@settled.plan))
 pub live follows_advice = @advice == @settled.plan
 

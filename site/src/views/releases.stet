@@ -32,7 +32,7 @@ view Tools() {
 
   fn ask_olga() {
     planner.take_advice()
-    @asked_about = planner.layout
+    @asked_about = planner.settled.layout
     await next_draw()
     Window.scroll_into_view("tools")
   }
@@ -41,7 +41,7 @@ view Tools() {
     <div role="status">
       if @is_stumped {
         <p id="no-advice" class="reason">"Olga has no advice until this layout has three stars."</p>
-      } else if @asked_about == planner.layout and planner.follows_advice {
+      } else if @asked_about == planner.settled.layout and planner.follows_advice {
         <p class="advice">
           "Olga has set the seats, the order and the spin. The aiming is up to you."
         </p>

@@ -1,5 +1,6 @@
 // The canvas, and the pointer on it.
 import browser
+import page { Rect }
 import ../paint/camera { stage_width, whole_stage }
 import ../paint/chalk
 import ../paint/scenes
@@ -14,18 +15,25 @@ import ../state/theater
 
 const finger_pixels = 16.0
 
+// A press that took hold of something, and where the stage was in the window just then.
+data Grip { pointer: Int, stage: Rect }
+
 pub view Stage() {
   var is_over_handle = false
-  var dragging_pointer = 0
 
-  // The stage shrinks while a notice is up.
+  // Until the pointer lets go, the canvas is pinned to the window, so that nothing else on the page
+  // can move or resize it.
+  var grip: Grip? = none
+
+  // The stage shrinks while a notice is up, and may change its size as it's unpinned.
   task repaint {
     restart on planner.act,
       planner.setup,
       planner.chosen,
       theater.showing?.time,
       damage.losses,
-      inbox.fault
+      inbox.fault,
+      @grip
 
     await next_draw()
     loop {
@@ -35,14 +43,20 @@ pub view Stage() {
   }
 
   fn is_dragging(event: PointerEvent) -> Bool {
-    planner.held is not none and event.id == @dragging_pointer
+    planner.held is not none and @grip?.pointer == event.id
   }
 
   fn press(event: PointerEvent) {
     if event.button != 0 or planner.held is not none { return }
     found = hold_at(event) else return
-    @dragging_pointer = event.id
+    (x, y) = (event.client_x - event.x, event.client_y - event.y)
+    @grip = Grip { pointer: event.id, stage: Rect { x, y, width: event.width, height: event.height } }
     planner.grab(found)
+  }
+
+  fn release(event: PointerEvent, end_drag: fn()) {
+    if is_dragging(event) { end_drag() }
+    if @grip?.pointer == event.id { @grip = none }
   }
 
   fn hover(event: PointerEvent) {
@@ -52,18 +66,22 @@ pub view Stage() {
     if found is some(:musician(gesture)) { planner.choose(gesture.musician) }
   }
 
-  <div class="stage">
+  <div class="stage" style.height={if @grip is some(grip) { "{grip.stage.height}px" }}>
     <canvas
       id="stage"
       role="img"
       aria-label="The ring, with Olga, her pole, the band and six cushions. The pole turns clockwise."
       class.can-grab={@is_over_handle}
+      class.pinned={@grip is not none}
+      style.left={if @grip is some(grip) { "{grip.stage.x}px" }}
+      style.top={if @grip is some(grip) { "{grip.stage.y}px" }}
+      style.width={if @grip is some(grip) { "{grip.stage.width}px" }}
       on.pointerdown={press(event)}
       on.pointermove={
         if is_dragging(event) { planner.drag_to(point_of(event)) } else { hover(event) }
       }
-      on.pointerup={if is_dragging(event) { planner.let_go() }}
-      on.pointercancel={if is_dragging(event) { planner.drop_draft() }}
+      on.pointerup={release(event, () => planner.let_go())}
+      on.pointercancel={release(event, () => planner.drop_draft())}
     ></canvas>
     <div class="captions"><Caption/><Misplaced/></div>
   </div>
