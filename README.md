@@ -124,6 +124,11 @@ several rules share come after the list.
 - *Only tested:* That each change is dated, and that the windows merge their saves, and then stop.
   Real windows are made to save at the same instant, and one of them is then closed.
 
+**Scrolling never changes a plan.**
+- *Proved:* Nothing.
+- *Only tested:* That a swipe from any kind of control leaves the plan, the save, Undo and Redo as they
+  were. So does a finger that joins a scroll or stops a glide, and a slide that's interrupted.
+
 **A cushion only stands where it may.**
 - *Proved:* Every layout keeps all three limits, and one from a save or a link is checked as it's
   read. A cushion moves just when its new place is allowed, and nothing else moves with it. The
@@ -228,6 +233,8 @@ message.
 - **The stage holds still from a press on a cushion, a mark or a musician until it's let go,** even if
   the page scrolls or a notice comes up. Share and Ask Olga wait for a drag to end, and the stars in
   the act's tab follow it.
+- **A slider follows a finger from when it lands,** and goes back once that finger scrolls. The stage
+  and the lists' handles are for dragging, so the page doesn't scroll from those.
 - **The reason for a refused place** stays over the stage until the next change, or Escape.
 - **Next act** leads from Grand Finale to Own Act, and from there to Guest Act if there is one.
 - **A link is dealt with** once it's opened, declined or rejected, and then leaves the address. A

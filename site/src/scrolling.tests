@@ -80,7 +80,12 @@ test "from any control, a swipe that scrolls leaves the plan, the save, Undo and
     target: Text = if start.starts_with(".") { css(start) } else { start }
     tab.hover(target)
     down = if scrolled(tab) > 100.0 { 90.0 } else { -90.0 }
-    expect swipe(tab, target, 0.1 + 0.8 * rng.float(), 120.0 * rng.float() - 60.0, down)
+
+    // It slants toward the middle, so as to stay on the screen.
+    share = 0.1 + 0.8 * rng.float()
+    box = tab.bounding_box(target)
+    slant = 60.0 * rng.float() * if box.x + share * box.width < 195.0 { 1.0 } else { -1.0 }
+    expect swipe(tab, target, share, slant, down)
     expect_untouched(tab, saved, planned)
   }
 

@@ -1,6 +1,7 @@
 // The panel beside the stage, for who lets go when, and what that does to Olga's balance.
 import icons { Icon }
 import extra/sortable { Sortable }
+import ./slider { Slider }
 import ../rules/balance
 import ../rules/band { Musician }
 import ../rules/layout { Layout }
@@ -75,15 +76,13 @@ view Release(musician: Musician) {
       <b>{musician.nickname}</b>
       <span class="angle">"{@angle}°"</span>
     </div>
-    <input
-      type="range"
+    <Slider
       aria-label="{musician.nickname}'s release angle"
       min="0"
       max="359"
-      value={@angle}
+      setting={@angle}
       on.focus={planner.choose(musician)}
-      on.input={planner.try_mark(musician, value)}
-      on.change={planner.settle()}
+      on.slide={planner.try_mark(musician, value)}
     />
     <Lean gone={@number}/>
   </div>

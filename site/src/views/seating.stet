@@ -1,6 +1,7 @@
 // The controls under the stage, for who sits where and how fast the pole starts.
 import extra/sortable { Sortable }
 import ./portrait { Portrait }
+import ./slider { Slider }
 import ../rules/balance
 import ../rules/plan { fastest_spin, slowest_spin }
 import ../state/planner
@@ -30,14 +31,12 @@ pub view Seats() {
 pub view StartingSpin() {
   <section class="panel spin">
     <h2>"Spin " <output>"{planner.current.spin} rpm"</output></h2>
-    <input
-      type="range"
+    <Slider
       aria-label="Starting spin"
       min={slowest_spin}
       max={fastest_spin}
-      value={planner.current.spin}
-      on.input={planner.try_spin(value)}
-      on.change={planner.settle()}
+      setting={planner.current.spin}
+      on.slide={planner.try_spin(value)}
     />
     <p>
       "At this speed, Olga can hold a lean of "
