@@ -50,7 +50,11 @@ pub view Stage() {
     if event.button != 0 or planner.held is not none { return }
     found = hold_at(event) else return
     (x, y) = (event.client_x - event.x, event.client_y - event.y)
-    @grip = Grip { pointer: event.id, stage: Rect { x, y, width: event.width, height: event.height } }
+    @grip = Grip {
+      pointer: event.id,
+      stage: Rect { x, y, width: event.width, height: event.height },
+    }
+
     planner.grab(found)
   }
 
