@@ -14,7 +14,9 @@ import ../rules/vector { Vector }
 import ../rules/win { Win }
 
 // An act's steps to undo and redo, and the setup that they lead away from.
-data History { steps: undo.History<Setup>, present: Setup }
+type History { steps: undo.History<Setup>, present: Setup }
+  // No step is forgotten to make room for another, since no list can be longer than this.
+  claim @steps.max_steps == 1 << 56
 
 // What the pointer has hold of.
 pub type Hold = musician(Gesture) | cushion(Haul)
