@@ -22,8 +22,8 @@ Four seated earns a star, and all six earns two. For three, the act's soloist mu
 gold cushion. Each of the five acts sketches less of the flights than the one before. **Ask Olga**
 sets seats, an order and a spin that can win. Plans and stars are saved in the browser.
 
-Each act has its own **Undo** and **Redo**. They last until a reload, or until another browser tab
-changes that act's plan or layout.
+Each act has its own **Undo** and **Redo**, with no limit on their steps. They last until a reload,
+until another browser tab changes that act's plan or layout, or until a link replaces Guest Act.
 
 Arrows round the pole show that it turns clockwise. Where sketches end on the same cushion, all but
 the first to arrive are crossed out. A small flag marks each landing of the last try.
@@ -114,9 +114,10 @@ several rules share come after the list.
 
 **Undo and Redo never change another act's plan, or erase another tab's work.**
 - *Proved:* A step changes no other act's plan or layout. It's made just when the act's saved plan
-  and layout are still the ones that this tab expects.
+  and layout are still the ones that this tab expects. No history has a limit that could be reached.
 - *Only tested:* That the tab expects the right ones, and when it keeps or forgets its steps. For
-  plans, two tabs take random steps beside a plain model. Layouts have examples.
+  plans, two tabs take random steps beside a plain model. Layouts have examples, and so does a run
+  of over a thousand steps.
 
 **Work on one act never costs another act anything, in this window or any other.**
 - *Proved:* When two windows' saves are merged, each act and layout gets the better of their stars. A

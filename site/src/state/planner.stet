@@ -18,6 +18,12 @@ type History { steps: undo.History<Setup>, present: Setup }
   // No step is forgotten to make room for another, since no list can be longer than this.
   claim @steps.max_steps == 1 << 56
 
+fn History.new(present: Setup) -> History {
+  History { steps: undo.History.new(max_steps: 1 << 56), present }
+}
+
+fn History.advance(edit self, revised: Setup) { @steps.record(replace(edit @present, revised)) }
+
 // What the pointer has hold of.
 pub type Hold = musician(Gesture) | cushion(Haul)
 
@@ -46,7 +52,7 @@ pub live setup = if @draft is some(draft) { draft.applied(@settled) } else { @se
 pub live current = @setup.plan
 pub live layout = @setup.layout
 pub live refusal = balance.find_refusal(@current)
-live history = @histories.get(@act) else History { steps: undo.History.new(), present: @settled }
+live history = @histories.get(@act) else History(@settled)
 pub live can_undo = @history.steps.can_undo() or @setup != @settled
 pub live can_redo = @history.steps.can_redo()
 
@@ -159,8 +165,6 @@ pub fn drop_draft() {
 // A change of layout is only tried as a touch-up if it says which layout it counts from.
 fn save_as_step(revised: Setup, edited_from: Layout? = none) {
   if revised == @settled { return }
-  var steps = @history.steps
-  steps.record(@settled)
   (planned, before) = (@act, @settled)
   @saved.change(it => {
     it.revise(planned, before, revised)
@@ -169,7 +173,7 @@ fn save_as_step(revised: Setup, edited_from: Layout? = none) {
     }
   })
 
-  @histories[planned] = History { steps, present: revised }
+  @histories.get_or_insert(planned, History(before)).advance(revised)
 
   // The save may have brought another tab's change to light.
   forget_stale_histories()
