@@ -153,3 +153,21 @@ test "the keys alone nudge a cushion, and undo that" {
   tab.press("ctrl+shift+z")
   expect tab.value("Meters up") == "2.6"
 }
+
+test "the page's own minus sign and an en dash mean minus, pasted or typed" {
+  (sign, is_pasted) = (each("−", "–"), each(true, false))
+  tab = open_own_act()
+  tab.type("Meters right", if is_pasted { "" } else { "{sign}9.8" })
+  if is_pasted { tab.paste("Meters right", "{sign}9.8") }
+  tab.press("enter")
+  tab.reload()
+  expect place_of(tab, "A") == "-9.8, 2.4"
+}
+
+test "so they do in Meters up, where the place is then too low" {
+  tab = open_own_act()
+  place(tab, "A", "-9.8", each("−2.4", "–2.4"))
+  expect tab.texts(role(:alert))
+    == ["A can't go there. (−9.8, −2.4) is too low. Keep at least 1.0 m up."]
+  expect place_of(tab, "A") == "-7.5, 2.4" and tab.is_disabled("Undo")
+}
