@@ -1,4 +1,5 @@
 // Changing Own Act's layout.
+import random
 import test_tabs { css, role }
 import ./driving {
   color_at, drag_through, earn, open_act, open_own_act, owner_at, pixel, place, place_of, plan_in,
@@ -170,4 +171,29 @@ test "so they do in Meters up, where the place is then too low" {
   expect tab.texts(role(:alert))
     == ["A can't go there. (−9.8, −2.4) is too low. Keep at least 1.0 m up."]
   expect place_of(tab, "A") == "-7.5, 2.4" and tab.is_disabled("Undo")
+}
+
+// With any of these anywhere in it, a number is no longer one.
+const strays = ["—", "~", "x", "(", "½", "²", "′", "_", "%", "/", ",", "9 9", " left", "−−"]
+
+test "text with a stray character is refused with the reason, and isn't read as another number" {
+  set_time_limit(120s)
+  (field, number, other, fair) =
+    each(("Meters right", "10.0", "Meters up", "3"), ("Meters up", "1.5", "Meters right", "-10"))
+  var rng = random.new(number.size)
+  tab = open_own_act()
+  for stray in strays {
+    at = rng.below(number.size + 1)
+    text = "{number[..at]}{stray}{number[at..]}"
+    is_pasted = rng.below(2) == 0
+    tab.type(other, fair)
+    tab.type(field, if is_pasted { "" } else { text })
+    if is_pasted { tab.paste(field, text) }
+    tab.press("enter")
+    expect tab.is_disabled("Undo")
+    expect tab.texts(role(:alert))
+      == ["A can't go there. {field} has to be a number in tenths, such as 2.4."]
+    tab.press_in("Place", "escape")
+    expect tab.count(role(:alert)) == 0
+  }
 }
