@@ -39,6 +39,10 @@ reason, unless it's:
 - at least 6.5 m from the point 8 m up in the middle;
 - at least 2.0 m sideways from every other cushion.
 
+In either field, a minus sign (−) or an en dash (–) means what "-" does, and the up and down arrows
+nudge the number by a tenth. A decimal comma is read if the browser's language writes one. Text that
+isn't wholly a number in tenths is refused with the reason, and stays in its field to be mended.
+
 Each exact layout keeps its own best stars, and its latest three-star plan. Once it has one, Olga
 advises from that plan, and **Share** copies and shows a link that carries the layout and the plan.
 
@@ -135,6 +139,7 @@ several rules share come after the list.
   read. A cushion moves just when its new place is allowed, and nothing else moves with it. The
   reason for a refusal is true. Only Own Act's layout can be edited.
 - *Only tested:* Reading the place from a drag or from what's typed, and the wording of the reason.
+  That covers generated numbers, and numbers with a stray character, which are refused.
 
 **An act that's shared or accepted can be won from Olga's advice.**
 - *Proved:* Share and Olga only ever work from a plan that earns three stars in that layout, which is

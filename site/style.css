@@ -153,6 +153,14 @@ form.fields { flex-basis: 19rem; }
 .fields span { font-size: 0.75rem; white-space: nowrap; }
 .fields button { align-self: end; }
 .fields :is(input, select) { width: 100%; min-width: 0; background-color: var(--raised); }
+.meters { position: relative; }
+.nudges { display: none; position: absolute; inset: auto 0.25rem 0.2rem auto; user-select: none; }
+.nudges svg { display: block; width: 1.1rem; height: 0.8rem; }
+.nudges span:hover { color: var(--gold); }
+
+@media (hover: hover) {
+  .meters:is(:hover, :focus-within) .nudges { display: block; }
+}
 
 /* Seats and spin */
 

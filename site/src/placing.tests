@@ -1,6 +1,6 @@
 // Changing Own Act's layout.
 import random
-import test_tabs { css, role }
+import test_tabs { css, open_blank_tab, role }
 import ./driving {
   color_at, drag_through, earn, open_act, open_own_act, owner_at, pixel, place, place_of, plan_in,
   point, set_marks, stage,
@@ -44,7 +44,12 @@ test "any other place is refused with the reason, until the next change" {
 
 test "what isn't a place in tenths of a meter moves nothing" {
   tab = open_own_act()
-  for across in ["-9.85", "", "99999999999999999999"] { place(tab, "A", across, "2.4") }
+  for across in ["-9.85", "9.8 left", "", "99999999999999999999"] {
+    place(tab, "A", across, "2.4")
+    expect tab.has_text(role(:alert), "Meters right has to be a number in tenths")
+    tab.press_in("Place", "escape")
+  }
+
   expect tab.is_disabled("Undo") and color_at(tab, -7.5, 2.2) == gold
 }
 
@@ -196,4 +201,22 @@ test "text with a stray character is refused with the reason, and isn't read as 
     tab.press_in("Place", "escape")
     expect tab.count(role(:alert)) == 0
   }
+}
+
+test "a decimal comma is read in a language that writes one" {
+  tab = open_blank_tab()
+  tab.set_language("de")
+  tab.visit("/")
+  open_act(tab, "Own Act")
+  place(tab, "A", "−9,8", "2.5")
+  expect place_of(tab, "A") == "-9.8, 2.5"
+}
+
+test "a field's arrows nudge it by a tenth" {
+  tab = open_own_act()
+  tab.focus("Meters right")
+  for arrow in ["last", "last", "first"] { tab.click(css(":focus + .nudges > :{arrow}-child")) }
+  tab.press("enter")
+  tab.reload()
+  expect place_of(tab, "A") == "-7.6, 2.4"
 }

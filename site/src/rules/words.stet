@@ -38,6 +38,8 @@ pub fn misplacement(refused: Misplacement) -> Text {
   "({meters(refused.spot.x)}, {meters(refused.spot.y)}) is {reason}."
 }
 
+pub fn unreadable(field: Str) -> Text { "{field} has to be a number in tenths, such as 2.4." }
+
 fn meters(decimeters: Int) -> Text { "{Meters.units(decimeters)}".replace("-", "−") }
 
 pub fn verdict(show: Show) -> Text {

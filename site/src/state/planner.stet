@@ -12,6 +12,7 @@ import ../rules/progress { Setup }
 import ../rules/show { Show }
 import ../rules/vector { Vector }
 import ../rules/win { Win }
+import ../rules/words
 
 // An act's steps to undo and redo, and the setup that they lead away from.
 type History { steps: undo.History<Setup>, present: Setup }
@@ -26,6 +27,8 @@ fn History.advance(edit self, revised: Setup) { @steps.record(replace(edit @pres
 
 // What the pointer has hold of.
 pub type Hold = musician(Gesture) | cushion(Haul)
+
+pub data Rebuff { cushion: Slot, reason: Text }
 
 var histories = Map<Act, History>()
 
@@ -45,8 +48,8 @@ pub live settled = @saved.value.setup(@act)
 var draft: Adjustment? = none
 pub var held: Hold? = none
 
-// The place that was last refused for a cushion, until the next change.
-pub var misplacement: Misplacement? = none
+// Why a cushion last didn't go where it was put, until the next change.
+pub var rebuff: Rebuff? = none
 
 pub live setup = if @draft is some(draft) { draft.applied(@settled) } else { @settled }
 pub live current = @setup.plan
@@ -115,6 +118,8 @@ pub fn place_cushion(cushion: Slot, spot: Spot) {
   let_go()
 }
 
+pub fn refuse(cushion: Slot, reason: Str) { @rebuff = Rebuff { cushion, reason } }
+
 pub fn set_soloist(musician: Musician) { change(it => it.layout.soloist = musician) }
 
 pub fn set_gold_cushion(cushion: Slot) { change(it => it.layout.gold_cushion = cushion) }
@@ -146,9 +151,9 @@ pub fn drag_to(point: Vector) {
 
 // If a cushion has stopped short of where it was let go, the reason stays up.
 pub fn let_go() {
-  refused = @misplacement
+  refused = @rebuff
   settle()
-  @misplacement = refused
+  @rebuff = refused
 }
 
 pub fn settle() {
@@ -159,7 +164,7 @@ pub fn settle() {
 pub fn drop_draft() {
   @draft = none
   @held = none
-  @misplacement = none
+  @rebuff = none
 }
 
 // A change of layout is only tried as a touch-up if it says which layout it counts from.
@@ -213,14 +218,15 @@ fn layout_before_drag() -> Layout? {
 // A slider that ends where it began sends no change event, so it mustn't leave a draft to settle.
 fn adjust(adjustment: Adjustment) {
   @draft = if adjustment.applied(@settled) == @settled { none } else { adjustment }
-  @misplacement = none
+  @rebuff = none
 }
 
 // A place that's refused leaves the draft as it was, with the cushion at its last allowed place.
 fn try_spot(cushion: Slot, spot: Spot) {
   var tried = copy @settled.layout
   match tried.place(cushion, spot) {
-    some(objection) => @misplacement = Misplacement { cushion, spot, objection }
+    some(objection) =>
+      refuse(cushion, words.misplacement(Misplacement { cushion, spot, objection }))
     none => adjust(:cushion(cushion, spot))
   }
 }

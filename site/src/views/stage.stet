@@ -107,11 +107,11 @@ view Caption() {
 }
 
 view Misplaced() {
-  refused = planner.misplacement else return
+  refused = planner.rebuff else return
 
   <p class="caption refusal" role="alert">
     <b>"{cushion_letter(refused.cushion)} can't go there."</b>
-    " {words.misplacement(refused)}"
+    " {refused.reason}"
   </p>
 }
 

@@ -1,8 +1,11 @@
 // The panel under Own Act's stage, for changing its layout and sharing it.
+import browser
+import icons { Icon }
 import widgets/shortcuts
 import ./share { Share }
 import ../rules/band { Musician, Slot, band_size }
 import ../rules/layout { Meters, Spot, cushion_letter }
+import ../rules/words
 import ../state/commands
 import ../state/planner
 
@@ -17,8 +20,8 @@ pub view Workshop() {
 // A place is tried as a whole, since a cushion may not be able to get there one way at a time.
 view Placing() {
   var cushion: Slot = 0
-  var across: Meters? = none
-  var up: Meters? = none
+  var across = ""
+  var up = ""
   live spot = planner.layout.spots[@cushion]
 
   task follow_pointer {
@@ -34,19 +37,25 @@ view Placing() {
   }
 
   fn show_place() {
-    @across = Meters.units(@spot.x)
-    @up = Meters.units(@spot.y)
+    @across = "{Meters.units(@spot.x)}"
+    @up = "{Meters.units(@spot.y)}"
   }
 
   fn place() {
-    (some(x), some(y)) = (@across, @up) else return
-    planner.place_cushion(@cushion, Spot(x.units, y.units))
-    show_place()
+    match (decimeters_in(@across), decimeters_in(@up)) {
+      (none, _) => planner.refuse(@cushion, words.unreadable("Meters right"))
+      (_, none) => planner.refuse(@cushion, words.unreadable("Meters up"))
+      (some(x), some(y)) => {
+        planner.place_cushion(@cushion, Spot(x, y))
+        show_place()
+      }
+    }
   }
 
   // A field would keep these keys for its own text, even once that has been placed.
   fn pass_on_undo(event: KeyEvent) {
-    if @across?.units != @spot.x or @up?.units != @spot.y or not event.in_text_field { return }
+    is_placed = decimeters_in(@across) == @spot.x and decimeters_in(@up) == @spot.y
+    if not is_placed or not event.in_text_field { return }
     command = commands.all.first_where(it => shortcuts.keys_of(event) == it.keys) else return
     if command.id is not :undo | :redo { return }
     event.prevent_default()
@@ -55,14 +64,49 @@ view Placing() {
 
   <form class="fields" on.submit={place()} on.keydown={pass_on_undo(event)}>
     <label><span>"Cushion"</span> <select value={edit @cushion}><Letters/></select></label>
-    <label>
-      <span>"Meters right"</span> <input type="number" step="0.1" required value={edit @across}/>
-    </label>
-    <label>
-      <span>"Meters up"</span> <input type="number" step="0.1" required value={edit @up}/>
-    </label>
+    <MetersField label="Meters right" text={edit @across}/>
+    <MetersField label="Meters up" text={edit @up}/>
     <button>"Place"</button>
   </form>
+}
+
+// It's a text field, since a number field silently drops any character that it doesn't know.
+view MetersField(label: Str, edit text: Text) {
+  fn nudge(step: Int) {
+    present = if @text.is_blank() { 0 } else { decimeters_in(@text) else return }
+    @text = "{Meters.units(present.checked_add(step) else return)}"
+  }
+
+  fn nudge_by_key(event: KeyEvent, step: Int) {
+    event.prevent_default()
+    nudge(step)
+  }
+
+  <label class="meters">
+    <span>{label}</span>
+    <input
+      role="spinbutton"
+      aria-valuetext={@text}
+      autocomplete="off"
+      spellcheck="false"
+      value={edit @text}
+      on.keydown.up={nudge_by_key(event, 1)}
+      on.keydown.down={nudge_by_key(event, -1)}
+    />
+    <span class="nudges" aria-hidden="true">
+      <span on.pointerdown={nudge(1)}><Icon name={icons.chevron_up}/></span>
+      <span on.pointerdown={nudge(-1)}><Icon name={icons.chevron_down}/></span>
+    </span>
+  </label>
+}
+
+// A comma is a decimal point only for someone whose language writes it so.
+fn decimeters_in(text: Str) -> Int? {
+  if text.has(',') and NumberFormat(navigator.language).format(0.5).has(',') {
+    return layout.read_meters(text.replace(",", "."))?.units
+  }
+
+  layout.read_meters(text)?.units
 }
 
 view Choices() {
