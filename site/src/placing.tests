@@ -139,11 +139,12 @@ test "no cushion moves after Escape, during a show, or in another act" {
 }
 
 test "a drag keeps what another tab does meanwhile, and gives way if its place is taken" {
-  (theirs, ours) = each(("10.0", "-10.0, 5.0"), ("-11.0", "-7.5, 2.4"))
+  (theirs, ours, reasons) = each(("10.0", "-10.0, 5.0", 0), ("-11.0", "-7.5, 2.4", 1))
   (one, other) = (open_own_act(), open_own_act())
   drag_through(one, [(-7.5, 2.4), (-10.0, 5.0)])
   place(other, "F", theirs, "2.0")
   one.pointer_up()
+  expect one.count(role(:alert), showing: "(−10.0, 5.0) is too near F.") == reasons
   for tab in [one, other] {
     expect place_of(tab, "A") == ours and place_of(tab, "F") == "{theirs}, 2.0"
   }
