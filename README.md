@@ -139,7 +139,8 @@ several rules share come after the list.
   read. A cushion moves just when its new place is allowed, and nothing else moves with it. The
   reason for a refusal is true. Only Own Act's layout can be edited.
 - *Only tested:* Reading the place from a drag or from what's typed, and the wording of the reason.
-  That covers generated numbers, and numbers with a stray character, which are refused.
+  That covers generated numbers, numbers with a stray character, and a drag whose place another tab
+  takes. The last two are refused with the reason.
 
 **An act that's shared or accepted can be won from Olga's advice.**
 - *Proved:* Share and Olga only ever work from a plan that earns three stars in that layout, which is

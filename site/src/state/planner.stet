@@ -151,6 +151,8 @@ pub fn drag_to(point: Vector) {
 
 // If a cushion has stopped short of where it was let go, the reason stays up.
 pub fn let_go() {
+  // Another browser tab may have taken its place since the pointer last moved.
+  if @rebuff is none and @draft is some(:cushion(cushion, spot)) { try_spot(cushion, spot) }
   refused = @rebuff
   settle()
   @rebuff = refused
