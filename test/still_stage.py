@@ -39,3 +39,11 @@ with Chromium() as chromium:
             if asks_olga:
                 window.run("click('Ask Olga')", "")
             touch_up(window)
+
+    # A menu can swallow the button's release, and the page then sees the mouse move without it.
+    stage = window.read(STAGE)
+    x, y = stage["x"] + stage["width"] * 3.4 / 26, stage["y"] + stage["width"] * 11.9 / 26
+    for kind, button in [("mousePressed", "left"), ("mouseMoved", "left"), ("mouseMoved", "none")]:
+        window.call("Input.dispatchMouseEvent", type=kind, x=x, y=y, button=button)
+        window.run("")
+        assert window.read("!!document.querySelector('.pinned')") == (button == "left")

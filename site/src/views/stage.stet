@@ -86,6 +86,7 @@ pub view Stage() {
       }
       on.pointerup={release(event, () => planner.let_go())}
       on.pointercancel={release(event, () => planner.drop_draft())}
+      on.lostpointercapture={release(event, () => planner.let_go())}
     ></canvas>
     <div class="captions"><Caption/><Misplaced/></div>
   </div>
