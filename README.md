@@ -126,8 +126,8 @@ several rules share come after the list.
 **Work on one act never costs another act anything, in this window or any other.**
 - *Proved:* When two windows' saves are merged, each act and layout gets the better of their stars. A
   plan, a layout or a winning plan gives way just to a later change of that same one.
-- *Only tested:* That each change is dated, and that the windows merge their saves, and then stop.
-  Real windows are made to save at the same instant, and one of them is then closed.
+- *Only tested:* Dating each change, and telling which is later. That the windows do merge their
+  saves, and then stop. Real windows are made to save at the same instant, and one is then closed.
 
 **Scrolling never changes a plan.**
 - *Proved:* Nothing.

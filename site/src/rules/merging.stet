@@ -3,6 +3,7 @@ import ./acts { Act }
 import ./layout { Layout, Stars }
 import ./plan { Plan }
 import ./progress { Dates, Part, Progress }
+import ./scorebook { Scorebook }
 
 // Dates each part that a change has replaced.
 pub fn date_changes(edit saved: Progress, before: Progress, now: Moment) {
@@ -54,6 +55,25 @@ pub fn merge(edit saved: Progress, other: Progress) {
             old saved.invitation
           }
 
+  // Nor does a winning plan.
+  claim every layout: Layout {
+    saved.own_stars.winning_plan(layout) == kept_win(
+      old saved.own_stars,
+      other.own_stars,
+      layout,
+      is_later(other.changed_at, old saved.changed_at, :own_win(layout)),
+    )
+  }
+
+  claim every layout: Layout {
+    saved.guest_stars.winning_plan(layout) == kept_win(
+      old saved.guest_stars,
+      other.guest_stars,
+      layout,
+      is_later(other.changed_at, old saved.changed_at, :guest_win(layout)),
+    )
+  }
+
   (ours, theirs) = (copy saved.changed_at, other.changed_at)
   merge_plans(edit saved.plans, other.plans, act => is_later(theirs, ours, :plan(act)))
   if is_later(theirs, ours, :own_layout) { saved.own_layout = other.own_layout }
@@ -66,6 +86,16 @@ pub fn merge(edit saved: Progress, other: Progress) {
   saved.own_stars.merge(other.own_stars, layout => is_later(theirs, ours, :own_win(layout)))
   saved.guest_stars.merge(other.guest_stars, layout => is_later(theirs, ours, :guest_win(layout)))
   merge_dates(edit saved.changed_at, theirs)
+}
+
+spec fn kept_win(
+  ours: Scorebook,
+  theirs: Scorebook,
+  layout: Layout,
+  is_theirs_later: Bool,
+) -> Plan? {
+  (first, second) = if is_theirs_later { (theirs, ours) } else { (ours, theirs) }
+  if first.stars(layout) == 3 { first.winning_plan(layout) } else { second.winning_plan(layout) }
 }
 
 fn merge_plans(edit ours: Map<Act, Plan>, theirs: Map<Act, Plan>, is_wanted: pure fn(Act) -> Bool) {
