@@ -1,13 +1,15 @@
 import test_tabs { css, open_tab, role }
-import ./driving { color_at, first_link, open_act, perform, riders }
+import ./helpers/canvas { color_at, crimson, gold, riders }
+import ./helpers/controls { open_act, perform }
+import ./helpers/links { first_link }
 
 with test_tabs
 
 test "the cushions are drawn where they catch, and the soloist's is gold" {
   tab = open_tab("/")
-  expect color_at(tab, -7.5, 2.2) == "#f5bf4b"
-  expect color_at(tab, 7.5, 2.2) == "#d1304a" and color_at(tab, 8.2, 2.2) == "#d1304a"
-  expect color_at(tab, 8.45, 2.2) != "#d1304a"
+  expect color_at(tab, -7.5, 2.2) == gold
+  expect color_at(tab, 7.5, 2.2) == crimson and color_at(tab, 8.2, 2.2) == crimson
+  expect color_at(tab, 8.45, 2.2) != crimson
 }
 
 test "the band hangs from the pole as it's seated" {

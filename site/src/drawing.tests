@@ -1,7 +1,10 @@
 // These read the picture back, and compare it with positions that were worked out separately.
 import json
 import test_tabs { BrowserTab, css, open_tab, wait }
-import ./driving { color_at, open_act, open_saved, open_won_act, owner_at, perform, pixel, stage }
+import ./helpers/canvas { color_at, gold, owner_at, pixel, stage }
+import ./helpers/controls { open_act, perform }
+import ./helpers/saves { open_saved }
+import ./helpers/wins { open_won_act }
 import ./rules/progress { Progress }
 import ./rules/samples { high_plan }
 
@@ -9,7 +12,6 @@ with test_tabs
 
 const iron = "#6f6a88"
 const cream = "#fff3dc"
-const gold = "#f5bf4b"
 
 fn is_near(tab: BrowserTab, name: Str, x: F64, y: F64) -> Bool {
   steps = [0.0, -0.25, 0.25, -0.5, 0.5]

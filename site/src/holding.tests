@@ -1,9 +1,10 @@
 // The stage holds still from a press on it until the pointer lets go.
 import test_tabs { BrowserTab, css, open_tab }
-import ./driving {
-  best_stars, drag_through, first_link, open_act, open_won_act, place_of, point, second_link, stage,
-  veras_mark,
-}
+import ./helpers/canvas { drag_through, point, stage, veras_mark }
+import ./helpers/controls { best_stars, open_act, place_of }
+import ./helpers/links { first_link, second_link }
+import ./helpers/saves { saved_text }
+import ./helpers/wins { open_won_act }
 
 with test_tabs
 
@@ -18,7 +19,7 @@ fn cause(tab: BrowserTab, upset: Upset) {
     :nothing => {}
     :wheel => tab.scroll_by(stage, 0.0, -200.0)
     :damage_notice => {
-      saved = tab.stored(:local, "progress") else panic("nothing was saved")
+      saved = saved_text(tab)
       tab.store(:local, "progress", saved.replace(`"last_act"`, `"lost_act"`))
     }
   }

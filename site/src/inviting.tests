@@ -1,9 +1,11 @@
-// Opening a friend's link as Guest Act.
+// Opening a friend's link as Guest Act. Visiting one changes just the fragment, with no reload, as
+// pasting it into the address bar does.
 import test_tabs { BrowserTab, css, open_tab, role }
-import ./driving {
-  aim_wide, best_stars, color_at, drag_through, earn, first_link, link_to, open_act, perform,
-  second_link, wide_parcel,
-}
+import ./helpers/canvas { color_at, drag_through, gold }
+import ./helpers/controls { best_stars, earn, open_act, perform }
+import ./helpers/links { first_link, link_to, second_link, wide_parcel }
+import ./helpers/saves { saved_text, stored_save }
+import ./helpers/wins { aim_wide, widen }
 
 with test_tabs
 
@@ -13,9 +15,6 @@ fn shown(tab: BrowserTab) -> Text {
   (act, soloist) = (tab.name_of(css("[aria-selected=true]")), tab.texts(css(".solo b"))[0])
   "{act}, {soloist}, {tab.value("Ada's release angle")}"
 }
-
-// Changes just the fragment, as pasting a link into the address bar does, with no reload.
-fn paste_link(tab: BrowserTab, address: Str) { tab.visit(address) }
 
 fn win_first_link() -> BrowserTab {
   tab = open_tab(first_link)
@@ -31,7 +30,7 @@ test "a link opens as a seventh act, which is saved, and whose layout can't be e
   expect tab.count(role(:tab)) == 7 and shown(tab) == "Guest Act 0 stars, Pip, 262"
   drag_through(tab, [(-9.8, 2.2), (-10.0, 6.0)])
   tab.pointer_up()
-  expect color_at(tab, -10.4, 2.2) == "#f5bf4b" and tab.is_disabled("Undo")
+  expect color_at(tab, -10.4, 2.2) == gold and tab.is_disabled("Undo")
   expect tab.count(css(".workshop")) == 0 and tab.count(role(:alert)) == 0
 }
 
@@ -43,7 +42,7 @@ test "Olga gives the sender's plan but not its marks, and the stars are Guest Ac
   aim_wide(tab)
   expect earn(tab) == "3 stars"
   open_act(tab, "Own Act")
-  driving.widen(tab)
+  widen(tab)
   expect best_stars(tab, 6) == "0 stars" and tab.is_disabled("Share")
   perform(tab)
   tab.click("Next act")
@@ -52,29 +51,29 @@ test "Olga gives the sender's plan but not its marks, and the stars are Guest Ac
 
 test "a link to the layout that's there just opens it, even with another plan" {
   tab = win_first_link()
-  saved = tab.stored(:local, "progress")
+  saved = stored_save(tab)
   open_act(tab, "Staircase")
-  paste_link(tab, each(first_link, link_to(wide_parcel.replace("345", "344"))))
+  tab.visit(each(first_link, link_to(wide_parcel.replace("345", "344"))))
   expect tab.count(question) == 0 and shown(tab) == "Guest Act 3 stars, Pip, 67"
-  expect tab.stored(:local, "progress") == saved and tab.is_enabled("Undo")
+  expect stored_save(tab) == saved and tab.is_enabled("Undo")
 }
 
 test "another layout asks first, resets the plan and Undo, and costs no stars" {
   tab = win_first_link()
-  saved = tab.stored(:local, "progress")
-  paste_link(tab, second_link)
+  saved = stored_save(tab)
+  tab.visit(second_link)
   tab.click("Keep it")
-  expect tab.stored(:local, "progress") == saved and tab.is_enabled("Undo")
+  expect stored_save(tab) == saved and tab.is_enabled("Undo")
   tab.reload()
   expect tab.count(question) == 0 and shown(tab) == "Guest Act 3 stars, Pip, 67"
 
   tab.type("Starting spin", "16")
-  paste_link(tab, second_link)
+  tab.visit(second_link)
   tab.click("Replace it")
   expect shown(tab) == "Guest Act 0 stars, Bruno, 262" and tab.is_disabled("Undo")
 
   // A link that hasn't been answered is still there after a reload.
-  paste_link(tab, first_link)
+  tab.visit(first_link)
   tab.reload()
   expect tab.count(question) == 1
   tab.click("Replace it")
@@ -83,8 +82,8 @@ test "another layout asks first, resets the plan and Undo, and costs no stars" {
 
 test "a link that comes during a question takes its place" {
   tab = open_tab(first_link)
-  paste_link(tab, link_to(wide_parcel.replace(":100", ":50")))
-  paste_link(tab, second_link)
+  tab.visit(link_to(wide_parcel.replace(":100", ":50")))
+  tab.visit(second_link)
   tab.click("Replace it")
   expect shown(tab) == "Guest Act 0 stars, Bruno, 262" and tab.count(question) == 0
 }
@@ -92,7 +91,7 @@ test "a link that comes during a question takes its place" {
 test "a bad link changes nothing, says why, and is gone after a reload" {
   set_time_limit(120s)
   tab = open_tab(each("/", second_link))
-  (before, saved) = (shown(tab), tab.stored(:local, "progress"))
+  (before, saved) = (shown(tab), stored_save(tab))
   for (address, reason) in [
     (
       Text(first_link[..first_link.size / 2]),
@@ -111,9 +110,9 @@ test "a bad link changes nothing, says why, and is gone after a reload" {
       "That link has a forbidden layout. E at (5.6, 1.7) is too near F. Keep 2.0 m apart sideways.",
     ),
   ] {
-    paste_link(tab, address)
+    tab.visit(address)
     expect tab.texts(role(:alert)) == ["{reason} Nothing was changed."]
-    expect shown(tab) == before and tab.stored(:local, "progress") == saved
+    expect shown(tab) == before and stored_save(tab) == saved
   }
 
   tab.reload()
@@ -128,26 +127,26 @@ test "a show's stars go to its own layout, though another tab replaces Guest Act
   other.click("Replace it")
   for button in ["Skip to the result", "Back to the plan"] { one.click(button) }
   expect shown(one) == "Guest Act 0 stars, Bruno, 262" and one.is_disabled("Undo")
-  paste_link(other, first_link)
+  other.visit(first_link)
   other.click("Replace it")
   expect shown(one) == "Guest Act 3 stars, Pip, 262"
 }
 
 test "a link asks before replacing a Guest Act that this tab hasn't yet heard of" {
-  theirs = open_tab(first_link, browser: "other").stored(:local, "progress")
+  theirs = stored_save(open_tab(first_link, browser: "other"))
   tab = open_tab("/")
   tab.store(:local, "progress", theirs, is_heard: false)
-  paste_link(tab, second_link)
+  tab.visit(second_link)
   expect tab.count(question) == 1
 }
 
 test "damage that removes Guest Act while it's open leads to Rehearsal, and costs no stars" {
   tab = win_first_link()
-  saved = tab.stored(:local, "progress") else panic("nothing was saved")
+  saved = saved_text(tab)
   tab.store(:local, "progress", saved.replace(`{"layout":`, `{"x":`))
   expect tab.count(role(:tab)) == 6 and shown(tab) == "Rehearsal 0 stars, Pip, 262"
   expect tab.texts(role(:alert)) == ["Your save was damaged. Guest Act was lost."]
-  paste_link(tab, first_link)
+  tab.visit(first_link)
   expect shown(tab) == "Guest Act 3 stars, Pip, 262" and tab.is_disabled("Undo")
 }
 
@@ -157,7 +156,7 @@ test "a link opens, and costs no stars, when nothing can be saved" {
   aim_wide(tab)
   for button in ["Start the act", "Skip to the result"] { tab.press_in(button, "enter") }
   for address in [second_link, first_link] {
-    paste_link(tab, address)
+    tab.visit(address)
     tab.press_in("Replace it", "enter")
   }
 

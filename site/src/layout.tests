@@ -1,8 +1,9 @@
 // What can be seen at once, in a window that's too small for the whole page.
 import test_tabs { BrowserTab, css, open_blank_tab, open_tab, role }
-import ./driving {
-  aim_wide, earn, first_link, link_to, open_act, second_link, stage, wide_parcel, widen,
-}
+import ./helpers/canvas { stage }
+import ./helpers/controls { earn, open_act }
+import ./helpers/links { first_link, link_to, second_link, wide_parcel }
+import ./helpers/wins { aim_wide, widen }
 
 with test_tabs
 

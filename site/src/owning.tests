@@ -1,9 +1,11 @@
 // Own Act, and the stars that its layouts keep.
 import test_tabs { BrowserTab, css, open_tab, role, wait }
-import ./driving {
-  aim_wide, best_stars, color_at, earn, first_link, open_act, open_own_act, owner_at, perform,
-  place, place_of, set_marks, widen,
+import ./helpers/canvas { color_at, gold, owner_at }
+import ./helpers/controls {
+  best_stars, earn, open_act, open_own_act, perform, place, place_of, set_marks,
 }
+import ./helpers/links { first_link }
+import ./helpers/wins { aim_wide, widen }
 
 with test_tabs
 
@@ -62,7 +64,7 @@ test "a layout of one's own is won, and Rehearsal is untouched" {
   expect best_stars(tab, 6) == "3 stars" and not tab.is_visible("Next act")
   open_act(tab, "Rehearsal")
   expect best_stars(tab, 1) == "0 stars" and tab.value("Ada's release angle") == "262"
-  expect color_at(tab, -7.5, 2.2) == "#f5bf4b"
+  expect color_at(tab, -7.5, 2.2) == gold
 }
 
 test "each layout has its own stars, and changing back brings them back" {
@@ -92,7 +94,7 @@ test "a show keeps its layout, and wins stars for it, though another tab moves a
   other = open_tab("/")
   place(other, "A", "-9.7", "2.4")
   wait(0.5s)
-  expect color_at(one, -10.52, 2.2) == "#f5bf4b" and color_at(other, -10.52, 2.2) != "#f5bf4b"
+  expect color_at(one, -10.52, 2.2) == gold and color_at(other, -10.52, 2.2) != gold
   wait(14s)
   expect one.name_of(css(".verdict .stars")) == "3 stars"
   one.click("Back to the plan")

@@ -1,15 +1,11 @@
 // Changing Own Act's layout.
 import random
 import test_tabs { css, open_blank_tab, role }
-import ./driving {
-  color_at, drag_through, earn, open_act, open_own_act, owner_at, pixel, place, place_of, plan_in,
-  point, set_marks, stage,
-}
+import ./helpers/canvas { color_at, crimson, drag_through, gold, owner_at, pixel, point, stage }
+import ./helpers/controls { earn, open_act, open_own_act, place, place_of, plan_in, set_marks }
+import ./helpers/saves { saved_text }
 
 with test_tabs
-
-const gold = "#f5bf4b"
-const crimson = "#d1304a"
 
 test "a cushion goes just where it's typed, and the sketches follow" {
   tab = open_own_act()
@@ -92,7 +88,7 @@ test "the last try is only drawn on the layout that it was flown in" {
 test "neither a change of plan nor Undo erases a layout that this tab hasn't yet heard of" {
   tab = open_own_act()
   place(tab, "A", "-9.8", "2.4")
-  saved = tab.stored(:local, "progress") else panic("nothing was saved")
+  saved = saved_text(tab)
   tab.store(:local, "progress", saved.replace("-98", "-97"), is_heard: false)
   if each(true, false) { tab.click("Undo") } else { tab.type("Starting spin", "16") }
   expect place_of(tab, "A") == "-9.7, 2.4" and tab.is_disabled("Undo")

@@ -1,5 +1,6 @@
 import test_tabs { css, open_tab, role }
-import ./driving { open_act, riders }
+import ./helpers/canvas { riders }
+import ./helpers/controls { open_act }
 
 with test_tabs
 

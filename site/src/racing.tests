@@ -2,7 +2,10 @@
 import json
 import random
 import test_tabs { BrowserTab, open_tab }
-import ./driving { aim_wide, earn, first_link, open_act, place, second_link, set_marks, widen }
+import ./helpers/controls { earn, open_act, perform, place, set_marks }
+import ./helpers/links { first_link, second_link }
+import ./helpers/saves { saved_text, stored_save }
+import ./helpers/wins { aim_wide, widen }
 import ./rules/acts { Act }
 import ./rules/band { Musician }
 import ./rules/progress { Progress }
@@ -54,20 +57,16 @@ const meddling: List<Deed> = [
   :spin(16), :spin(18), :mark(:tuba, 10), :undo, :undo, :redo, :open(:staircase), :open(:finale),
 ]
 
-fn saved_text(tab: BrowserTab) -> Text? { tab.stored(:local, "progress") }
-
-fn saved_progress(tab: BrowserTab) -> Progress {
-  json.decode<Progress>(saved_text(tab) else panic("nothing was saved"))
-}
+fn saved_progress(tab: BrowserTab) -> Progress { json.decode<Progress>(saved_text(tab)) }
 
 // Each tab has a storage of its own, as each window has its own copy. The later save replaces the
 // earlier, and so does any that's made in answer.
 fn overwrite(earlier: BrowserTab, later: BrowserTab) {
   for (from, to) in [(later, earlier), (earlier, later), (later, earlier)] {
-    if saved_text(to) != saved_text(from) { to.store(:local, "progress", saved_text(from)) }
+    if stored_save(to) != stored_save(from) { to.store(:local, "progress", stored_save(from)) }
   }
 
-  expect saved_text(earlier) == saved_text(later)
+  expect stored_save(earlier) == stored_save(later)
 }
 
 fn expect_same_work(tab: BrowserTab, model: BrowserTab) {
@@ -87,9 +86,9 @@ test "work on different acts at the same instant ends as it would have in turn" 
   for tab in [other, second] { open_act(tab, "Staircase") }
   overwrite(one, other)
   for deed in career {
-    before = saved_text(other)
+    before = stored_save(other)
     for tab in [one, first] { carry_out(tab, deed) }
-    while saved_text(other) == before {
+    while stored_save(other) == before {
       meddle = meddling[rng.below(meddling.size)]
       for tab in [other, second] { carry_out(tab, meddle) }
     }
@@ -106,5 +105,5 @@ test "a save that's cleared, or that an older page has written, is taken as it s
   older = `{"last_act":"rehearsal","plans":[],"best_stars":[]}`
   theirs = each(none, some(older))
   tab.store(:local, "progress", theirs)
-  expect tab.value("Starting spin") == "20" and saved_text(tab) == theirs
+  expect tab.value("Starting spin") == "20" and stored_save(tab) == theirs
 }

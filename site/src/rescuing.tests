@@ -1,7 +1,8 @@
 // A save that's damaged gives up only its damaged parts, and the player is told which.
 import json
 import test_tabs { BrowserTab, css, open_tab }
-import ./driving { best_stars, open_act, open_saved }
+import ./helpers/controls { best_stars, open_act }
+import ./helpers/saves { open_saved }
 import ./rules/progress { Progress }
 import ./rules/samples { wide_layout, wide_plan }
 import ./rules/wrecks { Wreck }

@@ -1,5 +1,7 @@
 import test_tabs { becomes_true, css, open_tab, role, wait }
-import ./driving { best_stars, color_at, open_act, owner_at, perform, riders, set_marks }
+import ./helpers/canvas { color_at, gold, owner_at, riders }
+import ./helpers/controls { best_stars, open_act, perform, set_marks }
+import ./helpers/saves { saved_text }
 
 with test_tabs
 
@@ -22,7 +24,7 @@ test "three stars outlast a worse try and a reload, and lead on to the next act"
   tab.reload()
   expect best_stars(tab, 1) == "3 stars" and best_stars(tab, 2) == "0 stars"
   expect tab.texts(css(".solo")) == ["★ Tito wants the gold cushion."]
-  expect color_at(tab, 11.0, 5.4) == "#f5bf4b"
+  expect color_at(tab, 11.0, 5.4) == gold
 }
 
 test "an act that's left to play earns its stars once the last one lands" {
@@ -91,7 +93,7 @@ test "a flag shows where the last try landed, until the act changes" {
 test "a saved plan with two tubas isn't loaded" {
   tab = open_tab("/")
   tab.type("Starting spin", "16")
-  saved = tab.stored(:local, "progress") else panic("nothing was saved")
+  saved = saved_text(tab)
   tab.store(:local, "progress", saved.replace("piccolo", "tuba"))
   tab.reload()
   expect tab.value("Starting spin") == "20" and riders(tab) == "Pip Tito Bruno Dot Ada Vera"
@@ -101,7 +103,7 @@ test "a saved spin, mark or count of stars that's out of range isn't loaded" {
   tab = open_tab("/")
   tab.type("Starting spin", "16")
   perform(tab)
-  saved = tab.stored(:local, "progress") else panic("nothing was saved")
+  saved = saved_text(tab)
   for (fair, damaged, spin) in [
     (`"spin":16`, `"spin":0`, "20"),
     ("[135,", "[360,", "20"),

@@ -1,7 +1,8 @@
 // A finger that scrolls the page changes nothing, wherever it starts.
 import random
 import test_tabs { BrowserTab, css, open_blank_tab }
-import ./driving { open_act, plan_in }
+import ./helpers/controls { open_act, plan_in }
+import ./helpers/saves { stored_save }
 
 with test_tabs
 
@@ -62,7 +63,7 @@ fn open_busy_phone() -> BrowserTab {
 }
 
 fn expect_untouched(tab: BrowserTab, saved: Text?, planned: Str) {
-  expect plan_in(tab) == planned and tab.stored(:local, "progress") == saved
+  expect plan_in(tab) == planned and stored_save(tab) == saved
   expect tab.value(spin) == "21" and tab.is_enabled("Redo")
 }
 
@@ -75,7 +76,7 @@ test "from any control, a swipe that scrolls leaves the plan, the save, Undo and
   set_time_limit(120s)
   var rng = random.new(each(1, 2))
   tab = open_busy_phone()
-  (saved, planned) = (tab.stored(:local, "progress"), plan_in(tab))
+  (saved, planned) = (stored_save(tab), plan_in(tab))
   for start in starts {
     target: Text = if start.starts_with(".") { css(start) } else { start }
     tab.hover(target)
@@ -97,7 +98,7 @@ test "from any control, a swipe that scrolls leaves the plan, the save, Undo and
 
 test "nor does a second finger that lands on a slider during a scroll, or an interrupted slide" {
   tab = open_busy_phone()
-  (saved, planned) = (tab.stored(:local, "progress"), plan_in(tab))
+  (saved, planned) = (stored_save(tab), plan_in(tab))
   tab.finger_down(spin, 30.0, 10.0)
   if each(true, false) {
     tab.finger_move(spin, 30.0, -80.0)

@@ -1,6 +1,7 @@
 // Two browser tabs are at work on the same act.
 import test_tabs { BrowserTab, open_tab }
-import ./driving { drag_through, plan_in, set_marks, slide_through, top_of_circle, veras_mark }
+import ./helpers/canvas { drag_through, top_of_circle, veras_mark }
+import ./helpers/controls { plan_in, set_marks, slide_through }
 
 with test_tabs
 

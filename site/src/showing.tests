@@ -1,5 +1,6 @@
 import test_tabs { css, open_tab, wait }
-import ./driving { drag_through, open_act, owner_at, perform, top_of_circle, veras_mark }
+import ./helpers/canvas { drag_through, owner_at, top_of_circle, veras_mark }
+import ./helpers/controls { open_act, perform }
 
 with test_tabs
 

@@ -1,9 +1,10 @@
 // Changing a won layout a little, without winning it again.
 import test_tabs { BrowserTab, css, open_tab, role }
-import ./driving {
-  aim_wide, best_stars, drag_through, earn, link_to, open_own_act, open_won_act, place, place_of,
-  plan_in, wide_parcel, widen,
-}
+import ./helpers/canvas { drag_through }
+import ./helpers/controls { best_stars, earn, open_own_act, place, place_of, plan_in }
+import ./helpers/links { link_to, wide_parcel }
+import ./helpers/saves { saved_text, stored_save }
+import ./helpers/wins { aim_wide, open_won_act, widen }
 
 with test_tabs
 
@@ -40,7 +41,7 @@ test "less chalk keeps the stars, through a reload, and the link carries it" {
   expect stars(tab) == "3 stars" and shared_link(tab) == link and not has_message(tab)
   friend = open_tab(link, browser: "friend")
   expect friend.name_of(css("[aria-selected=true]")) == "Guest Act 0 stars"
-  expect friend.stored(:local, "progress") is some(saved) and saved.contains(`"chalk":50`)
+  expect stored_save(friend) is some(saved) and saved.contains(`"chalk":50`)
 }
 
 test "small moves keep the winning plan, and leave alone the plan on screen and the other acts" {
@@ -129,12 +130,12 @@ test "a touch-up that makes the winning plan miss can't be shared, and does the 
 
 test "a touch-up keeps a winning plan that this tab hasn't yet heard of" {
   tab = open_won_act()
-  first = tab.stored(:local, "progress") else panic("nothing was saved")
+  first = saved_text(tab)
   place(tab, "A", "-9.7", "2.4")
   tab.type("Starting spin", "19")
   expect earn(tab) == "3 stars"
   place(tab, "A", "-9.8", "2.4")
-  theirs = tab.stored(:local, "progress") else panic("nothing was saved")
+  theirs = saved_text(tab)
   tab.store(:local, "progress", first, is_heard: false)
   tab.reload()
   tab.store(:local, "progress", theirs, is_heard: false)
@@ -159,28 +160,28 @@ test "a drag counts from where it began to where it ends, and its way there gets
 
 test "a refused place gets nothing, but the place where a drag leaves the cushion counts" {
   tab = open_won_act()
-  saved = tab.stored(:local, "progress")
+  saved = stored_save(tab)
   place(tab, "C", "-2.5", "0.9")
-  expect tab.has_text(role(:alert), "too low") and tab.stored(:local, "progress") == saved
+  expect tab.has_text(role(:alert), "too low") and stored_save(tab) == saved
   expect stars_after_drag(tab, [(-9.8, 2.4), (-10.0, 2.4), (-12.0, 2.4)]) == "3 stars"
   expect place_of(tab, "A") == "-10.0, 2.4" and tab.has_text(role(:alert), "too far out")
 }
 
 // Undo saves the drag before it takes it back, which gives the layout a later date.
 fn undated_save(tab: BrowserTab) -> Text {
-  saved = tab.stored(:local, "progress") else panic("nothing was saved")
+  saved = saved_text(tab)
   saved.cut_text(`"changed_at"`).0
 }
 
 test "a drag that Escape or Undo cancels gets nothing" {
   tab = open_won_act()
-  (saved, undated) = (tab.stored(:local, "progress"), undated_save(tab))
+  (saved, undated) = (stored_save(tab), undated_save(tab))
   drag_through(tab, [(-9.8, 2.4), (-9.6, 2.4)])
   key = each("escape", "ctrl+z")
   tab.press(key)
   tab.pointer_up()
   expect place_of(tab, "A") == "-9.8, 2.4" and undated_save(tab) == undated
-  if key == "escape" { expect tab.stored(:local, "progress") == saved }
+  if key == "escape" { expect stored_save(tab) == saved }
 }
 
 test "a drag counts from where it began, though another tab moves that cushion meanwhile" {

@@ -1,7 +1,8 @@
 // Each act has its own Undo and Redo, in each browser tab.
 import random
 import test_tabs { BrowserTab, open_tab }
-import ./driving { open_act, perform, plan_in }
+import ./helpers/controls { open_act, perform, plan_in }
+import ./helpers/saves { saved_text, stored_save }
 
 with test_tabs
 
@@ -49,18 +50,18 @@ test "neither Undo nor Redo erases a plan that this tab hasn't yet heard of" {
   tab = open_tab("/")
   for spin in ["16", "17"] { tab.type("Starting spin", spin) }
   tab.click("Undo")
-  saved = tab.stored(:local, "progress") else panic("nothing was saved")
+  saved = saved_text(tab)
   theirs = saved.replace(`"spin":16`, `"spin":18`)
   tab.store(:local, "progress", theirs, is_heard: false)
   tab.click(each("Undo", "Redo"))
-  expect tab.stored(:local, "progress") == theirs
+  expect stored_save(tab) == theirs
   expect spin_in(tab) == "18" and tab.is_disabled("Undo") and tab.is_disabled("Redo")
 }
 
 test "a plan that only comes to light as this tab saves still ends that act's history" {
   tab = open_tab("/")
   tab.type("Starting spin", "16")
-  saved = tab.stored(:local, "progress") else panic("nothing was saved")
+  saved = saved_text(tab)
   tab.store(:local, "progress", saved.replace(`"spin":16`, `"spin":18`), is_heard: false)
   for title in ["Staircase", "Rehearsal"] { open_act(tab, title) }
   expect spin_in(tab) == "18" and tab.is_disabled("Undo")
