@@ -1,7 +1,5 @@
 import test_tabs { open_tab }
-import ./helpers/canvas {
-  drag_through, owner_at, pixel, point, riders, stage, top_of_circle, veras_mark,
-}
+import ./helpers/canvas { drag_through, owner_at, pixel, point, riders, stage, top_of_circle, veras_mark }
 
 with test_tabs
 

@@ -2,10 +2,11 @@
 import test_tabs { BrowserTab, css, open_tab, role, wait }
 import ./helpers/canvas { color_at, gold, owner_at }
 import ./helpers/controls {
-  best_stars, earn, open_act, open_own_act, perform, place, place_of, set_marks,
+  aim, best_stars, earn, open_act, open_own_act, perform, place, place_of, set_marks,
 }
 import ./helpers/links { first_link }
 import ./helpers/wins { aim_wide, widen }
+import ./rules/samples { winning_marks }
 
 with test_tabs
 
@@ -33,9 +34,7 @@ test "on a first visit, Own Act is the sixth and last, and plays as Rehearsal do
 test "a win in Own Act is its own, and Olga then gives all of that plan but the marks" {
   tab = open_tab("/")
   open_act(tab, "Own Act")
-  set_marks(tab, [
-    ("Vera", 86), ("Pip", 103), ("Ada", 264), ("Tito", 221), ("Dot", 67), ("Bruno", 224),
-  ])
+  aim(tab, winning_marks)
   perform(tab)
   tab.reload()
   expect best_stars(tab, 6) == "3 stars" and best_stars(tab, 1) == "0 stars"

@@ -1,18 +1,14 @@
 import test_tabs { becomes_true, css, open_tab, role, wait }
 import ./helpers/canvas { color_at, gold, owner_at, riders }
-import ./helpers/controls { best_stars, open_act, perform, set_marks }
+import ./helpers/controls { aim, best_stars, open_act, perform, set_marks }
 import ./helpers/saves { saved_text }
+import ./rules/samples { two_star_marks, winning_marks }
 
 with test_tabs
 
-// These win the rehearsal from the opening seats, order and spin.
-const winning_marks = [
-  ("Vera", 86), ("Pip", 103), ("Ada", 264), ("Tito", 221), ("Dot", 67), ("Bruno", 224),
-]
-
 test "three stars outlast a worse try and a reload, and lead on to the next act" {
   tab = open_tab("/")
-  set_marks(tab, winning_marks)
+  aim(tab, winning_marks)
   perform(tab)
   expect tab.texts(css(".verdict h2")) == ["6 of 6 seated"]
     and tab.has_text(css(".verdict"), "Pip has the solo")
@@ -30,11 +26,7 @@ test "three stars outlast a worse try and a reload, and lead on to the next act"
 test "an act that's left to play earns its stars once the last one lands" {
   tab = open_tab("/")
   tab.set_frame_rate(4)
-
-  // These seat all six, but not Pip on the gold cushion.
-  set_marks(tab, [
-    ("Pip", 340), ("Vera", 307), ("Tito", 136), ("Ada", 81), ("Dot", 345), ("Bruno", 70),
-  ])
+  aim(tab, two_star_marks)
   tab.click("Start the act")
   expect becomes_true(30s, () => tab.texts(css(".roll-call p"))[5] == "Bruno is in flight")
   expect best_stars(tab, 1) == "0 stars"
@@ -61,7 +53,7 @@ test "stars go to the act that was performed" {
 
 test "an act that's stopped early earns nothing" {
   tab = open_tab("/")
-  set_marks(tab, winning_marks)
+  aim(tab, winning_marks)
   tab.click("Start the act")
   tab.click("Back to the plan")
   expect best_stars(tab, 1) == "0 stars"
@@ -125,7 +117,7 @@ test "a refused plan is still refused after a reload" {
 test "planning goes on when nothing can be saved" {
   tab = open_tab("/")
   tab.set_storage_full(true)
-  set_marks(tab, winning_marks)
+  aim(tab, winning_marks)
   tab.press_in("Start the act", "enter")
   tab.press_in("Skip to the result", "enter")
   expect tab.texts(css(".verdict h2")) == ["6 of 6 seated"]

@@ -1,5 +1,6 @@
 // Reads the canvas and points at it, in meters.
 import test_tabs { BrowserTab, css }
+import ./controls { place }
 import ../rules/band { Musician }
 
 pub const stage = css("canvas#stage")

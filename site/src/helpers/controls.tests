@@ -1,5 +1,7 @@
 // Works the controls round the stage, and reads what they show.
 import test_tabs { BrowserTab, css, open_tab }
+import ../rules/acts { opening_plan }
+import ../rules/plan { Angle }
 
 pub fn open_act(tab: BrowserTab, title: Str) { tab.click(css("[role=tab]", showing: title)) }
 
@@ -17,6 +19,11 @@ pub fn plan_in(tab: BrowserTab) -> Text { tab.texts(css(".seat b, output, .who")
 
 pub fn set_marks(tab: BrowserTab, marks: [(Str, Int)]) {
   for (name, angle) in marks { tab.type("{name}'s release angle", "{angle}") }
+}
+
+// Sets every mark, from a list like a plan's.
+pub fn aim(tab: BrowserTab, marks: [Angle; 6]) {
+  set_marks(tab, opening_plan.order.musicians.map(it => (it.nickname, Int(marks[Int(it)]))))
 }
 
 // Presses a slider at the first share of its width, and moves through the rest without letting go.

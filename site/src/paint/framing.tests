@@ -1,6 +1,6 @@
 import ../rules/acts { Act }
 import ../rules/balance
-import ../rules/samples { Scatter, Shuffle, high_plan }
+import ../rules/samples { Scatter, Shuffle, approved, high_plan, rehearsal_show }
 
 const frame_seconds = 0.02
 
@@ -45,7 +45,7 @@ fn lofty(shuffle: Shuffle) -> balance.Approved {
     aimed.set_mark(rider, 150 + aimed.mark(rider) % 90)
   }
 
-  balance.approve(aimed) else panic("marks don't change the balance")
+  approved(aimed)
 }
 
 fn reaches_valance(take show: Show) -> Bool {
@@ -132,11 +132,7 @@ test "whoever is replayed is wholly in sight" (
 }
 
 test "a flight to 18.5 m is in sight from end to end" {
-  show = Show(
-    :rehearsal,
-    Act.rehearsal.first_layout(),
-    balance.approve(high_plan()) else panic("it's balanced"),
-  )
+  show = rehearsal_show(high_plan())
   expect has_flight_above(show, 18.5)
   expect_act_in_sight(show)
   expect_replays_in_sight(show, each(0, 25, 60))
@@ -147,7 +143,7 @@ test "an act in which nobody nears the top keeps to the usual view" (
   act: Act,
   scatter: Scatter,
 ) {
-  opening = balance.approve(acts.opening_plan) else panic("it's balanced")
+  opening = approved(acts.opening_plan)
   var show = Show(act, scatter.layout_for(act), each(opening, shuffle.accepted()))
   if show.performance.plan() != opening.plan and has_flight_above(show, 11.7) { return }
   while show.scene is :flying | :bandstand {

@@ -1,14 +1,10 @@
-import ./balance
 import ./bandstand { Outcome }
 import ./performance { Performance }
-import ./samples { solution_to }
+import ./samples { approved, solution_to }
 import ./trip { Trip }
 
 fn trips_of(act: Act, plan: Plan) -> List<Trip> {
-  Performance(
-    balance.approve(plan) else panic("she refused it"),
-    act.first_layout().cushions(),
-  ).trips
+  Performance(approved(plan), act.first_layout().cushions()).trips
 }
 
 test "every fixed act can be won with three stars, and none by the opening plan" {

@@ -4,7 +4,7 @@ import ./layout { Spot }
 import ./plan { Plan, Spin }
 import ./progress { Setup }
 import ./rescue { Rescue }
-import ./samples { moved, wide_layout, wide_plan }
+import ./samples { moved, second_wide_plan, wide_layout, wide_plan }
 import ./win { Win }
 
 type Choice = Int where 0 <= it < 3
@@ -16,9 +16,7 @@ fn layouts() -> List<Layout> {
 }
 
 // The last two win each of those layouts.
-fn plans() -> List<Plan> {
-  [opening_plan, wide_plan(), Plan { ..wide_plan(), marks: [135, 225, 120, 67, 235, 344] }]
-}
+fn plans() -> List<Plan> { [opening_plan, wide_plan(), second_wide_plan()] }
 
 fn carry_out(edit saved: Progress, act: Act, deed: Deed, now: Moment) {
   (before, setup) = (copy saved, saved.setup(act))

@@ -1,5 +1,5 @@
 import ./acts { fixed_acts }
-import ./samples { Scatter, Shuffle, low_cushions, steady_plan }
+import ./samples { Scatter, Shuffle, approved, low_cushions, steady_plan }
 
 // The fixed acts' bandstands, a low one and a drawn one.
 fn bandstands(scatter: Scatter) -> List<List<Vector>> {
@@ -47,7 +47,7 @@ test "nobody bounces off an empty cushion" (shuffle: Shuffle, scatter: Scatter) 
 }
 
 test "the pole never jumps, from the wind-up to the stop" {
-  act = Performance(balance.approve(steady_plan()) else panic("it's steady"), low_cushions)
+  act = Performance(approved(steady_plan()), low_cushions)
   for tick in 0..2000 {
     (now, next) = (act.pole_at(F64(tick) / 100.0), act.pole_at(F64(tick + 1) / 100.0))
     expect now.point(3.5).distance_to(next.point(3.5)) < 0.14

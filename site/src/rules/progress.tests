@@ -1,7 +1,7 @@
 import ./acts { opening_plan }
 import ./layout { Spot }
 import ./rescue { Rescue }
-import ./samples { moved, wide_layout, wide_plan }
+import ./samples { moved, second_wide_plan, wide_layout, wide_plan }
 
 type Variant = Int where 0 <= it < 6
 type Attempt = Int where 0 <= it < 3
@@ -18,9 +18,7 @@ fn variants() -> List<Layout> {
 
 const touch_ups = [(0, 1), (0, 3), (3, 4), (4, 5)]
 
-fn attempts() -> List<Plan> {
-  [opening_plan, wide_plan(), Plan { ..wide_plan(), marks: [135, 225, 120, 67, 235, 344] }]
-}
+fn attempts() -> List<Plan> { [opening_plan, wide_plan(), second_wide_plan()] }
 
 table worth(variant: Variant, attempt: Attempt) -> Int {
   5 | 0 => 0

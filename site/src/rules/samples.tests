@@ -6,6 +6,7 @@ import ./band { Musician, Slot }
 import ./layout { Layout, Spot }
 import ./lineup { Lineup }
 import ./plan { Angle, Plan, Spin }
+import ./show { Show }
 import ./vector { Vector }
 
 pub fn lineup_of(musicians: [Musician]) -> Lineup {
@@ -23,6 +24,18 @@ pub fn steady_plan() -> Plan {
 }
 
 pub fn solution_to(act: Act) -> Plan { act.solution() else panic("that act isn't fixed") }
+
+pub fn approved(plan: Plan) -> Approved { balance.approve(plan) else panic("Olga refuses it") }
+
+pub fn rehearsal_show(plan: Plan) -> Show {
+  Show(:rehearsal, Act.rehearsal.first_layout(), approved(plan))
+}
+
+// With the opening seats, order and spin, these earn three stars in Rehearsal.
+pub const winning_marks: [Angle; 6] = [103, 86, 221, 264, 67, 224]
+
+// These seat all six there, but not Pip on the gold cushion.
+pub const two_star_marks: [Angle; 6] = [340, 307, 136, 81, 345, 70]
 
 // Vera peaks 18.5 m up, about 6.75 seconds in.
 pub fn high_plan() -> Plan {
@@ -52,7 +65,7 @@ pub fn Shuffle.plan(self) -> Plan {
 pub fn Shuffle.accepted(self) -> Approved {
   var shuffled = @plan(), rng = random.new(1)
   for _ in 0..100_000 {
-    if balance.approve(shuffled) is some(approved) { return approved }
+    if balance.approve(shuffled) is some(allowed) { return allowed }
     shuffled.seating.swap(rng.below(6), rng.below(6))
     shuffled.order.swap(rng.below(6), rng.below(6))
   }
@@ -98,6 +111,11 @@ pub fn wide_layout() -> Layout {
 // This wins the wide layout. It's the opening plan, with Ada at 67 degrees and Bruno at 345.
 pub fn wide_plan() -> Plan {
   Plan { ..steady_plan(), marks: [135, 225, 120, 67, 235, 345] }
+}
+
+// So does this, with Bruno at 344.
+pub fn second_wide_plan() -> Plan {
+  Plan { ..steady_plan(), marks: [135, 225, 120, 67, 235, 344] }
 }
 
 pub fn moved(take layout: Layout, cushion: Slot, spot: Spot) -> Layout {

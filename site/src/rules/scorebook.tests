@@ -1,16 +1,15 @@
 import ./acts { opening_plan }
 import ./layout { Spot }
-import ./samples { moved, wide_layout, wide_plan }
+import ./samples { moved, second_wide_plan, wide_layout, wide_plan }
 
 test "a layout keeps its best stars, and its latest winning plan" {
-  second_win = Plan { ..wide_plan(), marks: [135, 225, 120, 67, 235, 344] }
   var book = Scorebook()
   nights: List<(Plan, Stars, Plan?)> = [
     (Plan { ..wide_plan(), spin: 28 }, 0, none),
     (opening_plan, 1, none),
     (wide_plan(), 3, some(wide_plan())),
-    (second_win, 3, some(second_win)),
-    (opening_plan, 3, some(second_win)),
+    (second_wide_plan(), 3, some(second_wide_plan())),
+    (opening_plan, 3, some(second_wide_plan())),
   ]
 
   for (plan, stars, kept) in nights {

@@ -1,11 +1,6 @@
 import ./band { Slot }
-import ./plan { Plan }
-import ./samples { Shuffle, solution_to }
+import ./samples { Shuffle, rehearsal_show, solution_to }
 import ./trip { Place }
-
-fn rehearse(plan: Plan) -> Show {
-  Show(:rehearsal, Act.rehearsal.first_layout(), balance.approve(plan) else panic("it's balanced"))
-}
 
 // Lets a show run for a minute, and lists its scenes.
 fn watch(take show: Show) -> List<Text> {
@@ -25,13 +20,13 @@ fn watch(take show: Show) -> List<Text> {
   seen
 }
 
-expect watch(rehearse(acts.opening_plan))
+expect watch(rehearsal_show(acts.opening_plan))
   == ["flying", "bandstand", "Pip", "Ada", "Tito", "Bruno", "over"]
 
-expect watch(rehearse(solution_to(:rehearsal))) == ["flying", "bandstand", "over"]
+expect watch(rehearsal_show(solution_to(:rehearsal))) == ["flying", "bandstand", "over"]
 
 test "a replay that's asked for is slow, and is the only one" {
-  var show = rehearse(acts.opening_plan)
+  var show = rehearsal_show(acts.opening_plan)
   show.skip_to_bandstand()
   ada = show.performance.trips[2]
   show.replay(ada)

@@ -1,7 +1,6 @@
 import ./acts { Act }
 import ./flight { Flight }
-import ./plan { Angle }
-import ./samples { Scatter, Shuffle, steady_plan }
+import ./samples { Scatter, Shuffle, rehearsal_show, steady_plan, two_star_marks, winning_marks }
 
 expect refusal_reason(steady_plan(), Refusal { gone: 0, lean: 395, limit: 320 })
   == "With everyone aboard, the pole leans 395 kg·m right. At 20 rpm, Olga's limit is 320."
@@ -127,19 +126,12 @@ test "the words for a landing are true of it, in any act" (shuffle: Shuffle, sca
   }
 }
 
-// These marks go on the rehearsal's opening seats, order and spin.
-fn verdict_on(marks: [Angle; 6]) -> Text {
-  approved = balance.approve(Plan { ..acts.opening_plan, marks }) else panic("it's balanced")
-  verdict(Show(:rehearsal, Act.rehearsal.first_layout(), approved))
-}
-
 test "each count of stars has its own verdict" {
-  expect verdict_on(acts.opening_plan.marks)
-    == "The crowd thinks that you're the clowns. Seat four for a star."
-  expect verdict_on([103, 86, 221, 264, 67, 180])
-    == "That's most of a band! Seat all six for a second star."
-  expect verdict_on([340, 307, 136, 81, 345, 70])
-    == "A full bandstand! For the third star, give Pip the gold cushion."
-  expect verdict_on([103, 86, 221, 264, 67, 224])
-    == "A full bandstand, and Pip has the solo. The crowd is on its feet!"
+  (marks, said) = each(
+    (acts.opening_plan.marks, "The crowd thinks that you're the clowns. Seat four for a star."),
+    ([103, 86, 221, 264, 67, 180], "That's most of a band! Seat all six for a second star."),
+    (two_star_marks, "A full bandstand! For the third star, give Pip the gold cushion."),
+    (winning_marks, "A full bandstand, and Pip has the solo. The crowd is on its feet!"),
+  )
+  expect verdict(rehearsal_show(Plan { ..acts.opening_plan, marks })) == said
 }

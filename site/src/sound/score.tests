@@ -1,18 +1,9 @@
-import ../rules/acts { Act }
-import ../rules/balance
+import ../rules/acts { Act, opening_plan }
 import ../rules/plan { Plan }
-import ../rules/samples { Shuffle }
-
-fn opening_show() -> Show {
-  Show(
-    :rehearsal,
-    Act.rehearsal.first_layout(),
-    balance.approve(acts.opening_plan) else panic("it's balanced"),
-  )
-}
+import ../rules/samples { Shuffle, rehearsal_show, two_star_marks }
 
 test "only those on cushions play the tune" {
-  var before = opening_show()
+  var before = rehearsal_show(opening_plan)
   before.skip_to_bandstand()
   var after = copy before
   after.advance(4.0)
@@ -42,7 +33,7 @@ test "in any act, each sitter plays their whole part once, and nobody else plays
 }
 
 test "each departure whistles once" {
-  var show = opening_show(), whistles = 0
+  var show = rehearsal_show(opening_plan), whistles = 0
   while show.scene == :flying {
     before = copy show
     show.advance(0.125)
@@ -53,9 +44,9 @@ test "each departure whistles once" {
 }
 
 test "skipping the act doesn't play all of its sounds at once" {
-  var skipped = opening_show()
+  var skipped = rehearsal_show(opening_plan)
   skipped.skip_to_bandstand()
-  expect between(opening_show(), skipped).is_empty()
+  expect between(rehearsal_show(opening_plan), skipped).is_empty()
 }
 
 // The pitches that the landings sound, in the order that they're heard.
@@ -67,12 +58,7 @@ fn landing_pitches(before: Show) -> List<Int> {
 }
 
 test "the landings rise through the chord, even if one flyer overtakes another" {
-  plan = Plan { ..acts.opening_plan, marks: [340, 307, 136, 81, 345, 70] }
-  show = Show(
-    :rehearsal,
-    Act.rehearsal.first_layout(),
-    balance.approve(plan) else panic("it's balanced"),
-  )
+  show = rehearsal_show(Plan { ..opening_plan, marks: two_star_marks })
   expect landing_pitches(show) == [60, 64, 67, 72, 76, 79]
 }
 
