@@ -10,16 +10,9 @@ import time
 
 sys.dont_write_bytecode = True
 sys.path.insert(0, os.path.join(os.path.dirname(__file__), "..", "test"))
-from chromium import Chromium, Window
+from chromium import CTRL_Z, LEFT, Chromium, Window
 
-LEFT = {"key": "ArrowLeft", "code": "ArrowLeft", "windowsVirtualKeyCode": 37}
-UNDO = {"key": "z", "code": "KeyZ", "windowsVirtualKeyCode": 90, "modifiers": 2}
 REHEARSAL = {"Vera": 86, "Pip": 103, "Ada": 264, "Tito": 221, "Dot": 67, "Bruno": 224}
-
-
-def repeat(window, key):
-    chromium = window.chromium
-    chromium.send("Input.dispatchKeyEvent", window.session, type="rawKeyDown", autoRepeat=True, **key)
 
 
 def try_once(chromium, act, key):
@@ -30,7 +23,7 @@ def try_once(chromium, act, key):
     else:
         winner.run(*(f"""enter("{name}'s release", {mark})""" for name, mark in REHEARSAL.items()))
     other.run("click('Staircase')", """control("Vera's release").focus()""")
-    if key is UNDO:
+    if key is CTRL_Z:
         other.read("""for (let mark = 1; mark <= 100; mark++) enter("Vera's release", mark)""")
         other.read("""for (let mark = 101; mark <= 200; mark++) enter("Vera's release", mark)""")
     winner.run("click('Start the act')")
@@ -41,13 +34,13 @@ def try_once(chromium, act, key):
         winner.wait_until("document.body.innerText.includes('Dot is in flight')")
     repeats = 0
     while repeats < 20 or winner.read("!!control('Skip to the result')"):
-        repeat(other, key)
+        other.repeat_key(key)
         repeats += 1
         time.sleep(1 / 30)
-    other.call("Input.dispatchKeyEvent", type="keyUp", **key)
+    other.release_key(key)
     time.sleep(1)
 
-    mark = str((200 if key is UNDO else 225) - repeats)
+    mark = str((200 if key is CTRL_Z else 225) - repeats)
     assert other.value("Vera's release") == mark, "a step was lost"
     for is_reloaded in [False, True]:
         for window in [winner, other]:
@@ -62,7 +55,7 @@ def try_once(chromium, act, key):
 
 
 with Chromium() as chromium:
-    for act, key, tries in [("Own Act", LEFT, 40), ("Own Act", UNDO, 20), ("Rehearsal", UNDO, 5)]:
+    for act, key, tries in [("Own Act", LEFT, 40), ("Own Act", CTRL_Z, 20), ("Rehearsal", CTRL_Z, 5)]:
         for _ in range(tries):
             try_once(chromium, act, key)
         print(f"{act}, with {key['key']} held: all {tries} tries kept everything", flush=True)

@@ -109,6 +109,11 @@ HELPERS = """{
 }"""
 
 
+LEFT = {"key": "ArrowLeft", "code": "ArrowLeft", "windowsVirtualKeyCode": 37}
+RIGHT = {"key": "ArrowRight", "code": "ArrowRight", "windowsVirtualKeyCode": 39}
+CTRL_Z = {"key": "z", "code": "KeyZ", "windowsVirtualKeyCode": 90, "modifiers": 2}
+
+
 class Window:
     def __init__(self, chromium, width=1280, height=800):
         self.chromium = chromium
@@ -125,6 +130,27 @@ class Window:
 
     def call(self, method, **params):
         return self.chromium.call(method, self.session, **params)
+
+    def send(self, method, **params):
+        """Doesn't wait for the page to answer."""
+        return self.chromium.send(method, self.session, **params)
+
+    def repeat_key(self, key):
+        """Sends one repeat of a key that's held. A keyboard doesn't wait for the page."""
+        self.send("Input.dispatchKeyEvent", type="rawKeyDown", autoRepeat=True, **key)
+
+    def release_key(self, key):
+        self.call("Input.dispatchKeyEvent", type="keyUp", **key)
+
+    def mouse(self, kind, x, y, button="left"):
+        """Sends a mouse event, and lets the page draw what it did."""
+        self.call("Input.dispatchMouseEvent", type=kind, x=x, y=y, button=button, clickCount=1)
+        self.run("")
+
+    def touch(self, kind, *points, waits=True):
+        """Sends a touch event, with a point for each finger that's down."""
+        send = self.call if waits else self.send
+        send("Input.dispatchTouchEvent", type=kind, touchPoints=[{"x": x, "y": y} for x, y in points])
 
     def resize(self, width, height):
         self.call(
@@ -160,7 +186,7 @@ class Window:
         Site.stalled.clear()
         Site.released.clear()
         stall = "{ const it = new XMLHttpRequest; it.open('GET', '/stall', false); it.send() }"
-        running = self.chromium.send("Runtime.evaluate", self.session, expression=stall + script)
+        running = self.send("Runtime.evaluate", expression=stall + script)
         assert Site.stalled.wait(30)
         meanwhile()
         Site.released.set()

@@ -8,14 +8,9 @@ sys.dont_write_bytecode = True
 from chromium import Chromium
 
 
-def touch(window, kind, *points):
-    points = [{"x": x, "y": y} for x, y in points]
-    return window.chromium.send("Input.dispatchTouchEvent", window.session, type=kind, touchPoints=points)
-
-
 def tap(window):
-    for step in [("touchStart", (100, 600)), ("touchEnd",)]:
-        window.chromium.answer(touch(window, *step))
+    window.touch("touchStart", (100, 600))
+    window.touch("touchEnd")
     time.sleep(1)
 
 
@@ -28,11 +23,11 @@ def catches_glide(chromium):
       control('Starting spin').style.height = '5000px'
       addEventListener('touchstart', it => window.was_gliding = !it.cancelable, { passive: false })
     """)
-    window.chromium.answer(touch(window, "touchStart", (4, 750)))
+    window.touch("touchStart", (4, 750))
     for step in range(1, 7):
-        touch(window, "touchMove", (4, 750 - 30 * step))
+        window.touch("touchMove", (4, 750 - 30 * step), waits=False)
         time.sleep(0.012)
-    window.chromium.answer(touch(window, "touchEnd"))
+    window.touch("touchEnd")
     time.sleep(0.1)
     tap(window)
     if not window.read("was_gliding"):

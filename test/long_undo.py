@@ -6,7 +6,7 @@ It's a script since a page test would wait for each of its three thousand steps 
 import sys
 
 sys.dont_write_bytecode = True
-from chromium import Chromium
+from chromium import LEFT, RIGHT, Chromium
 
 PLAN = "[...document.querySelectorAll('.seat b, output, .who')].map(it => it.textContent).join()"
 
@@ -30,11 +30,10 @@ with Chromium() as chromium:
     window.run("click('Ask Olga')", """control("Vera's release").focus()""")
     advised = window.read(PLAN)
     assert "20 rpm" in opening and "16 rpm" in own and "14 rpm" in advised and "Vera225°" in advised
-    for key, code in [("ArrowRight", 39), ("ArrowLeft", 37)] * 5:
-        keys = {"key": key, "windowsVirtualKeyCode": code}
+    for key in [RIGHT, LEFT] * 5:
         for _ in range(100):
-            chromium.send("Input.dispatchKeyEvent", window.session, type="rawKeyDown", autoRepeat=True, **keys)
-        window.call("Input.dispatchKeyEvent", type="keyUp", **keys)
+            window.repeat_key(key)
+        window.release_key(key)
 
     undone = plans_until_disabled(window, "Undo")
     assert len(undone) == 1002 and undone[-2:] == [own, opening], (len(undone), undone[-1])

@@ -14,15 +14,11 @@ def touch_up(window):
     x, y = round(stage["x"] + (13 - 9.8) * scale), round(stage["y"] + (14.1 - 2.2) * scale)
     pixels = round(0.2 * scale)
 
-    def mouse(kind, right):
-        window.call("Input.dispatchMouseEvent", type=kind, x=x + right, y=y, button="left", clickCount=1)
-        window.run("")
-
-    mouse("mousePressed", 0)
+    window.mouse("mousePressed", x, y)
     for right in range(pixels + 1):
-        mouse("mouseMoved", right)
+        window.mouse("mouseMoved", x + right, y)
         assert window.read(STAGE) == stage, "the stage moved"
-    mouse("mouseReleased", pixels)
+    window.mouse("mouseReleased", x + pixels, y)
     assert (window.value("Meters right"), window.value("Meters up")) == ("-9.6", "2.4")
     assert window.stars("Own Act") == "3 stars"
 
@@ -44,6 +40,5 @@ with Chromium() as chromium:
     stage = window.read(STAGE)
     x, y = stage["x"] + stage["width"] * 3.4 / 26, stage["y"] + stage["width"] * 11.9 / 26
     for kind, button in [("mousePressed", "left"), ("mouseMoved", "left"), ("mouseMoved", "none")]:
-        window.call("Input.dispatchMouseEvent", type=kind, x=x, y=y, button=button)
-        window.run("")
+        window.mouse(kind, x, y, button)
         assert window.read("!!document.querySelector('.pinned')") == (button == "left")

@@ -42,7 +42,29 @@ const layout_flaws = [
 type Fate = absent | sound | damaged
 
 pub fn Wreck.new(seed: u32) -> Wreck {
-  var rng = random.new(seed), wreck = Wreck {}, plans = List<Text>(), stars = List<Text>()
+  var rng = random.new(seed), wreck = Wreck {}
+  plans = wreck.plans_text(edit rng)
+  best_stars = wreck.best_stars_text(edit rng)
+  own_layout = wreck.own_layout_text(edit rng)
+  own_stars = scorebook_text(:own, edit wreck.sound.own_stars, edit wreck.lost, edit rng)
+  guest_stars = scorebook_text(:guest, edit wreck.sound.guest_stars, edit wreck.lost, edit rng)
+  last_act = wreck.last_act_text(edit rng)
+
+  // This comes last, since losing Guest Act changes the plans and the last act.
+  invitation = wreck.invitation_text(edit rng)
+  fields = [
+    ("last_act", last_act), ("plans", plans), ("best_stars", best_stars),
+    ("own_layout", own_layout), ("own_stars", own_stars),
+    ("invitation", invitation), ("guest_stars", guest_stars),
+  ]
+
+  wreck.text = `{` + fields.map(((name, written)) => "\"{name}\":{written}").join(",") + `}`
+  wreck
+}
+
+// Each of these writes one field of the save, and notes what's sound and what's lost of it.
+fn Wreck.plans_text(edit self, edit rng: random.Rng) -> Text {
+  var pairs = List<Text>()
   for act in Act.all {
     drawn = Shuffle {
       seats: [rng.below(6); 6],
@@ -54,63 +76,51 @@ pub fn Wreck.new(seed: u32) -> Wreck {
     var written = json.encode(drawn)
     match Fate.all[rng.below(3)] {
       :absent => continue
-      :sound => wreck.sound.plans[act] = drawn
+      :sound => @sound.plans[act] = drawn
       :damaged => {
         written = spoiled(written, plan_flaws, edit rng)
-        wreck.lost.push("{possessive(act)} plan")
+        @lost.push("{possessive(act)} plan")
       }
     }
 
-    plans.push("[{json.encode(act)},{written}]")
+    pairs.push("[{json.encode(act)},{written}]")
   }
 
+  "[{pairs.join(",")}]"
+}
+
+fn Wreck.best_stars_text(edit self, edit rng: random.Rng) -> Text {
+  var pairs = List<Text>()
   for act in fixed_acts {
     fate = Fate.all[rng.below(3)]
     if fate == :sound {
-      wreck.sound.best_stars[act] = rng.below(4)
-      stars.push("[{json.encode(act)},{wreck.sound.stars(act)}]")
+      @sound.best_stars[act] = rng.below(4)
+      pairs.push("[{json.encode(act)},{@sound.stars(act)}]")
     } else if fate == :damaged {
-      wreck.lost.push("{possessive(act)} stars")
-      stars.push("[{json.encode(act)},{junk[rng.below(junk.size)]}]")
+      @lost.push("{possessive(act)} stars")
+      pairs.push("[{json.encode(act)},{junk[rng.below(junk.size)]}]")
     }
   }
 
-  var own_layout = json.encode(wide_layout())
+  "[{pairs.join(",")}]"
+}
+
+fn Wreck.own_layout_text(edit self, edit rng: random.Rng) -> Text {
   if rng.below(2) == 0 {
-    wreck.sound.own_layout = wide_layout()
-  } else {
-    own_layout = spoiled(own_layout, layout_flaws, edit rng)
-    wreck.lost.push("Own Act's layout")
+    @sound.own_layout = wide_layout()
+    return json.encode(wide_layout())
   }
 
-  own_stars = scorebook_text(:own, edit wreck.sound.own_stars, edit wreck.lost, edit rng)
-  guest_stars = scorebook_text(:guest, edit wreck.sound.guest_stars, edit wreck.lost, edit rng)
+  @lost.push("Own Act's layout")
+  spoiled(json.encode(wide_layout()), layout_flaws, edit rng)
+}
 
-  wreck.sound.last_act = Act.all[rng.below(Act.all.size)]
-  var last_act = json.encode(wreck.sound.last_act)
-  if rng.below(3) == 0 {
-    last_act = junk[rng.below(junk.size)]
-    wreck.sound.last_act = :rehearsal
-    wreck.lost.push("the record of your last act")
-  }
-
-  invitation = wreck.invitation_text(edit rng)
-  wreck.text = `{"last_act":`
-    + last_act
-    + `,"plans":[`
-    + plans.join(",")
-    + `],"best_stars":[`
-    + stars.join(",")
-    + `],"own_layout":`
-    + own_layout
-    + `,"own_stars":`
-    + own_stars
-    + `,"invitation":`
-    + invitation
-    + `,"guest_stars":`
-    + guest_stars
-    + `}`
-  wreck
+fn Wreck.last_act_text(edit self, edit rng: random.Rng) -> Text {
+  @sound.last_act = Act.all[rng.below(Act.all.size)]
+  if rng.below(3) != 0 { return json.encode(@sound.last_act) }
+  @sound.last_act = :rehearsal
+  @lost.push("the record of your last act")
+  junk[rng.below(junk.size)]
 }
 
 fn Wreck.invitation_text(edit self, edit rng: random.Rng) -> Text {
