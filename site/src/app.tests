@@ -1,20 +1,9 @@
+// The page as a whole: its shortcuts, its help, and random use.
 import test_tabs { css, open_tab, role }
-import ./helpers/canvas { color_at, crimson, gold, riders }
-import ./helpers/controls { open_act, perform }
+import ./helpers/controls { open_act }
 import ./helpers/links { first_link }
 
 with test_tabs
-
-test "the cushions are drawn where they catch, and the soloist's is gold" {
-  tab = open_tab("/")
-  expect color_at(tab, -7.5, 2.2) == gold
-  expect color_at(tab, 7.5, 2.2) == crimson and color_at(tab, 8.2, 2.2) == crimson
-  expect color_at(tab, 8.45, 2.2) != crimson
-}
-
-test "the band hangs from the pole as it's seated" {
-  expect riders(open_tab("/")) == "Pip Tito Bruno Dot Ada Vera"
-}
 
 test "the shortcuts start and stop the act, and don't undo during it" {
   tab = open_tab("/")
@@ -41,14 +30,6 @@ test "the help opens, keeps the keys to itself, and closes" {
   tab.press("s")
   tab.click("On with the show")
   expect tab.count(role(:dialog)) == 0 and tab.is_enabled("Start the act")
-}
-
-test "the page fits a phone, a tablet and a laptop" {
-  tab = open_tab("/")
-  tab.resize(each(360, 700, 1024), 760)
-  expect not tab.overflows_horizontally(css("html, .seats li, .tools"))
-  perform(tab)
-  expect not tab.overflows_horizontally(css("html"))
 }
 
 test "random use never breaks the page" {

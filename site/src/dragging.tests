@@ -1,5 +1,8 @@
+// Dragging marks and musicians on the stage. Cushions are in placing.tests.
 import test_tabs { open_tab }
-import ./helpers/canvas { drag_through, owner_at, pixel, point, riders, stage, top_of_circle, veras_mark }
+import ./helpers/canvas {
+  drag_through, owner_at, pixel, point, riders, stage, top_of_circle, veras_mark,
+}
 
 with test_tabs
 

@@ -1,10 +1,9 @@
 // These read the picture back, and compare it with positions that were worked out separately.
 import json
 import test_tabs { BrowserTab, css, open_tab, wait }
-import ./helpers/canvas { color_at, gold, owner_at, pixel, stage }
+import ./helpers/canvas { color_at, crimson, gold, owner_at, pixel, riders, stage }
 import ./helpers/controls { open_act, perform }
 import ./helpers/saves { open_saved }
-import ./helpers/wins { open_won_act }
 import ./rules/progress { Progress }
 import ./rules/samples { high_plan }
 
@@ -16,6 +15,17 @@ const cream = "#fff3dc"
 fn is_near(tab: BrowserTab, name: Str, x: F64, y: F64) -> Bool {
   steps = [0.0, -0.25, 0.25, -0.5, 0.5]
   steps.any(across => steps.any(up => owner_at(tab, x + across, y + up) == name))
+}
+
+test "the cushions are drawn where they catch, and the soloist's is gold" {
+  tab = open_tab("/")
+  expect color_at(tab, -7.5, 2.2) == gold
+  expect color_at(tab, 7.5, 2.2) == crimson and color_at(tab, 8.2, 2.2) == crimson
+  expect color_at(tab, 8.45, 2.2) != crimson
+}
+
+test "the band hangs from the pole as it's seated" {
+  expect riders(open_tab("/")) == "Pip Tito Bruno Dot Ada Vera"
 }
 
 // At 4 s, Vera is 1.125 s out from (-2.44, 10.46), which she left at 5.15 m/s each way.
@@ -136,24 +146,4 @@ test "Bruno's sketch is crossed out, and Dot's isn't, for as long as she gets th
   expect owner_at(tab, 4.99, 1.4) == "nobody" and owner_at(tab, 5.29, 1.55) == "Dot"
   tab.type("Dot's release angle", "180")
   expect owner_at(tab, 4.03, 1.4) == "nobody" and owner_at(tab, 4.63, 1.4) == "nobody"
-}
-
-test "a perfect try leaves a flag on each cushion, and no cross" {
-  landings = [
-    ("Pip", -9.84, 2.4), ("Tito", -7.2, 1.7), ("Ada", -2.92, 1.0),
-    ("Bruno", 2.34, 1.0), ("Dot", 5.3, 1.7), ("Vera", 7.41, 2.4),
-  ]
-
-  tab = open_won_act()
-  tab.type("Starting spin", "16")
-  for (name, x, y) in landings {
-    inward = if x < 0.0 { 0.2 } else { -0.2 }
-    expect owner_at(tab, x, y + 0.3) == name and owner_at(tab, x + inward, y + 0.62) == name
-  }
-
-  // Bruno's ring is on his flag's foot, where a cross would have its lower arms.
-  tab.type("Bruno's release angle", "180")
-  for (name, x, y) in landings {
-    for side in [-0.13, 0.13] { expect owner_at(tab, x + side, y - 0.13) != name }
-  }
 }

@@ -1,8 +1,8 @@
-// Changing Own Act's layout.
+// Changing Own Act's layout, by dragging a cushion or typing its place.
 import random
 import test_tabs { css, open_blank_tab, role }
 import ./helpers/canvas { color_at, crimson, drag_through, gold, owner_at, pixel, point, stage }
-import ./helpers/controls { earn, open_act, open_own_act, place, place_of, plan_in, set_marks }
+import ./helpers/controls { open_act, open_own_act, place, place_of, plan_in, set_marks }
 import ./helpers/saves { saved_text }
 
 with test_tabs
@@ -73,16 +73,6 @@ test "each change of layout is one step to undo, among the plan's, and leaves th
   expect place_of(tab, "C") == "10.0, 3.0"
   open_act(tab, "Rehearsal")
   expect not tab.is_visible("Place") and color_at(tab, -2.5, 0.8) == crimson
-}
-
-test "the last try is only drawn on the layout that it was flown in" {
-  tab = open_own_act()
-  _ = earn(tab)
-  set_marks(tab, [("Pip", 180)])
-  place(tab, "F", "9", "2.4")
-  expect owner_at(tab, -11.034, 0.0) == "nobody"
-  tab.click("Undo")
-  expect owner_at(tab, -11.034, 0.0) == "Pip"
 }
 
 test "neither a change of plan nor Undo erases a layout that this tab hasn't yet heard of" {

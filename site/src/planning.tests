@@ -1,3 +1,4 @@
+// Changing a plan, Olga's refusals and her advice.
 import test_tabs { css, open_tab, role }
 import ./helpers/canvas { riders }
 import ./helpers/controls { open_act }
@@ -65,12 +66,4 @@ test "Olga's message stays while the player aims, and goes once it's no longer s
   expect tab.count(message) == 1
   open_act(tab, "Staircase")
   expect tab.count(message) == 0
-}
-
-test "Undo never brings one act's plan into another" {
-  tab = open_tab("/")
-  tab.type("Starting spin", "15")
-  expect tab.is_enabled("Undo")
-  open_act(tab, "Staircase")
-  expect tab.is_disabled("Undo") and tab.value("Starting spin") == "20"
 }

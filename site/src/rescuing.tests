@@ -1,8 +1,9 @@
 // A save that's damaged gives up only its damaged parts, and the player is told which.
 import json
 import test_tabs { BrowserTab, css, open_tab }
-import ./helpers/controls { best_stars, open_act }
-import ./helpers/saves { open_saved }
+import ./helpers/canvas { riders }
+import ./helpers/controls { best_stars, open_act, perform }
+import ./helpers/saves { open_saved, saved_text }
 import ./rules/progress { Progress }
 import ./rules/samples { wide_layout, wide_plan }
 import ./rules/wrecks { Wreck }
@@ -99,4 +100,29 @@ test "a winning plan that doesn't win costs its layout's stars, though it's all 
   tab = open_saved(json.encode(saved).replace("345", "275"))
   expect tab.texts(message) == ["Your save was damaged. Own Act's stars for 1 layout were lost."]
   expect best_stars(tab, 6) == "0 stars" and tab.value("Meters right") == "-9.8"
+}
+
+test "a saved plan with two tubas isn't loaded" {
+  tab = open_tab("/")
+  tab.type("Starting spin", "16")
+  saved = saved_text(tab)
+  tab.store(:local, "progress", saved.replace("piccolo", "tuba"))
+  tab.reload()
+  expect tab.value("Starting spin") == "20" and riders(tab) == "Pip Tito Bruno Dot Ada Vera"
+}
+
+test "a saved spin, mark or count of stars that's out of range isn't loaded" {
+  tab = open_tab("/")
+  tab.type("Starting spin", "16")
+  perform(tab)
+  saved = saved_text(tab)
+  for (fair, damaged, spin) in [
+    (`"spin":16`, `"spin":0`, "20"),
+    ("[135,", "[360,", "20"),
+    (`"rehearsal",0`, `"rehearsal",4`, "16"),
+  ] {
+    tab.store(:local, "progress", saved.replace(fair, damaged))
+    tab.reload()
+    expect tab.value("Starting spin") == spin and best_stars(tab, 1) == "0 stars"
+  }
 }

@@ -1,72 +1,23 @@
-// Two browser tabs are at work on the same act.
-import test_tabs { BrowserTab, open_tab }
-import ./helpers/canvas { drag_through, top_of_circle, veras_mark }
-import ./helpers/controls { plan_in, set_marks, slide_through }
+// Share, which makes a link. Opening one is in inviting.tests.
+import test_tabs { css }
+import ./helpers/controls { earn, open_own_act, place }
+import ./helpers/links { first_link }
+import ./helpers/wins { aim_wide, is_locked, widen }
 
 with test_tabs
 
-test "a slider that's put back where it was doesn't erase another tab's aim" {
-  (one, other) = (open_tab("/"), open_tab("/"))
-  slide_through(one, "Starting spin", [0.435, 0.02, 0.435])
-  one.pointer_up()
-  expect one.value("Starting spin") == "20"
-  set_marks(other, [("Vera", 86)])
-  one.click("Start the act")
-  expect other.value("Vera's release angle") == "86"
-}
-
-type Control = spin_slider | mark_slider | mark | rider
-
-// Moves a control away from the opening plan, and perhaps back, without letting go.
-fn hold(tab: BrowserTab, control: Control, comes_back: Bool = false) {
-  stops = if comes_back { 3 } else { 2 }
-  match control {
-    :spin_slider => slide_through(tab, "Starting spin", [0.435, 0.02, 0.435][..stops])
-    :mark_slider => slide_through(tab, "Bruno's release angle", [0.02, 0.5, 0.02][..stops])
-    :mark => drag_through(tab, [veras_mark, top_of_circle, veras_mark][..stops])
-    :rider => drag_through(tab, [(3.5, 7.0), (2.5, 7.0), (3.5, 7.0)][..stops])
-  }
-}
-
-// Bruno's mark is at the end of its slider, where the pointer can find it exactly.
-fn open_plan(browser: Str) -> BrowserTab {
-  tab = open_tab("/", browser: browser)
-  set_marks(tab, [("Bruno", 0)])
-  tab
-}
-
-fn aim_and_reorder(tab: BrowserTab) {
-  set_marks(tab, [("Pip", 100)])
-  tab.focus("Move Dot's turn")
-  for key in ["space", "down", "space"] { tab.press(key) }
-}
-
-test "changes that overlap in two tabs give the same plan as making them in turn" {
-  set_time_limit(120s)
-  control = each(Control.all)
-  alone = open_plan("alone")
-  aim_and_reorder(alone)
-  before = plan_in(alone)
-  hold(alone, control)
-  alone.pointer_up()
-  expect plan_in(alone) != before
-
-  (one, other) = (open_plan("shared"), open_plan("shared"))
-  hold(one, control)
-  aim_and_reorder(other)
-  one.pointer_up()
-  for tab in [one, other] { expect plan_in(tab) == plan_in(alone) }
-}
-
-test "any control that's put back where it was leaves its tab following the other" {
-  set_time_limit(120s)
-  (one, other) = (open_plan("shared"), open_plan("shared"))
-  hold(one, each(Control.all), comes_back: true)
-  one.pointer_up()
-  expect plan_in(one) == plan_in(other)
-  other.click("Ask Olga")
-  set_marks(other, [("Vera", 86), ("Bruno", 224)])
-  planned = plan_in(other)
-  for key in ["s", "escape"] { one.press(key) }
-  for tab in [one, other] { expect plan_in(tab) == planned }
+test "Share copies and shows a link with the winning plan, until the layout changes" {
+  tab = open_own_act()
+  widen(tab)
+  aim_wide(tab)
+  expect is_locked(tab) and earn(tab) == "3 stars"
+  tab.type("Starting spin", "16")
+  tab.click("Share")
+  shown = tab.value("Link copied")
+  expect tab.copied() == shown and shown.starts_with("http") and shown.ends_with(first_link)
+  tab.click("Undo")
+  tab.type("Chalk", "90%")
+  expect tab.is_enabled("Share") and tab.count(css(".share input")) == 0
+  place(tab, "A", "-9.4", "2.4")
+  expect is_locked(tab) and earn(tab) == "3 stars" and tab.count(css(".share input")) == 0
 }

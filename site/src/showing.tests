@@ -1,3 +1,4 @@
+// The show, from the start of the act to the last replay.
 import test_tabs { css, open_tab, wait }
 import ./helpers/canvas { drag_through, owner_at, top_of_circle, veras_mark }
 import ./helpers/controls { open_act, perform }

@@ -143,3 +143,11 @@ test "whatever two tabs do, each act's history lasts until the other changes its
     }
   }
 }
+
+test "Undo never brings one act's plan into another" {
+  tab = open_tab("/")
+  tab.type("Starting spin", "15")
+  expect tab.is_enabled("Undo")
+  open_act(tab, "Staircase")
+  expect tab.is_disabled("Undo") and tab.value("Starting spin") == "20"
+}

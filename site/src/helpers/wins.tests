@@ -1,5 +1,5 @@
-// Gets three stars by the controls.
-import test_tabs { BrowserTab }
+// Wins Own Act by the controls, and tells whether it has been won.
+import test_tabs { BrowserTab, css }
 import ./controls { earn, open_own_act, place, set_marks }
 
 // These two make samples.wide_layout and samples.wide_plan.
@@ -16,4 +16,13 @@ pub fn open_won_act() -> BrowserTab {
   aim_wide(tab)
   expect earn(tab) == "3 stars"
   tab
+}
+
+pub const no_advice = "Olga has no advice until this layout has three stars."
+
+// Share and Ask Olga are both disabled, and each says why.
+pub fn is_locked(tab: BrowserTab) -> Bool {
+  tab.is_disabled("Share")
+    and tab.is_disabled("Ask Olga")
+    and tab.texts(css(".reason")) == ["Earn three stars in this layout to share it.", no_advice]
 }

@@ -52,7 +52,7 @@ test "every cushion is inside the tent, and clear of the next" {
   for i in 1..tops.size { expect tops[i].x - tops[i - 1].x > 2.0 * 0.85 }
 }
 
-test "the five old acts are laid out just as they were when their places were in meters" {
+test "each fixed act has its own cushions, soloist, gold cushion and chalk" {
   layouts = fixed_acts.map(act => act.first_layout())
   expect layouts.map(it => it.cushions().map(top => (top.x, top.y))) == [
     [(-7.5, 2.4), (-5.0, 1.7), (-2.5, 1.0), (2.5, 1.0), (5.0, 1.7), (7.5, 2.4)],

@@ -1,7 +1,7 @@
-// What can be seen at once, in a window that's too small for the whole page.
+// How the page fits windows of every size, and what can be seen at once in a small one.
 import test_tabs { BrowserTab, css, open_blank_tab, open_tab, role }
 import ./helpers/canvas { stage }
-import ./helpers/controls { earn, open_act }
+import ./helpers/controls { earn, open_act, perform }
 import ./helpers/links { first_link, link_to, second_link, wide_parcel }
 import ./helpers/wins { aim_wide, widen }
 
@@ -168,4 +168,12 @@ test "on a phone, every tab can be tapped, and an act can be built, shared and r
   tab.visit(second_link)
   tab.tap("Replace it")
   expect tab.texts(css(".solo b")) == ["Bruno"]
+}
+
+test "the page fits a phone, a tablet and a laptop" {
+  tab = open_tab("/")
+  tab.resize(each(360, 700, 1024), 760)
+  expect not tab.overflows_horizontally(css("html, .seats li, .tools"))
+  perform(tab)
+  expect not tab.overflows_horizontally(css("html"))
 }

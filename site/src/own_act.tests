@@ -1,23 +1,13 @@
 // Own Act, and the stars that its layouts keep.
-import test_tabs { BrowserTab, css, open_tab, role, wait }
+import test_tabs { css, open_tab, role, wait }
 import ./helpers/canvas { color_at, gold, owner_at }
 import ./helpers/controls {
   aim, best_stars, earn, open_act, open_own_act, perform, place, place_of, set_marks,
 }
-import ./helpers/links { first_link }
-import ./helpers/wins { aim_wide, widen }
+import ./helpers/wins { aim_wide, is_locked, no_advice, widen }
 import ./rules/samples { winning_marks }
 
 with test_tabs
-
-const no_advice = "Olga has no advice until this layout has three stars."
-
-// Share and Ask Olga are both disabled, and each says why.
-fn is_locked(tab: BrowserTab) -> Bool {
-  tab.is_disabled("Share")
-    and tab.is_disabled("Ask Olga")
-    and tab.texts(css(".reason")) == ["Earn three stars in this layout to share it.", no_advice]
-}
 
 test "on a first visit, Own Act is the sixth and last, and plays as Rehearsal does" {
   tab = open_tab("/")
@@ -104,20 +94,4 @@ test "a show keeps its layout, and wins stars for it, though another tab moves a
   expect one.is_disabled("Undo")
   place(one, "A", "-9.8", "2.4")
   for tab in [one, other] { expect best_stars(tab, 6) == "3 stars" }
-}
-
-test "Share copies and shows a link with the winning plan, until the layout changes" {
-  tab = open_own_act()
-  widen(tab)
-  aim_wide(tab)
-  expect is_locked(tab) and earn(tab) == "3 stars"
-  tab.type("Starting spin", "16")
-  tab.click("Share")
-  shown = tab.value("Link copied")
-  expect tab.copied() == shown and shown.starts_with("http") and shown.ends_with(first_link)
-  tab.click("Undo")
-  tab.type("Chalk", "90%")
-  expect tab.is_enabled("Share") and tab.count(css(".share input")) == 0
-  place(tab, "A", "-9.4", "2.4")
-  expect is_locked(tab) and earn(tab) == "3 stars" and tab.count(css(".share input")) == 0
 }
