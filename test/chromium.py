@@ -147,6 +147,13 @@ class Window:
         self.call("Input.dispatchMouseEvent", type=kind, x=x, y=y, button=button, clickCount=1)
         self.run("")
 
+    def press(self, name):
+        """Clicks a control by mouse. Unlike a script's click, that lets the page use the clipboard."""
+        self.run(f"control({name!r}).scrollIntoView({{ block: 'center' }})")
+        box = self.read(f"control({name!r}).getBoundingClientRect().toJSON()")
+        for kind in ["mousePressed", "mouseReleased"]:
+            self.mouse(kind, box["x"] + box["width"] / 2, box["y"] + box["height"] / 2)
+
     def touch(self, kind, *points, waits=True):
         """Sends a touch event, with a point for each finger that's down."""
         send = self.call if waits else self.send
@@ -206,3 +213,7 @@ class Window:
                 f"enter('Meters right', {across!r}); enter('Meters up', {up!r}); click('Place')",
             )
         self.run("""enter("Ada's release", 67); enter("Bruno's release", 345)""")
+
+    def win(self):
+        self.set_up_win()
+        self.run("click('Start the act')", "click('Skip')", "click('Back to the plan')")

@@ -30,8 +30,7 @@ with Chromium() as chromium:
         for asks_olga in [True, False]:
             print(f"At 1366×{height}, {'with' if asks_olga else 'without'} Ask Olga", flush=True)
             window = chromium.first_window(1366, height)
-            window.set_up_win()
-            window.run("click('Start the act')", "click('Skip')", "click('Back to the plan')")
+            window.win()
             if asks_olga:
                 window.run("click('Ask Olga')", "")
             touch_up(window)

@@ -80,6 +80,20 @@ test "another layout asks first, resets the plan and Undo, and costs no stars" {
   expect shown(tab) == "Guest Act 3 stars, Pip, 262" and tab.address() == "/"
 }
 
+test "a show goes on if Guest Act is kept, and ends if it's replaced" {
+  tab = open_tab(first_link)
+  open_act(tab, "Rehearsal")
+  tab.click("Start the act")
+  tab.visit(second_link)
+  tab.click("Keep it")
+  expect tab.is_visible("Silence, please!")
+    and tab.has_text(css("[aria-selected=true]"), "Rehearsal")
+  tab.visit(second_link)
+  tab.click("Replace it")
+  expect tab.count(css(".verdict")) == 0 and tab.is_enabled("Start the act")
+  expect shown(tab) == "Guest Act 0 stars, Bruno, 262"
+}
+
 test "a link that comes during a question takes its place" {
   tab = open_tab(first_link)
   tab.visit(link_to(wide_parcel.replace(":100", ":50")))

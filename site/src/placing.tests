@@ -207,3 +207,36 @@ test "a field's arrows nudge it by a tenth" {
   tab.reload()
   expect place_of(tab, "A") == "-7.6, 2.4"
 }
+
+test "a nudge counts from zero in an empty field, leaves what isn't a number, and places nothing" {
+  tab = open_own_act()
+  for (text, key, nudged) in [
+    ("", "down", "-0.1"), ("left", "up", "left"), ("−9.8", "up", "-9.7"),
+  ] {
+    tab.type("Meters right", text)
+    tab.press(key)
+    expect tab.value("Meters right") == nudged
+    expect tab.count(role(:alert)) == 0 and tab.is_disabled("Undo")
+  }
+
+  tab.press("enter")
+  tab.reload()
+  expect place_of(tab, "A") == "-9.7, 2.4"
+}
+
+test "the first field that can't be read is named, and both keep their text until the act changes" {
+  tab = open_own_act()
+  place(tab, "A", "left", "high")
+  expect tab.texts(role(:alert))
+    == ["A can't go there. Meters right has to be a number in tenths, such as 2.4."]
+  expect tab.value("Meters right") == "left" and tab.value("Meters up") == "high"
+  tab.type("Meters right", "-9.8")
+  tab.press("enter")
+  expect tab.texts(role(:alert))
+    == ["A can't go there. Meters up has to be a number in tenths, such as 2.4."]
+  expect tab.is_disabled("Undo")
+  open_act(tab, "Staircase")
+  expect tab.count(role(:alert)) == 0
+  open_act(tab, "Own Act")
+  expect tab.value("Meters right") == "-7.5" and tab.value("Meters up") == "2.4"
+}

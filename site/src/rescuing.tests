@@ -1,9 +1,10 @@
 // A save that's damaged gives up only its damaged parts, and the player is told which.
 import json
-import test_tabs { BrowserTab, css, open_tab }
+import test_tabs { BrowserTab, css, open_tab, role }
 import ./helpers/canvas { riders }
-import ./helpers/controls { best_stars, open_act, perform }
+import ./helpers/controls { best_stars, open_act, perform, place_of }
 import ./helpers/saves { open_saved, saved_text }
+import ./helpers/wins { open_won_act }
 import ./rules/progress { Progress }
 import ./rules/samples { wide_layout, wide_plan }
 import ./rules/wrecks { Wreck }
@@ -125,4 +126,36 @@ test "a saved spin, mark or count of stars that's out of range isn't loaded" {
     tab.reload()
     expect tab.value("Starting spin") == spin and best_stars(tab, 1) == "0 stars"
   }
+}
+
+test "dates that are damaged or missing cost nothing, and the next save has them again" {
+  tab = open_won_act()
+  undated = saved_text(tab).cut_text(`,"changed_at":`).0
+  tab.store(:local, "progress", undated + each(`,"changed_at":null}`, `,"changed_at":7}`, `}`))
+  tab.reload()
+  expect tab.count(role(:alert)) == 0 and tab.stored(:local, "progress.unread") is none
+  expect place_of(tab, "A") == "-9.8, 2.4" and tab.value("Ada's release angle") == "67"
+  expect best_stars(tab, 6) == "3 stars"
+  tab.type("Starting spin", "19")
+  tab.reload()
+  expect tab.value("Starting spin") == "19" and best_stars(tab, 6) == "3 stars"
+  expect json.decode<Progress>(saved_text(tab)).changed_at.has(:plan(:own))
+}
+
+test "a damaged save and a bad link each have their own message, and neither is saved over" {
+  unreadable = "Your save couldn't be read, so every act starts afresh."
+  bad_link = "That link can't be read. It may have been cut short. Nothing was changed."
+  tab = open_saved("oops")
+  tab.visit("/#act=x")
+  expect tab.texts(role(:alert)) == [unreadable, bad_link]
+  tab.click(css(".losses button"))
+  expect tab.texts(role(:alert)) == [bad_link] and saved_text(tab) == "oops"
+  tab.reload()
+  expect tab.texts(role(:alert)) == [unreadable]
+}
+
+test "damage is told at once, even if what's rescued is just what the page had" {
+  tab = open_saved(two_acts)
+  tab.store(:local, "progress", two_acts.replace(`"last_act"`, `"lost_act"`))
+  expect tab.texts(message) == ["Your save was damaged. The record of your last act was lost."]
 }

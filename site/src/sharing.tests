@@ -1,4 +1,5 @@
-// Share, which makes a link. Opening one is in inviting.tests.
+// Share, which makes a link. Opening one is in inviting.tests. No page test can be refused the
+// clipboard, so that's in test/no_clipboard.py.
 import test_tabs { css }
 import ./helpers/controls { earn, open_own_act, place }
 import ./helpers/links { first_link }

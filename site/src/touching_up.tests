@@ -167,13 +167,37 @@ test "a refused place gets nothing, but the place where a drag leaves the cushio
   expect place_of(tab, "A") == "-10.0, 2.4" and tab.has_text(role(:alert), "too far out")
 }
 
+test "a drag that's ended by starting the act is a touch-up, and one step to undo" {
+  tab = open_won_act()
+  drag_through(tab, [(-9.8, 2.4), (-9.6, 2.4)])
+  tab.press("s")
+  tab.pointer_up()
+  expect tab.is_visible("Silence, please!") and best_stars(tab, 6) == "3 stars"
+  expect tab.texts(css(".roll-call p")).all(line => line.ends_with("is on the pole"))
+  tab.click("Back to the plan")
+  expect place_of(tab, "A") == "-9.6, 2.4" and stars(tab) == "3 stars"
+  expect shared_link(tab) == link_to(wide_parcel.replace("-98", "-96"))
+  tab.click("Undo")
+  expect place_of(tab, "A") == "-9.8, 2.4" and stars(tab) == "3 stars"
+}
+
+test "Redo brings back a drag that Undo cut short, and gives it no stars" {
+  tab = open_won_act()
+  drag_through(tab, [(-9.8, 2.4), (-9.6, 2.4)])
+  tab.press("ctrl+z")
+  tab.pointer_up()
+  expect place_of(tab, "A") == "-9.8, 2.4" and stars(tab) == "3 stars"
+  tab.click("Redo")
+  expect place_of(tab, "A") == "-9.6, 2.4" and stars(tab) == "0 stars"
+}
+
 // Undo saves the drag before it takes it back, which gives the layout a later date.
 fn undated_save(tab: BrowserTab) -> Text {
   saved = saved_text(tab)
   saved.cut_text(`"changed_at"`).0
 }
 
-test "a drag that Escape or Undo cancels gets nothing" {
+test "a drag that Escape cancels or Undo takes back gets nothing" {
   tab = open_won_act()
   (saved, undated) = (stored_save(tab), undated_save(tab))
   drag_through(tab, [(-9.8, 2.4), (-9.6, 2.4)])
