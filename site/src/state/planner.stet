@@ -5,7 +5,7 @@ import ../rules/acts { Act }
 import ../rules/adjustment { Adjustment }
 import ../rules/balance
 import ../rules/band { Musician, Slot }
-import ../rules/gesture { Gesture, Haul }
+import ../rules/drag { Drag }
 import ../rules/layout { Chalk, Layout, Misplacement, Spot, Stars }
 import ../rules/plan { Angle, Plan, Spin }
 import ../rules/progress { Setup }
@@ -25,9 +25,6 @@ fn History.new(present: Setup) -> History {
 
 fn History.advance(edit self, revised: Setup) { @steps.record(replace(edit @present, revised)) }
 
-// What the pointer has hold of.
-pub type Hold = musician(Gesture) | cushion(Haul)
-
 pub data Rebuff { cushion: Slot, reason: Text }
 
 var histories = Map<Act, History>()
@@ -46,7 +43,7 @@ pub live settled = @saved.value.setup(@act)
 
 // This is the drag or the slide that's under way. It's settled when that ends.
 var draft: Adjustment? = none
-pub var held: Hold? = none
+pub var drag: Drag? = none
 
 // Why a cushion last didn't go where it was put, until the next change.
 pub var rebuff: Rebuff? = none
@@ -135,24 +132,23 @@ pub fn step_back() {
 
 pub fn step_forward() { retrace(it => it.steps.redo(edit it.present)) }
 
-pub fn grab(hold: Hold) {
+pub fn grab(begun: Drag) {
   settle()
-  @held = hold
-  if hold is :musician(gesture) { @chosen = gesture.musician }
+  @drag = begun
+  if begun.musician() is some(musician) { @chosen = musician }
 }
 
 pub fn drag_to(point: Vector) {
-  match @held {
-    some(:musician(gesture)) => adjust(:drag(gesture, point))
-    some(:cushion(haul)) => try_spot(haul.cushion, haul.spot_at(point))
-    none => {}
+  match (@drag else return).adjustment_at(point) {
+    :place(cushion, spot) => try_spot(cushion, spot)
+    other => adjust(other)
   }
 }
 
 // If a cushion has stopped short of where it was let go, the reason stays up.
 pub fn let_go() {
   // Another browser tab may have taken its place since the pointer last moved.
-  if @rebuff is none and @draft is some(:cushion(cushion, spot)) { try_spot(cushion, spot) }
+  if @rebuff is none and @draft is some(:place(cushion, spot)) { try_spot(cushion, spot) }
   refused = @rebuff
   settle()
   @rebuff = refused
@@ -165,7 +161,7 @@ pub fn settle() {
 
 pub fn drop_draft() {
   @draft = none
-  @held = none
+  @drag = none
   @rebuff = none
 }
 
@@ -213,8 +209,8 @@ fn change(make_change: fn(edit Setup)) {
 // A drag counts from where it began, even if another browser tab has moved that cushion since.
 fn layout_before_drag() -> Layout? {
   var before = copy @settled.layout
-  some(:cushion(haul)) = @held else return before
-  if before.place(haul.cushion, haul.began_at) is none { before } else { none }
+  some(:cushion(cushion, began_at, _)) = @drag else return before
+  if before.place(cushion, began_at) is none { before } else { none }
 }
 
 // A slider that ends where it began sends no change event, so it mustn't leave a draft to settle.
@@ -229,6 +225,6 @@ fn try_spot(cushion: Slot, spot: Spot) {
   match tried.place(cushion, spot) {
     some(objection) =>
       refuse(cushion, words.misplacement(Misplacement { cushion, spot, objection }))
-    none => adjust(:cushion(cushion, spot))
+    none => adjust(:place(cushion, spot))
   }
 }

@@ -4,26 +4,26 @@ import page { Rect }
 import ../paint/camera { stage_width, whole_stage }
 import ../paint/chalk
 import ../paint/scenes
-import ../rules/gesture { Gesture, Haul }
+import ../rules/drag { Drag }
 import ../rules/layout { cushion_letter }
 import ../rules/vector { Vector }
 import ../rules/words
 import ../state/damage
 import ../state/inbox
-import ../state/planner { Hold }
+import ../state/planner
 import ../state/theater
 
 const finger_pixels = 16.0
 
-// A press that took hold of something, and where the stage was in the window just then.
-data Grip { pointer: Int, stage: Rect }
+// The pointer that the stage is pinned for, and where the stage was in the window as it pressed.
+data Pin { pointer: Int, stage: Rect }
 
 pub view Stage() {
-  var is_over_handle = false
+  var can_grab = false
 
-  // Until the pointer lets go, the canvas is pinned to the window, so that nothing else on the page
-  // can move or resize it.
-  var grip: Grip? = none
+  // From a press that begins a drag until that pointer lets go, the canvas is pinned to the window,
+  // so that nothing else on the page can move or resize it. That outlasts a drag that's cut short.
+  var pin: Pin? = none
 
   // The stage shrinks while a notice is up, and may change its size as it's unpinned.
   task repaint {
@@ -33,7 +33,7 @@ pub view Stage() {
       theater.showing?.time,
       damage.losses,
       inbox.fault,
-      @grip
+      @pin
 
     await next_draw()
     loop {
@@ -43,43 +43,40 @@ pub view Stage() {
   }
 
   fn is_dragging(event: PointerEvent) -> Bool {
-    planner.held is not none and @grip?.pointer == event.id
+    planner.drag is not none and @pin?.pointer == event.id
   }
 
   fn press(event: PointerEvent) {
-    if event.button != 0 or planner.held is not none { return }
-    found = hold_at(event) else return
+    if event.button != 0 or planner.drag is not none { return }
+    found = drag_at(event) else return
     (x, y) = (event.client_x - event.x, event.client_y - event.y)
-    @grip = Grip {
-      pointer: event.id,
-      stage: Rect { x, y, width: event.width, height: event.height },
-    }
+    @pin = Pin { pointer: event.id, stage: Rect { x, y, width: event.width, height: event.height } }
 
     planner.grab(found)
   }
 
   fn release(event: PointerEvent, end_drag: fn()) {
     if is_dragging(event) { end_drag() }
-    if @grip?.pointer == event.id { @grip = none }
+    if @pin?.pointer == event.id { @pin = none }
   }
 
   fn hover(event: PointerEvent) {
-    if planner.held is not none { return }
-    found = hold_at(event)
-    @is_over_handle = found is not none
-    if found is some(:musician(gesture)) { planner.choose(gesture.musician) }
+    if planner.drag is not none { return }
+    found = drag_at(event)
+    @can_grab = found is not none
+    if found?.musician() is some(musician) { planner.choose(musician) }
   }
 
-  <div class="stage" style.height={if @grip is some(grip) { "{grip.stage.height}px" }}>
+  <div class="stage" style.height={if @pin is some(pin) { "{pin.stage.height}px" }}>
     <canvas
       id="stage"
       role="img"
       aria-label="The ring, with Olga, her pole, the band and six cushions. The pole turns clockwise."
-      class.can-grab={@is_over_handle}
-      class.pinned={@grip is not none}
-      style.left={if @grip is some(grip) { "{grip.stage.x}px" }}
-      style.top={if @grip is some(grip) { "{grip.stage.y}px" }}
-      style.width={if @grip is some(grip) { "{grip.stage.width}px" }}
+      class.can-grab={@can_grab}
+      class.pinned={@pin is not none}
+      style.left={if @pin is some(pin) { "{pin.stage.x}px" }}
+      style.top={if @pin is some(pin) { "{pin.stage.y}px" }}
+      style.width={if @pin is some(pin) { "{pin.stage.width}px" }}
       on.pointerdown={press(event)}
       on.pointermove={
         if is_dragging(event) { planner.drag_to(point_of(event)) } else { hover(event) }
@@ -118,14 +115,14 @@ view Misplaced() {
 
 fn point_of(event: PointerEvent) -> Vector { whole_stage.point_at(event.x, event.y, event.width) }
 
-fn hold_at(event: PointerEvent) -> Hold? {
+fn drag_at(event: PointerEvent) -> Drag? {
   if theater.is_on { return none }
 
   // On a small screen, a mark or a cushion is easier to hit than it looks.
   reach = max(chalk.mark_radius, finger_pixels * stage_width / event.width)
   point = point_of(event)
-  if Gesture.begin(planner.current, point, reach) is some(gesture) { return :musician(gesture) }
-  if planner.act == :own { :cushion(try Haul.begin(planner.layout, point, reach)) } else { none }
+  if Drag.of_musician(planner.current, point, reach) is some(found) { return found }
+  if planner.act == :own { Drag.of_cushion(planner.layout, point, reach) } else { none }
 }
 
 fn paint(canvas: HTMLCanvasElement) {

@@ -25,9 +25,9 @@ view Placing() {
   live spot = planner.layout.spots[@cushion]
 
   task follow_pointer {
-    restart on planner.held
+    restart on planner.drag
 
-    if planner.held is some(:cushion(haul)) { @cushion = haul.cushion }
+    if planner.drag is some(:cushion(dragged, _, _)) { @cushion = dragged }
   }
 
   task follow_cushion {
