@@ -1,5 +1,5 @@
 import ./band { Musician, Slot }
-import ./layout { Spot }
+import ./layout { Layout, Misplacement, Spot }
 import ./plan { Angle, Plan, Spin }
 import ./progress { Setup }
 import ./routine
@@ -26,6 +26,13 @@ pub fn Adjustment.applied(self, take setup: Setup) -> Setup {
   }
 
   setup
+}
+
+// Only a cushion can be taken where it may not go.
+pub fn Adjustment.misplacement(self, layout: Layout) -> Misplacement? {
+  :place(cushion, spot) = self else return none
+  var tried = copy layout
+  tried.place(cushion, spot)
 }
 
 // Turns a mark as far round its circle as the pointer has gone.

@@ -53,11 +53,12 @@ pub const pole_clearance = 65
 pub const cushion_gap = 20
 const pole_height = 80
 
-pub type Objection = too_far_out | too_low | too_high | near_pole | near_cushion(Slot)
+// A place where a cushion may not stand.
+pub data Misplacement { cushion: Slot, spot: Spot, reason: Reason }
 
-pub data Misplacement { cushion: Slot, spot: Spot, objection: Objection }
+pub type Reason = too_far_out | too_low | too_high | near_pole | near_cushion(Slot)
 
-fn find_objection(spots: [Spot; band_size], cushion: Slot, spot: Spot) -> Objection? {
+fn find_reason(spots: [Spot; band_size], cushion: Slot, spot: Spot) -> Reason? {
   claim (result is none) == may_stand(spots, cushion, spot)
   claim match result {
     some(:too_far_out) => spot.x < -110 or spot.x > 110
@@ -84,8 +85,8 @@ fn find_objection(spots: [Spot; band_size], cushion: Slot, spot: Spot) -> Object
 // Of two cushions that are too near each other, this names the earlier.
 pub fn find_misplacement(spots: [Spot; band_size]) -> Misplacement? {
   for cushion, spot in spots {
-    objection = find_objection(spots, cushion, spot) else continue
-    return Misplacement { cushion, spot, objection }
+    reason = find_reason(spots, cushion, spot) else continue
+    return Misplacement { cushion, spot, reason }
   }
 
   none
@@ -105,16 +106,20 @@ pub fn Layout.of(
 }
 
 // Moves a cushion, or else leaves it where it was and says why.
-pub fn Layout.place(edit self, cushion: Slot, spot: Spot) -> Objection? {
+pub fn Layout.place(edit self, cushion: Slot, spot: Spot) -> Misplacement? {
   claim (result is none) == may_stand(old @spots, cushion, spot)
-  claim result == find_objection(old @spots, cushion, spot)
+  claim result?.reason == find_reason(old @spots, cushion, spot)
+  claim if result is some(found) { found.cushion == cushion and found.spot == spot }
   claim if result is none { @spots[cushion] == spot } else { identical(self, old self) }
   claim every other in 0..band_size { other == cushion or @spots[other] == old @spots[other] }
   claim @soloist == old @soloist and @gold_cushion == old @gold_cushion and @chalk == old @chalk
 
-  objection = find_objection(@spots, cushion, spot)
-  if objection is none { @spots[cushion] = spot }
-  objection
+  if find_reason(@spots, cushion, spot) is some(reason) {
+    return Misplacement { cushion, spot, reason }
+  }
+
+  @spots[cushion] = spot
+  none
 }
 
 // How far a touch-up may move a cushion, both sideways and up or down.

@@ -27,7 +27,7 @@ test "a forbidden layout is rejected, though the plan would win" {
   crowded.spots[4] = Spot(56, 17)
   expect win_in(wrapped(crowded)) fails Fault.forbidden_layout(some(Misplacement {
     cushion: 4,
-    objection: :near_cushion(5),
+    reason: :near_cushion(5),
     ..,
   }))
 

@@ -25,8 +25,8 @@ pub fn lean(amount: Int) -> Text {
   "{amount.abs()} kg·m {side}"
 }
 
-pub fn misplacement(refused: Misplacement) -> Text {
-  reason: Text = match refused.objection {
+pub fn misplacement(found: Misplacement) -> Text {
+  reason: Text = match found.reason {
     :too_far_out => "too far out. Keep within {meters(layout.farthest_out)} m of the middle"
     :too_low => "too low. Keep at least {meters(layout.lowest)} m up"
     :too_high => "too high. Keep at most {meters(layout.highest)} m up"
@@ -35,7 +35,7 @@ pub fn misplacement(refused: Misplacement) -> Text {
       "too near {cushion_letter(other)}. Keep {meters(layout.cushion_gap)} m apart sideways"
   }
 
-  "({meters(refused.spot.x)}, {meters(refused.spot.y)}) is {reason}."
+  "({meters(found.spot.x)}, {meters(found.spot.y)}) is {reason}."
 }
 
 pub fn unreadable(field: Str) -> Text { "{field} has to be a number in tenths, such as 2.4." }
@@ -112,7 +112,8 @@ pub fn bad_link(fault: Fault) -> Text {
   reason: Text = match fault {
     :unreadable => "That link can't be read. It may have been cut short."
     :forbidden_layout(none) => "That link has a forbidden layout."
-    :forbidden_layout(some(refused)) => "That link has a forbidden layout. {cushion_letter(refused.cushion)} at {misplacement(refused)}"
+    :forbidden_layout(some(found)) =>
+      "That link has a forbidden layout. {cushion_letter(found.cushion)} at {misplacement(found)}"
     :refused(plan, refusal) => "Olga refuses that link's plan. {refusal_reason(plan, refusal)}"
     :too_few_stars(stars) =>
       "That link's plan earns {stars.with_noun("star", "stars")}, and needs 3."

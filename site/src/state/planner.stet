@@ -1,18 +1,18 @@
 // The act that's being planned, and the changes that a player can make to its plan and its layout.
 import extra/undo
 import ./archive
+import ./misplaced
 import ../rules/acts { Act }
 import ../rules/adjustment { Adjustment }
 import ../rules/balance
 import ../rules/band { Musician, Slot }
 import ../rules/drag { Drag }
-import ../rules/layout { Chalk, Layout, Misplacement, Spot, Stars }
+import ../rules/layout { Chalk, Layout, Spot, Stars }
 import ../rules/plan { Angle, Plan, Spin }
 import ../rules/progress { Setup }
 import ../rules/show { Show }
 import ../rules/vector { Vector }
 import ../rules/win { Win }
-import ../rules/words
 
 // An act's steps to undo and redo, and the setup that they lead away from.
 type History { steps: undo.History<Setup>, present: Setup }
@@ -24,8 +24,6 @@ fn History.new(present: Setup) -> History {
 }
 
 fn History.advance(edit self, revised: Setup) { @steps.record(replace(edit @present, revised)) }
-
-pub data Rebuff { cushion: Slot, reason: Text }
 
 var histories = Map<Act, History>()
 
@@ -44,9 +42,6 @@ pub live settled = @saved.value.setup(@act)
 // This is the drag or the slide that's under way. It's settled when that ends.
 var draft: Adjustment? = none
 pub var drag: Drag? = none
-
-// Why a cushion last didn't go where it was put, until the next change.
-pub var rebuff: Rebuff? = none
 
 pub live setup = if @draft is some(draft) { draft.applied(@settled) } else { @settled }
 pub live current = @setup.plan
@@ -110,12 +105,8 @@ pub fn take_advice() {
 }
 
 pub fn place_cushion(cushion: Slot, spot: Spot) {
-  settle()
-  try_spot(cushion, spot)
-  let_go()
+  change(it => if it.layout.place(cushion, spot) is some(found) { misplaced.report(found) })
 }
-
-pub fn refuse(cushion: Slot, reason: Str) { @rebuff = Rebuff { cushion, reason } }
 
 pub fn set_soloist(musician: Musician) { change(it => it.layout.soloist = musician) }
 
@@ -138,31 +129,36 @@ pub fn grab(begun: Drag) {
   if begun.musician() is some(musician) { @chosen = musician }
 }
 
-pub fn drag_to(point: Vector) {
-  match (@drag else return).adjustment_at(point) {
-    :place(cushion, spot) => try_spot(cushion, spot)
-    other => adjust(other)
-  }
-}
+pub fn drag_to(point: Vector) { adjust((@drag else return).adjustment_at(point)) }
 
 // If a cushion has stopped short of where it was let go, the reason stays up.
 pub fn let_go() {
-  // Another browser tab may have taken its place since the pointer last moved.
-  if @rebuff is none and @draft is some(:place(cushion, spot)) { try_spot(cushion, spot) }
-  refused = @rebuff
-  settle()
-  @rebuff = refused
+  // Another window may have taken its place since the pointer last moved.
+  if misplaced.caption is none and @draft?.misplacement(@settled.layout) is some(found) {
+    misplaced.report(found)
+  }
+
+  save_draft()
 }
 
 pub fn settle() {
-  save_as_step(@setup, edited_from: layout_before_drag())
-  drop_draft()
+  save_draft()
+  misplaced.dismiss()
 }
 
 pub fn drop_draft() {
+  clear_draft()
+  misplaced.dismiss()
+}
+
+fn save_draft() {
+  save_as_step(@setup, edited_from: layout_before_drag())
+  clear_draft()
+}
+
+fn clear_draft() {
   @draft = none
   @drag = none
-  @rebuff = none
 }
 
 // A change of layout is only tried as a touch-up if it says which layout it counts from.
@@ -213,18 +209,14 @@ fn layout_before_drag() -> Layout? {
   if before.place(cushion, began_at) is none { before } else { none }
 }
 
-// A slider that ends where it began sends no change event, so it mustn't leave a draft to settle.
 fn adjust(adjustment: Adjustment) {
-  @draft = if adjustment.applied(@settled) == @settled { none } else { adjustment }
-  @rebuff = none
-}
-
-// A place that's refused leaves the draft as it was, with the cushion at its last allowed place.
-fn try_spot(cushion: Slot, spot: Spot) {
-  var tried = copy @settled.layout
-  match tried.place(cushion, spot) {
-    some(objection) =>
-      refuse(cushion, words.misplacement(Misplacement { cushion, spot, objection }))
-    none => adjust(:place(cushion, spot))
+  // The draft is left as it was, with the cushion at its last allowed place.
+  if adjustment.misplacement(@settled.layout) is some(found) {
+    misplaced.report(found)
+    return
   }
+
+  // A slider that ends where it began sends no change event, so it mustn't leave a draft to settle.
+  @draft = if adjustment.applied(@settled) == @settled { none } else { adjustment }
+  misplaced.dismiss()
 }

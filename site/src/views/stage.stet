@@ -10,6 +10,7 @@ import ../rules/vector { Vector }
 import ../rules/words
 import ../state/damage
 import ../state/inbox
+import ../state/misplaced
 import ../state/planner
 import ../state/theater
 
@@ -105,11 +106,11 @@ view Caption() {
 }
 
 view Misplaced() {
-  refused = planner.rebuff else return
+  caption = misplaced.caption else return
 
   <p class="caption refusal" role="alert">
-    <b>"{cushion_letter(refused.cushion)} can't go there."</b>
-    " {refused.reason}"
+    <b>"{cushion_letter(caption.cushion)} can't go there."</b>
+    " {caption.text}"
   </p>
 }
 

@@ -5,8 +5,8 @@ import widgets/shortcuts
 import ./share { Share }
 import ../rules/band { Musician, Slot, band_size }
 import ../rules/layout { Meters, Spot, cushion_letter }
-import ../rules/words
 import ../state/commands
+import ../state/misplaced
 import ../state/planner
 
 pub view Workshop() {
@@ -43,8 +43,8 @@ view Placing() {
 
   fn place() {
     match (decimeters_in(@across), decimeters_in(@up)) {
-      (none, _) => planner.refuse(@cushion, words.unreadable("Meters right"))
-      (_, none) => planner.refuse(@cushion, words.unreadable("Meters up"))
+      (none, _) => misplaced.report_unreadable(@cushion, "Meters right")
+      (_, none) => misplaced.report_unreadable(@cushion, "Meters up")
       (some(x), some(y)) => {
         planner.place_cushion(@cushion, Spot(x, y))
         show_place()
