@@ -1,6 +1,6 @@
 // The act that's being planned, and the changes that a player can make to its plan and its layout.
-import extra/undo
 import ./archive
+import ./history { Direction }
 import ./misplaced
 import ../rules/acts { Act }
 import ../rules/adjustment { Adjustment }
@@ -13,19 +13,6 @@ import ../rules/progress { Setup }
 import ../rules/show { Show }
 import ../rules/vector { Vector }
 import ../rules/win { Win }
-
-// An act's steps to undo and redo, and the setup that they lead away from.
-type History { steps: undo.History<Setup>, present: Setup }
-  // No step is forgotten to make room for another, since no list can be longer than this.
-  claim @steps.max_steps == 1 << 56
-
-fn History.new(present: Setup) -> History {
-  History { steps: undo.History.new(max_steps: 1 << 56), present }
-}
-
-fn History.advance(edit self, revised: Setup) { @steps.record(replace(edit @present, revised)) }
-
-var histories = Map<Act, History>()
 
 live saved = archive.shared_progress(on.outside_change: forget_stale_histories())
 
@@ -47,9 +34,8 @@ pub live setup = if @draft is some(draft) { draft.applied(@settled) } else { @se
 pub live current = @setup.plan
 pub live layout = @setup.layout
 pub live refusal = balance.find_refusal(@current)
-live history = @histories.get(@act) else History(@settled)
-pub live can_undo = @history.steps.can_undo() or @setup != @settled
-pub live can_redo = @history.steps.can_redo()
+pub live can_undo = history.can_undo(@act) or @setup != @settled
+pub live can_redo = history.can_redo(@act)
 
 // This waits for a drag to end, since the messages that follow it change the page's height.
 pub live known_win = @saved.value.known_win(@act, @settled.layout)
@@ -118,10 +104,10 @@ pub fn set_chalk(chalk: Chalk) { change(it => it.layout.chalk = chalk) }
 pub fn step_back() {
   save_as_step(@setup)
   drop_draft()
-  retrace(it => it.steps.undo(edit it.present))
+  retrace(:back)
 }
 
-pub fn step_forward() { retrace(it => it.steps.redo(edit it.present)) }
+pub fn step_forward() { retrace(:forward) }
 
 pub fn grab(begun: Drag) {
   settle()
@@ -172,28 +158,22 @@ fn save_as_step(revised: Setup, edited_from: Layout? = none) {
     }
   })
 
-  @histories.get_or_insert(planned, History(before)).advance(revised)
+  history.record(planned, before, revised)
 
   // The save may have brought another tab's change to light.
   forget_stale_histories()
 }
 
-// Another browser tab may have saved a setup that this one has yet to hear of, and that one stays.
-fn retrace(take_step: fn(edit History) -> Bool) {
+// Another window may have saved a setup that this one has yet to hear of, and that one stays.
+fn retrace(direction: Direction) {
   settle()
-  var moved = @history
-  if not take_step(edit moved) { return }
-  (planned, expected) = (@act, @history.present)
-  if @saved.change(it => it.replace_setup(planned, expected, moved.present)) {
-    @histories[planned] = moved
-  }
+  planned = @act
+  history.retrace(planned, direction, (expected, revised) => {
+    @saved.change(it => it.replace_setup(planned, expected, revised))
+  })
 }
 
-// Once another browser tab has changed an act's setup, its Undo here would erase that tab's work.
-fn forget_stale_histories() {
-  newest = @saved.value
-  @histories.retain((of, kept) => kept.present == newest.setup(of))
-}
+fn forget_stale_histories() { history.forget_stale(@saved.value) }
 
 fn change(make_change: fn(edit Setup)) {
   settle()
