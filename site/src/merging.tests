@@ -99,11 +99,11 @@ test "work on different acts at the same instant ends as it would have in turn" 
   }
 }
 
-test "a save that's cleared, or that an older page has written, is taken as it stands" {
+test "a save that's cleared, or that has no dates, is taken as it stands" {
   tab = open_tab("/")
   tab.type("Starting spin", "16")
-  older = `{"last_act":"rehearsal","plans":[],"best_stars":[]}`
-  theirs = each(none, some(older))
+  five_act = `{"last_act":"rehearsal","plans":[],"best_stars":[]}`
+  theirs = each(none, some(five_act))
   tab.store(:local, "progress", theirs)
   expect tab.value("Starting spin") == "20" and stored_save(tab) == theirs
 }

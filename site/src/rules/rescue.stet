@@ -1,5 +1,14 @@
-// Reads saved progress a part at a time, so that damage to one part costs no other. A part is sound
-// if it can be read as its own type, and any winning plan in it wins.
+// Reads a save, and says what's to be done with it.
+//
+// The page has written three forms of save. Each has the fields of the one before, and all of them
+// open whole.
+//
+// 1. A *five-act* save has `last_act`, `plans` and `best_stars`.
+// 2. A *seven-act* save adds `own_and_guest_fields`.
+// 3. A *dated* save adds `changed_at`. It's the one that the page writes today.
+//
+// A save of any form may be damaged. It's read a part at a time, so that damage to one part costs
+// no other. A part is sound if it can be read as its own type, and any winning plan in it wins.
 import json { Json }
 import ./acts { Act, fixed_acts }
 import ./layout { Layout, Stars }
@@ -7,6 +16,23 @@ import ./plan { Plan }
 import ./progress { Dates, Progress, Setup }
 import ./scorebook { Best, Scorebook }
 import ./win { stars_earned }
+
+// What a window does when a save arrives, which state/archive.stet carries out.
+pub type Response = merge | take_as_it_stands | report_damage
+
+table response_to(is_damaged: Bool, is_dated: Bool) -> Response {
+  // Its sound parts are taken as they stand, the player is told of the rest, and its text is kept.
+  true  | _     => :report_damage
+  // Whatever it lacks of this window's work was saved over by mistake, and is put back.
+  false | true  => :merge
+  // Without dates, there's no telling which change is the later.
+  false | false => :take_as_it_stands
+}
+
+// Dates that are missing or damaged cost no work, so they aren't a loss. The save is just undated.
+pub data Rescue { progress: Progress, losses: List<Loss>, is_dated: Bool = true }
+
+pub fn Rescue.response(self) -> Response { response_to(not @losses.is_empty(), @is_dated) }
 
 pub type Owner = named(Act) | unknown | every_act
 
@@ -19,14 +45,10 @@ pub type Loss =
   | last_act
   | everything
 
-// An older page's save has no dates. Nor has one whose dates are damaged, which costs no work.
-pub data Rescue { progress: Progress, losses: List<Loss>, is_dated: Bool = true }
-
 // A repeated name or deep nesting only spoils the part that it's in.
 const forgiving = json.Options { allow_duplicates: true, keep_deeper_raw: true }
 
-// A save from when there were only the fixed acts has none of these.
-const later_fields = ["own_layout", "own_stars", "invitation", "guest_stars"]
+const own_and_guest_fields = ["own_layout", "own_stars", "invitation", "guest_stars"]
 
 // The page saves every field that it knows of, so one that's missing has been lost.
 pub fn Rescue.of(text: Str) -> Rescue {
@@ -42,10 +64,7 @@ pub fn Rescue.of(text: Str) -> Rescue {
     losses: planless.map(it => Loss.plan(it)) + starless.map(it => Loss.stars(it)),
   }
 
-  is_old = later_fields.all(name => document.root().get(name) is none)
-    and plans.all((act, _) => act.is_fixed)
-    and rescued.progress.last_act.is_fixed
-  if not is_old { rescued.read_later_fields(document.root()) }
+  if not rescued.is_five_act(document.root()) { rescued.read_own_and_guest(document.root()) }
   if last_act is none { rescued.losses.push(:last_act) }
   match take sound<Dates>(document.at("changed_at")) {
     some(dates) => rescued.progress.changed_at = dates
@@ -55,10 +74,15 @@ pub fn Rescue.of(text: Str) -> Rescue {
   rescued
 }
 
-// Only then is it safe to take anything that the save lacks for another window's oversight.
-pub fn Rescue.can_merge(self) -> Bool { @losses.is_empty() and @is_dated }
+// Any trace of Own Act or Guest Act means that their fields should all be there. Dates are no such
+// trace, and are read apart from the rest.
+fn Rescue.is_five_act(self, save: json.Node) -> Bool {
+  own_and_guest_fields.all(name => save.get(name) is none)
+    and @progress.plans.all((act, _) => act.is_fixed)
+    and @progress.last_act.is_fixed
+}
 
-fn Rescue.read_later_fields(edit self, save: json.Node) {
+fn Rescue.read_own_and_guest(edit self, save: json.Node) {
   match sound<Layout>(save.at("own_layout")) {
     some(own) => @progress.own_layout = own
     none => @losses.push(:own_layout)

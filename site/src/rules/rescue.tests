@@ -56,7 +56,23 @@ expect with_stars("null")
 expect words.damage(Rescue.of(`{"best_stars":[["finale",4]]}`).losses)
   == "Your save was damaged. Every act's plan, Grand Finale's stars and the record of your last act were lost."
 
-test "a later field is only missed from a save that shows signs of having had it" {
+test "every form of save opens whole, and only a sound one with dates is merged" {
+  five_act = `{"last_act":"finale","plans":[],"best_stars":[]`
+  seven_act = json.encode(Progress { last_act: :finale }).cut_text(`,"changed_at"`).0
+  (fields, dates, response) = each(
+    (five_act, "", Response.take_as_it_stands),
+    (seven_act, "", Response.take_as_it_stands),
+    (seven_act, `,"changed_at":7`, Response.take_as_it_stands),
+    (seven_act, `,"changed_at":[]`, Response.merge),
+    (five_act, `,"changed_at":[]`, Response.merge),
+  )
+  text = fields + dates + `}`
+  expect Rescue.of(text).progress == Progress { last_act: :finale }
+  expect Rescue.of(text).response() == response
+  expect Rescue.of(text.replace("finale", "encore")).response() == :report_damage
+}
+
+test "Own Act's and Guest Act's fields are only missed from a save that has a trace of either" {
   expect Rescue.of(`{"last_act":"finale","plans":[],"best_stars":[]}`).losses.is_empty()
   expect words.damage(Rescue.of(`{"last_act":"own","plans":[],"best_stars":[]}`).losses)
     == "Your save was damaged. Own Act's layout, Own Act's stars and Guest Act's stars were lost."

@@ -61,7 +61,7 @@ pub helper shared_progress(on.outside_change) {
   fn take_in_erased(text: Str) {
     if @own_text is none or @own_text != Storage.get(:local, progress_key) { return }
     erased = Rescue.of(text)
-    if erased.can_merge() { put_back(erased.progress) }
+    if erased.response() == :merge { put_back(erased.progress) }
     on.outside_change()
   }
 

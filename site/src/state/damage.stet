@@ -22,8 +22,8 @@ pub fn inspect() -> Bool {
   text = Storage.get(:local, progress_key) else return false
   if @sound_text == text { return true }
   found = Rescue.of(text)
-  if found.can_merge() { @sound_text = text }
-  if found.losses.is_empty() { return found.can_merge() }
+  if found.response() == :merge { @sound_text = text }
+  if found.losses.is_empty() { return found.response() == :merge }
   _ = Storage.set(:local, "{progress_key}.unread", text)
   if @reported_text != text { @losses = found.losses }
   @reported_text = text
