@@ -14,17 +14,15 @@ import ../rules/show { Show }
 import ../rules/vector { Vector }
 import ../rules/win { Win }
 
-live saved = archive.shared_progress(on.outside_change: forget_stale_histories())
-
-pub live bill = @saved.value.bill()
+pub live bill = archive.saved.bill()
 
 // Each browser tab keeps to its own act.
-pub var act = @saved.value.last_act
+pub var act = archive.saved.last_act
 
 // The musician whose circle is drawn.
 pub var chosen = Musician.fiddle
 
-pub live settled = @saved.value.setup(@act)
+pub live settled = archive.saved.setup(@act)
 
 // This is the drag or the slide that's under way. It's settled when that ends.
 var draft: Adjustment? = none
@@ -38,37 +36,37 @@ pub live can_undo = history.can_undo(@act) or @setup != @settled
 pub live can_redo = history.can_redo(@act)
 
 // This waits for a drag to end, since the messages that follow it change the page's height.
-pub live known_win = @saved.value.known_win(@act, @settled.layout)
+pub live known_win = archive.saved.known_win(@act, @settled.layout)
 live advice = @known_win.map(won => won.advice_for(@settled.plan))
 pub live follows_advice = @advice == @settled.plan
 
 pub fn open(next: Act) {
   settle()
   @act = next
-  @saved.change(it => it.last_act = next)
+  archive.change(it => it.last_act = next)
 }
 
 pub fn best_stars(of: Act) -> Stars {
-  if of == @act { @saved.value.stars_in(of, @layout) } else { @saved.value.stars(of) }
+  if of == @act { archive.saved.stars_in(of, @layout) } else { archive.saved.stars(of) }
 }
 
 // Stars are only earned by a show that has its result, and go to that show's act and layout.
 pub fn award(show: Show) {
   proved require show.has_result()
 
-  @saved.change(it => it.award(show.act, show.layout, show.performance.plan()))
+  archive.change(it => it.award(show.act, show.layout, show.performance.plan()))
 }
 
 // Another browser tab may have opened a link that this one has yet to hear of.
 pub fn newest_guest_layout() -> Layout? {
-  @saved.read_again()
-  @saved.value.invitation?.layout
+  archive.read_again()
+  archive.saved.invitation?.layout
 }
 
 pub fn invite(won: Win) {
   settle()
-  @saved.change(it => it.invite(won))
-  forget_stale_histories()
+  archive.change(it => it.invite(won))
+  history.forget_stale(archive.saved)
   open(:guest)
 }
 
@@ -151,7 +149,7 @@ fn clear_draft() {
 fn save_as_step(revised: Setup, edited_from: Layout? = none) {
   if revised == @settled { return }
   (planned, before) = (@act, @settled)
-  @saved.change(it => {
+  archive.change(it => {
     it.revise(planned, before, revised)
     if planned == :own and revised.layout != before.layout and edited_from is some(from) {
       it.touch_up(from, revised.layout)
@@ -161,7 +159,7 @@ fn save_as_step(revised: Setup, edited_from: Layout? = none) {
   history.record(planned, before, revised)
 
   // The save may have brought another tab's change to light.
-  forget_stale_histories()
+  history.forget_stale(archive.saved)
 }
 
 // Another window may have saved a setup that this one has yet to hear of, and that one stays.
@@ -169,11 +167,9 @@ fn retrace(direction: Direction) {
   settle()
   planned = @act
   history.retrace(planned, direction, (expected, revised) => {
-    @saved.change(it => it.replace_setup(planned, expected, revised))
+    archive.change(it => it.replace_setup(planned, expected, revised))
   })
 }
-
-fn forget_stale_histories() { history.forget_stale(@saved.value) }
 
 fn change(make_change: fn(edit Setup)) {
   settle()
