@@ -2,9 +2,12 @@
 import browser
 import router
 import widgets/dialog
+import ./archive
+import ./history
 import ./planner
 import ./theater
 import ../rules/link { Fault }
+import ../rules/win { Win }
 
 // Why the latest link was rejected, until that's dismissed.
 pub var fault: Fault? = none
@@ -29,13 +32,22 @@ fn open(fragment: Str) {
     return
   }
 
-  present = planner.newest_guest_layout()
+  // Another window may have opened a link that this one has yet to hear of.
+  archive.read_again()
+  present = archive.saved.invitation?.layout
   if present == won.layout {
     theater.go_to(:guest)
   } else if present is none or await may_replace() {
-    theater.clear_stage()
-    planner.invite(won)
+    accept(won)
   }
+}
+
+fn accept(won: Win) {
+  theater.clear_stage()
+  planner.settle()
+  archive.change(it => it.invite(won))
+  history.forget_stale(archive.saved)
+  planner.open(:guest)
 }
 
 fn may_replace() -> Bool {

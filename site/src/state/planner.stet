@@ -10,9 +10,7 @@ import ../rules/drag { Drag }
 import ../rules/layout { Chalk, Layout, Spot, Stars }
 import ../rules/plan { Angle, Plan, Spin }
 import ../rules/progress { Setup }
-import ../rules/show { Show }
 import ../rules/vector { Vector }
-import ../rules/win { Win }
 
 pub live bill = archive.saved.bill()
 
@@ -48,26 +46,6 @@ pub fn open(next: Act) {
 
 pub fn best_stars(of: Act) -> Stars {
   if of == @act { archive.saved.stars_in(of, @layout) } else { archive.saved.stars(of) }
-}
-
-// Stars are only earned by a show that has its result, and go to that show's act and layout.
-pub fn award(show: Show) {
-  proved require show.has_result()
-
-  archive.change(it => it.award(show.act, show.layout, show.performance.plan()))
-}
-
-// Another browser tab may have opened a link that this one has yet to hear of.
-pub fn newest_guest_layout() -> Layout? {
-  archive.read_again()
-  archive.saved.invitation?.layout
-}
-
-pub fn invite(won: Win) {
-  settle()
-  archive.change(it => it.invite(won))
-  history.forget_stale(archive.saved)
-  open(:guest)
 }
 
 pub fn choose(musician: Musician) { @chosen = musician }

@@ -1,4 +1,5 @@
 // The show that's on, if there is one.
+import ./archive
 import ./planner
 import ../rules/acts { Act }
 import ../rules/balance
@@ -75,9 +76,16 @@ fn direct(step: fn(edit Show)) {
   step(edit after)
   if after.has_result() and not before.has_result() {
     @last_finished = after
-    planner.award(after)
+    award(after)
   }
 
   speaker.play(score.between(before, after), before.time)
   @showing = after
+}
+
+// Stars are only earned by a show that has its result, and go to that show's act and layout.
+fn award(show: Show) {
+  proved require show.has_result()
+
+  archive.change(it => it.award(show.act, show.layout, show.performance.plan()))
 }
