@@ -4,6 +4,7 @@ import widgets/shortcuts
 import widgets/tabs
 import ./sound/speaker
 import ./state/commands
+import ./state/draft
 import ./state/planner
 import ./state/theater
 import ./views/bill { ActTabs, Briefing }
@@ -70,7 +71,7 @@ view MainButton() {
 
   <button
     class="primary main-button"
-    disabled={not theater.is_on and planner.refusal is not none}
+    disabled={not theater.is_on and draft.refusal is not none}
     on.click={press(event)}
   >
     if theater.is_on {

@@ -1,6 +1,7 @@
 // The keyboard's shortcuts.
 import widgets/shortcuts { Command }
-import ./planner
+import ./draft
+import ./edits
 import ./theater
 
 pub type Action = start | cancel | undo | redo
@@ -18,8 +19,8 @@ pub live available = all.filter(command => command.id == :cancel or not theater.
 pub fn run(chosen: Action) {
   match chosen {
     :start => theater.start()
-    :cancel => if theater.is_on { theater.leave() } else { planner.drop_draft() }
-    :undo => planner.step_back()
-    :redo => planner.step_forward()
+    :cancel => if theater.is_on { theater.leave() } else { draft.cancel() }
+    :undo => edits.undo()
+    :redo => edits.redo()
   }
 }

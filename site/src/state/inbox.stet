@@ -44,7 +44,6 @@ fn open(fragment: Str) {
 
 fn accept(won: Win) {
   theater.clear_stage()
-  planner.settle()
   archive.change(it => it.invite(won))
   history.forget_stale(archive.saved)
   planner.open(:guest)

@@ -1,5 +1,6 @@
 // The show that's on, if there is one.
 import ./archive
+import ./draft
 import ./planner
 import ../rules/acts { Act }
 import ../rules/balance
@@ -18,7 +19,7 @@ var last_finished: Show? = none
 // The flights of the latest finished try at this act, which help with aiming the next. In another
 // layout, they'd end on cushions that aren't there.
 pub live last_try: List<Trip> = match @last_finished {
-  some(show) if show.layout == planner.layout => show.performance.trips
+  some(show) if show.layout == draft.layout => show.performance.trips
   else => []
 }
 
@@ -41,15 +42,15 @@ task play {
 task leave_lost_act {
   run while not planner.bill.has(planner.act)
 
-  planner.drop_draft()
+  draft.cancel()
   go_to(:rehearsal)
 }
 
 pub fn start() {
-  planner.settle()
-  approved = balance.approve(planner.current) else return
+  draft.settle()
+  approved = balance.approve(draft.plan) else return
   speaker.wake()
-  @showing = Show(planner.act, planner.layout, approved)
+  @showing = Show(planner.act, draft.layout, approved)
 }
 
 pub fn skip() { direct(it => it.skip_to_bandstand()) }
@@ -58,9 +59,11 @@ pub fn replay(trip: Trip) { direct(it => it.replay(trip)) }
 
 pub fn leave() { @showing = none }
 
+// Ends whatever is under way in this act, before another is opened.
 pub fn clear_stage() {
   leave()
   @last_finished = none
+  draft.settle()
 }
 
 pub fn go_to(act: Act) {

@@ -2,6 +2,9 @@
 import widgets/tabs
 import ./review { StarRating }
 import ../rules/acts { Act }
+import ../rules/layout { Stars }
+import ../state/archive
+import ../state/draft
 import ../state/planner
 import ../state/theater
 
@@ -25,9 +28,18 @@ pub view ActTabs() {
   >
     view label(act) {
       <span>{act.title}</span>
-      <StarRating stars={planner.best_stars(act)}/>
+      <StarRating stars={best_stars(act)}/>
     }
   </tabs.Tabs>
+}
+
+// The open act's stars follow a cushion that's being dragged.
+fn best_stars(act: Act) -> Stars {
+  if act == planner.act {
+    archive.saved.stars_in(act, draft.layout)
+  } else {
+    archive.saved.stars(act)
+  }
 }
 
 pub view Briefing() {
@@ -35,7 +47,7 @@ pub view Briefing() {
     <p>{introduction(planner.act)}</p>
     <p class="solo">
       "★ "
-      <b style.color={planner.layout.soloist.color}>{planner.layout.soloist.nickname}</b>
+      <b style.color={draft.layout.soloist.color}>{draft.layout.soloist.nickname}</b>
       " wants the gold cushion."
     </p>
   </section>

@@ -5,7 +5,10 @@ import ./slider { Slider }
 import ../rules/balance
 import ../rules/band { Musician }
 import ../rules/layout { Layout }
+import ../rules/plan { Angle }
 import ../rules/words
+import ../state/draft
+import ../state/edits
 import ../state/planner
 
 pub view Releases() {
@@ -13,12 +16,12 @@ pub view Releases() {
     <h2>"Releases " <small>"Who lets go next, and where"</small></h2>
     <div class="lift"><span>"Lean with everyone aboard"</span><Lean gone={0}/></div>
     <Sortable
-      items={planner.current.order.musicians}
+      items={draft.plan.order.musicians}
       id={musician => musician}
       name={musician => "{musician.nickname}'s turn"}
       label="Releases, from first to last"
       by_handle_only
-      on.move={planner.move_turn(value.from.index, value.to.index)}
+      on.move={edits.move_turn(value.from.index, value.to.index)}
     >
       view row(musician) { <Release musician={musician}/> }
     </Sortable>
@@ -32,7 +35,7 @@ view Tools() {
   live is_stumped = planner.known_win is none
 
   fn ask_olga() {
-    planner.take_advice()
+    edits.take_advice()
     @asked_about = planner.settled.layout
     await next_draw()
     Window.scroll_into_view("tools")
@@ -49,10 +52,10 @@ view Tools() {
       }
     </div>
     <div class="tools">
-      <button disabled={not planner.can_undo} on.click={planner.step_back()}>
+      <button disabled={not edits.can_undo} on.click={edits.undo()}>
         <Icon name={icons.undo_2}/>"Undo"
       </button>
-      <button disabled={not planner.can_redo} on.click={planner.step_forward()}>
+      <button disabled={not edits.can_redo} on.click={edits.redo()}>
         <Icon name={icons.redo_2}/>"Redo"
       </button>
       <button
@@ -67,8 +70,13 @@ view Tools() {
 }
 
 view Release(musician: Musician) {
-  live number = planner.current.order.slot_of(musician) + 1
-  live angle = planner.current.mark(musician)
+  live number = draft.plan.order.slot_of(musician) + 1
+  live angle = draft.plan.mark(musician)
+
+  fn aim(mark: Angle) {
+    planner.choose(musician)
+    draft.adjust(:mark(musician, mark))
+  }
 
   <div class="release" style.color={musician.color}>
     <div class="who">
@@ -82,7 +90,7 @@ view Release(musician: Musician) {
       max="359"
       setting={@angle}
       on.focus={planner.choose(musician)}
-      on.slide={planner.try_mark(musician, value)}
+      on.slide={aim(value)}
     />
     <Lean gone={@number}/>
   </div>
@@ -90,8 +98,8 @@ view Release(musician: Musician) {
 
 // The bar grows from the middle toward the heavier end, and reaches the edge at Olga's limit.
 view Lean(gone: Int) {
-  live lean = balance.lean(planner.current, gone)
-  live limit = balance.limit(planner.current.spin)
+  live lean = balance.lean(draft.plan, gone)
+  live limit = balance.limit(draft.plan.spin)
   live width = min(50, 50 * @lean.abs() / @limit)
 
   <div class="lean" class.over={@lean.abs() > @limit}>

@@ -4,18 +4,19 @@ import ./portrait { Portrait }
 import ./slider { Slider }
 import ../rules/balance
 import ../rules/plan { fastest_spin, slowest_spin }
-import ../state/planner
+import ../state/draft
+import ../state/edits
 
 pub view Seats() {
   <section class="panel seats">
     <h2>"Seats " <small>"Drag to rearrange. Outer seats fly farther."</small></h2>
     <Sortable
-      items={planner.current.seating.musicians}
+      items={draft.plan.seating.musicians}
       id={musician => musician}
       name={musician => "{musician.nickname}'s seat"}
       label="Seats, from left to right"
       flow={:across}
-      on.move={planner.move_seat(value.from.index, value.to.index)}
+      on.move={edits.move_seat(value.from.index, value.to.index)}
     >
       view row(musician) {
         <div class="seat">
@@ -30,17 +31,17 @@ pub view Seats() {
 
 pub view StartingSpin() {
   <section class="panel spin">
-    <h2>"Spin " <output>"{planner.current.spin} rpm"</output></h2>
+    <h2>"Spin " <output>"{draft.plan.spin} rpm"</output></h2>
     <Slider
       aria-label="Starting spin"
       min={slowest_spin}
       max={fastest_spin}
-      setting={planner.current.spin}
-      on.slide={planner.try_spin(value)}
+      setting={draft.plan.spin}
+      on.slide={draft.adjust(:spin(value))}
     />
     <p>
       "At this speed, Olga can hold a lean of "
-      <b>"{balance.limit(planner.current.spin)} kg·m"</b> "."
+      <b>"{balance.limit(draft.plan.spin)} kg·m"</b> "."
     </p>
   </section>
 }

@@ -1,5 +1,5 @@
 import browser
-import ../state/planner
+import ../state/draft
 
 // A slider for part of the plan. The browser moves one to wherever a finger lands, even a finger
 // that's only scrolling, so a touch counts just while it's still a press.
@@ -27,14 +27,14 @@ pub view Slider(setting: Int, on.slide: Int, ...input) {
     on.pointerdown={@is_pressed = true}
     on.pointerup={
       @is_pressed = false
-      if event.touch { planner.settle() }
+      if event.touch { draft.settle() }
     }
     on.pointercancel={
       @is_pressed = false
-      planner.drop_draft()
+      draft.cancel()
     }
     on.input={if @is_pressed or not @is_touched { on.slide(value) }}
-    on.change={planner.settle()}
+    on.change={draft.settle()}
     ...
   />
 }

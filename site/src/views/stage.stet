@@ -9,6 +9,7 @@ import ../rules/layout { cushion_letter }
 import ../rules/vector { Vector }
 import ../rules/words
 import ../state/damage
+import ../state/draft
 import ../state/inbox
 import ../state/misplaced
 import ../state/planner
@@ -29,7 +30,7 @@ pub view Stage() {
   // The stage shrinks while a notice is up, and may change its size as it's unpinned.
   task repaint {
     restart on planner.act,
-      planner.setup,
+      draft.setup,
       planner.chosen,
       theater.showing?.time,
       damage.losses,
@@ -44,16 +45,16 @@ pub view Stage() {
   }
 
   fn is_dragging(event: PointerEvent) -> Bool {
-    planner.drag is not none and @pin?.pointer == event.id
+    draft.drag is not none and @pin?.pointer == event.id
   }
 
   fn press(event: PointerEvent) {
-    if event.button != 0 or planner.drag is not none { return }
+    if event.button != 0 or draft.drag is not none { return }
     found = drag_at(event) else return
     (x, y) = (event.client_x - event.x, event.client_y - event.y)
     @pin = Pin { pointer: event.id, stage: Rect { x, y, width: event.width, height: event.height } }
 
-    planner.grab(found)
+    draft.grab(found)
   }
 
   fn release(event: PointerEvent, end_drag: fn()) {
@@ -62,7 +63,7 @@ pub view Stage() {
   }
 
   fn hover(event: PointerEvent) {
-    if planner.drag is not none { return }
+    if draft.drag is not none { return }
     found = drag_at(event)
     @can_grab = found is not none
     if found?.musician() is some(musician) { planner.choose(musician) }
@@ -80,11 +81,11 @@ pub view Stage() {
       style.width={if @pin is some(pin) { "{pin.stage.width}px" }}
       on.pointerdown={press(event)}
       on.pointermove={
-        if is_dragging(event) { planner.drag_to(point_of(event)) } else { hover(event) }
+        if is_dragging(event) { draft.drag_to(point_of(event)) } else { hover(event) }
       }
-      on.pointerup={release(event, () => planner.let_go())}
-      on.pointercancel={release(event, () => planner.drop_draft())}
-      on.lostpointercapture={release(event, () => planner.let_go())}
+      on.pointerup={release(event, () => draft.let_go())}
+      on.pointercancel={release(event, () => draft.cancel())}
+      on.lostpointercapture={release(event, () => draft.let_go())}
     ></canvas>
     <div class="captions"><Caption/><Misplaced/></div>
   </div>
@@ -97,10 +98,10 @@ view Caption() {
       <b>"Slow replay"</b>
       " {trip.musician.nickname} {words.whereabouts(show, trip)}"
     </p>
-  } else if planner.refusal is some(refusal) {
+  } else if draft.refusal is some(refusal) {
     <p class="caption refusal" role="alert">
       <b>"Olga refuses."</b>
-      " {words.refusal_reason(planner.current, refusal)}"
+      " {words.refusal_reason(draft.plan, refusal)}"
     </p>
   }
 }
@@ -122,15 +123,14 @@ fn drag_at(event: PointerEvent) -> Drag? {
   // On a small screen, a mark or a cushion is easier to hit than it looks.
   reach = max(chalk.mark_radius, finger_pixels * stage_width / event.width)
   point = point_of(event)
-  if Drag.of_musician(planner.current, point, reach) is some(found) { return found }
-  if planner.act == :own { Drag.of_cushion(planner.layout, point, reach) } else { none }
+  if Drag.of_musician(draft.plan, point, reach) is some(found) { return found }
+  if planner.act == :own { Drag.of_cushion(draft.layout, point, reach) } else { none }
 }
 
 fn paint(canvas: HTMLCanvasElement) {
   match theater.showing {
     some(show) => scenes.paint_show(canvas, show, caption_share(canvas))
-    none =>
-      scenes.paint_plan(canvas, planner.layout, planner.current, planner.chosen, theater.last_try)
+    none => scenes.paint_plan(canvas, draft.layout, draft.plan, planner.chosen, theater.last_try)
   }
 }
 

@@ -6,8 +6,9 @@ import ./share { Share }
 import ../rules/band { Musician, Slot, band_size }
 import ../rules/layout { Meters, Spot, cushion_letter }
 import ../state/commands
+import ../state/draft
+import ../state/edits
 import ../state/misplaced
-import ../state/planner
 
 pub view Workshop() {
   <section class="panel workshop">
@@ -22,12 +23,12 @@ view Placing() {
   var cushion: Slot = 0
   var across = ""
   var up = ""
-  live spot = planner.layout.spots[@cushion]
+  live spot = draft.layout.spots[@cushion]
 
   task follow_pointer {
-    restart on planner.drag
+    restart on draft.drag
 
-    if planner.drag is some(:cushion(dragged, _, _)) { @cushion = dragged }
+    if draft.drag is some(:cushion(dragged, _, _)) { @cushion = dragged }
   }
 
   task follow_cushion {
@@ -46,7 +47,7 @@ view Placing() {
       (none, _) => misplaced.report_unreadable(@cushion, "Meters right")
       (_, none) => misplaced.report_unreadable(@cushion, "Meters up")
       (some(x), some(y)) => {
-        planner.place_cushion(@cushion, Spot(x, y))
+        edits.place_cushion(@cushion, Spot(x, y))
         show_place()
       }
     }
@@ -113,7 +114,7 @@ view Choices() {
   <div class="fields">
     <label>
       <span>"Soloist"</span>
-      <select value={planner.layout.soloist} on.change={planner.set_soloist(value)}>
+      <select value={draft.layout.soloist} on.change={edits.set_soloist(value)}>
         for musician in Musician.all {
           <option value={musician.name}>{musician.nickname}</option>
         }
@@ -121,13 +122,13 @@ view Choices() {
     </label>
     <label>
       <span>"Gold cushion"</span>
-      <select value={planner.layout.gold_cushion} on.change={planner.set_gold_cushion(value)}>
+      <select value={draft.layout.gold_cushion} on.change={edits.set_gold_cushion(value)}>
         <Letters/>
       </select>
     </label>
     <label>
       <span>"Chalk"</span>
-      <select value={planner.layout.chalk} on.change={planner.set_chalk(value)}>
+      <select value={draft.layout.chalk} on.change={edits.set_chalk(value)}>
         for percent in [50, 60, 70, 80, 90, 100] { <option value="{percent}">"{percent}%"</option> }
       </select>
     </label>
