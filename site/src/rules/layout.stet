@@ -14,15 +14,6 @@ pub fn Spot.new(x: Int, y: Int) -> Spot { Spot { x, y } }
 
 pub fn Spot.in_meters(self) -> Vector { Vector(F64(@x) / 10.0, F64(@y) / 10.0) }
 
-// A length as it's typed and shown. Its `units` are decimeters.
-pub type Meters = Decimal(1)
-
-// The page writes a minus sign, and a word processor may make that an en dash. Nothing is rounded
-// or skipped, so this is none unless the whole text is a number in tenths.
-pub fn read_meters(text: Str) -> Meters? {
-  Meters.read(text.trim().replace("−", "-").replace("–", "-"))
-}
-
 // How much of each fall to the floor is sketched while the player plans, in percent.
 pub type Chalk = Int where 50 <= it <= 100 and it % 10 == 0
 

@@ -66,18 +66,3 @@ test "a change of chalk is a touch-up, but no other choice is, and nor are two c
   others[4].soloist = :tuba
   expect others.map(it => it.is_touch_up_of(before)) == [true, false, false, false, false, false]
 }
-
-type Digit = Int where 0 <= it <= 9
-
-test "text is read as just the number that it spells, or not at all" (
-  whole: u16,
-  tenths: Digit,
-  hundredths: Digit,
-) {
-  (sign, factor) = each(("", 1), ("+", 1), ("-", -1), ("−", -1), ("–", -1))
-  spelled = Meters.units(factor * (10 * Int(whole) + tenths))
-  expect read_meters(" {sign}{whole}.{tenths} ") == spelled
-  expect read_meters("{sign}{whole}.{tenths}{hundredths}")
-    == if hundredths == 0 { some(spelled) } else { none }
-  expect read_meters("{whole}.{tenths}−") is none and read_meters("−–{whole}") is none
-}

@@ -1,8 +1,9 @@
 // Puts refusals, landings, verdicts, bad links and damage into words.
 import ./balance { Refusal }
 import ./bandstand { cushion_reach }
-import ./layout { Meters, Misplacement, cushion_letter }
+import ./layout { Misplacement, cushion_letter }
 import ./link { Fault }
+import ./meters
 import ./plan { Plan }
 import ./rescue { Loss, Owner }
 import ./show { Show }
@@ -27,20 +28,19 @@ pub fn lean(amount: Int) -> Text {
 
 pub fn misplacement(found: Misplacement) -> Text {
   reason: Text = match found.reason {
-    :too_far_out => "too far out. Keep within {meters(layout.farthest_out)} m of the middle"
-    :too_low => "too low. Keep at least {meters(layout.lowest)} m up"
-    :too_high => "too high. Keep at most {meters(layout.highest)} m up"
-    :near_pole => "too near the pole. Keep {meters(layout.pole_clearance)} m from its middle"
-    :near_cushion(other) =>
-      "too near {cushion_letter(other)}. Keep {meters(layout.cushion_gap)} m apart sideways"
+    :too_far_out =>
+      "too far out. Keep within {meters.for_sentence(layout.farthest_out)} m of the middle"
+    :too_low => "too low. Keep at least {meters.for_sentence(layout.lowest)} m up"
+    :too_high => "too high. Keep at most {meters.for_sentence(layout.highest)} m up"
+    :near_pole =>
+      "too near the pole. Keep {meters.for_sentence(layout.pole_clearance)} m from its middle"
+    :near_cushion(other) => "too near {cushion_letter(other)}. Keep {meters.for_sentence(layout.cushion_gap)} m apart sideways"
   }
 
-  "({meters(found.spot.x)}, {meters(found.spot.y)}) is {reason}."
+  "({meters.for_sentence(found.spot.x)}, {meters.for_sentence(found.spot.y)}) is {reason}."
 }
 
 pub fn unreadable(field: Str) -> Text { "{field} has to be a number in tenths, such as 2.4." }
-
-fn meters(decimeters: Int) -> Text { "{Meters.units(decimeters)}".replace("-", "−") }
 
 pub fn verdict(show: Show) -> Text {
   soloist = show.layout.soloist.nickname

@@ -4,7 +4,8 @@ import icons { Icon }
 import widgets/shortcuts
 import ./share { Share }
 import ../rules/band { Musician, Slot, band_size }
-import ../rules/layout { Meters, Spot, cushion_letter }
+import ../rules/layout { Spot, cushion_letter }
+import ../rules/meters
 import ../state/commands
 import ../state/draft
 import ../state/edits
@@ -38,12 +39,16 @@ view Placing() {
   }
 
   fn show_place() {
-    @across = "{Meters.units(@spot.x)}"
-    @up = "{Meters.units(@spot.y)}"
+    @across = meters.for_field(@spot.x)
+    @up = meters.for_field(@spot.y)
+  }
+
+  fn typed_place() -> (Int?, Int?) {
+    (meters.read(@across, writes_comma), meters.read(@up, writes_comma))
   }
 
   fn place() {
-    match (decimeters_in(@across), decimeters_in(@up)) {
+    match typed_place() {
       (none, _) => misplaced.report_unreadable(@cushion, "Meters right")
       (_, none) => misplaced.report_unreadable(@cushion, "Meters up")
       (some(x), some(y)) => {
@@ -55,7 +60,7 @@ view Placing() {
 
   // A field would keep these keys for its own text, even once that has been placed.
   fn pass_on_undo(event: KeyEvent) {
-    is_placed = decimeters_in(@across) == @spot.x and decimeters_in(@up) == @spot.y
+    is_placed = typed_place() == (some(@spot.x), some(@spot.y))
     if not is_placed or not event.in_text_field { return }
     command = commands.all.first_where(it => shortcuts.keys_of(event) == it.keys) else return
     if command.id is not :undo | :redo { return }
@@ -73,10 +78,7 @@ view Placing() {
 
 // It's a text field, since a number field silently drops any character that it doesn't know.
 view MetersField(label: Str, edit text: Text) {
-  fn nudge(step: Int) {
-    present = if @text.is_blank() { 0 } else { decimeters_in(@text) else return }
-    @text = "{Meters.units(present.checked_add(step) else return)}"
-  }
+  fn nudge(step: Int) { @text = meters.nudged(@text, step, writes_comma) else return }
 
   fn nudge_by_key(event: KeyEvent, step: Int) {
     event.prevent_default()
@@ -101,14 +103,8 @@ view MetersField(label: Str, edit text: Text) {
   </label>
 }
 
-// A comma is a decimal point only for someone whose language writes it so.
-fn decimeters_in(text: Str) -> Int? {
-  if text.has(',') and NumberFormat(navigator.language).format(0.5).has(',') {
-    return layout.read_meters(text.replace(",", "."))?.units
-  }
-
-  layout.read_meters(text)?.units
-}
+// Whether the browser's language has a decimal comma.
+fn writes_comma() -> Bool { NumberFormat(navigator.language).format(0.5).has(',') }
 
 view Choices() {
   <div class="fields">
