@@ -4,17 +4,28 @@ import ../state/draft
 // A slider for part of the plan. The browser moves one to wherever a finger lands, even a finger
 // that's only scrolling, so a touch counts just while it's still a press.
 pub view Slider(setting: Int, on.slide: Int, ...input) {
+  // A finger is on the slider, whether it's sliding or scrolling. Touch events go on until it
+  // lifts.
   var is_touched = false
+
+  // A pointer is down on the slider, and the browser hasn't taken it for a scroll. Once it does, it
+  // cancels the pointer.
   var is_pressed = false
+
+  // The browser moves the slider for such a finger too. Any other move counts, and that includes
+  // one by the keys, which neither touch nor press.
+  live is_scrolling = @is_touched and not @is_pressed
 
   fn land(touch: TouchEvent) {
     @is_touched = true
 
-    // This finger is stopping a page that's still gliding.
+    // A touch that can't be canceled is joining a scroll, or stopping a page that's still gliding.
     if not touch.cancelable { @is_pressed = false }
   }
 
   fn listen(slider: HTMLElement) {
+    // If its listeners are all passive, no touch can be canceled, and `land` would take every
+    // finger for a scroll.
     slider.on_touchstart(touch => land(touch), passive: false)
     slider.on_touchend(touch => @is_touched = touch.target_touches.size > 0)
     slider.on_touchcancel(touch => @is_touched = touch.target_touches.size > 0)
@@ -33,7 +44,7 @@ pub view Slider(setting: Int, on.slide: Int, ...input) {
       @is_pressed = false
       draft.cancel()
     }
-    on.input={if @is_pressed or not @is_touched { on.slide(value) }}
+    on.input={if not @is_scrolling { on.slide(value) }}
     on.change={draft.settle()}
     ...
   />
