@@ -133,7 +133,7 @@ test "a bad link changes nothing, says why, and is gone after a reload" {
   expect tab.count(role(:alert)) == 0
 }
 
-test "a show's stars go to its own layout, though another tab replaces Guest Act" {
+test "a show's stars go to its own layout, though another window replaces Guest Act" {
   one = open_tab(first_link)
   aim_wide(one)
   one.click("Start the act")
@@ -146,7 +146,7 @@ test "a show's stars go to its own layout, though another tab replaces Guest Act
   expect shown(one) == "Guest Act 3 stars, Pip, 262"
 }
 
-test "a link asks before replacing a Guest Act that this tab hasn't yet heard of" {
+test "a link asks before replacing a Guest Act that this window hasn't yet heard of" {
   theirs = stored_save(open_tab(first_link, browser: "other"))
   tab = open_tab("/")
   tab.store(:local, "progress", theirs, is_heard: false)

@@ -59,8 +59,8 @@ const meddling: List<Deed> = [
 
 fn saved_progress(tab: BrowserTab) -> Progress { json.decode<Progress>(saved_text(tab)) }
 
-// Each tab has a storage of its own, as each window has its own copy. The later save replaces the
-// earlier, and so does any that's made in answer.
+// Each window is given a storage of its own, as a real one has its own copy. The later save
+// replaces the earlier, and so does any that's made in answer.
 fn overwrite(earlier: BrowserTab, later: BrowserTab) {
   for (from, to) in [(later, earlier), (earlier, later), (later, earlier)] {
     if stored_save(to) != stored_save(from) { to.store(:local, "progress", stored_save(from)) }

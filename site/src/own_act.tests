@@ -73,7 +73,7 @@ test "each layout has its own stars, and changing back brings them back" {
   expect best_stars(tab, 6) == "3 stars" and tab.is_enabled("Ask Olga") and tab.is_enabled("Share")
 }
 
-test "a show keeps its layout, and wins stars for it, though another tab moves a cushion" {
+test "a show keeps its layout, and wins stars for it, though another window moves a cushion" {
   one = open_own_act()
   widen(one)
   aim_wide(one)

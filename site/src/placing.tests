@@ -75,7 +75,7 @@ test "each change of layout is one step to undo, among the plan's, and leaves th
   expect not tab.is_visible("Place") and color_at(tab, -2.5, 0.8) == crimson
 }
 
-test "neither a change of plan nor Undo erases a layout that this tab hasn't yet heard of" {
+test "neither a change of plan nor Undo erases a layout that this window hasn't yet heard of" {
   tab = open_own_act()
   place(tab, "A", "-9.8", "2.4")
   saved = saved_text(tab)
@@ -124,7 +124,7 @@ test "no cushion moves after Escape, during a show, or in another act" {
   expect color_at(tab, -7.5, 2.2) == gold
 }
 
-test "a drag keeps what another tab does meanwhile, and gives way if its place is taken" {
+test "a drag keeps what another window does meanwhile, and gives way if its place is taken" {
   (theirs, ours, reasons) = each(("10.0", "-10.0, 5.0", 0), ("-11.0", "-7.5, 2.4", 1))
   (one, other) = (open_own_act(), open_own_act())
   drag_through(one, [(-7.5, 2.4), (-10.0, 5.0)])

@@ -122,7 +122,7 @@ test "choosing another act ends the show" {
   expect tab.count(roll_call) == 0 and tab.is_enabled("Start the act")
 }
 
-test "the act waits while its tab is hidden" {
+test "the act waits while its window is hidden" {
   tab = open_tab("/")
   tab.set_frame_rate(5)
   tab.click("Start the act")

@@ -111,7 +111,7 @@ test "neither Undo nor Redo gives stars, though it moves a won layout's cushion 
   for across in ["-9.7", "-9.8", "-9.9"] { place(one, "A", across, "2.4") }
   one.click("Undo")
 
-  // The show is in another tab, and changes no plan, so it leaves the history as it is.
+  // The show is in another window, and changes no plan, so it leaves the history as it is.
   expect earn(other) == "3 stars" and stars(one) == "3 stars"
   (button, reached) = each(("Undo", "-9.7, 2.4"), ("Redo", "-9.9, 2.4"))
   one.click(button)
@@ -128,7 +128,7 @@ test "a touch-up that makes the winning plan miss can't be shared, and does the 
   expect earn(tab) == "1 star" and stars_with_a_at(tab, "-9.2") == "3 stars"
 }
 
-test "a touch-up keeps a winning plan that this tab hasn't yet heard of" {
+test "a touch-up keeps a winning plan that this window hasn't yet heard of" {
   tab = open_won_act()
   first = saved_text(tab)
   place(tab, "A", "-9.7", "2.4")
@@ -208,7 +208,7 @@ test "a drag that Escape cancels or Undo takes back gets nothing" {
   if key == "escape" { expect stored_save(tab) == saved }
 }
 
-test "a drag counts from where it began, though another tab moves that cushion meanwhile" {
+test "a drag counts from where it began, though another window moves that cushion meanwhile" {
   (theirs, ours, expected) = each(("-9.5", -9.3, "0 stars"), ("-11.0", -9.6, "3 stars"))
   (one, other) = (open_won_act(), open_own_act())
   drag_through(one, [(-9.8, 2.4), (ours, 2.4)])
@@ -219,7 +219,7 @@ test "a drag counts from where it began, though another tab moves that cushion m
   }
 }
 
-test "a small drag is a touch-up of the layout that another tab makes meanwhile" {
+test "a small drag is a touch-up of the layout that another window makes meanwhile" {
   (field, choice, expected) = each(("Chalk", "50%", "3 stars"), ("Gold cushion", "B", "0 stars"))
   (one, other) = (open_won_act(), open_own_act())
   drag_through(one, [(-9.8, 2.4), (-9.6, 2.4)])

@@ -5,7 +5,7 @@ import ./helpers/controls { open_act, plan_in, set_marks, slide_through }
 
 with test_tabs
 
-test "a slider that's put back where it was doesn't erase another tab's aim" {
+test "a slider that's put back where it was doesn't erase another window's aim" {
   (one, other) = (open_tab("/"), open_tab("/"))
   slide_through(one, "Starting spin", [0.435, 0.02, 0.435])
   one.pointer_up()
@@ -41,7 +41,7 @@ fn aim_and_reorder(tab: BrowserTab) {
   for key in ["space", "down", "space"] { tab.press(key) }
 }
 
-test "changes that overlap in two tabs give the same plan as making them in turn" {
+test "changes that overlap in two windows give the same plan as making them in turn" {
   set_time_limit(120s)
   control = each(Control.all)
   alone = open_plan("alone")
@@ -58,7 +58,7 @@ test "changes that overlap in two tabs give the same plan as making them in turn
   for tab in [one, other] { expect plan_in(tab) == plan_in(alone) }
 }
 
-test "any control that's put back where it was leaves its tab following the other" {
+test "any control that's put back where it was leaves its window following the other" {
   set_time_limit(120s)
   (one, other) = (open_plan("shared"), open_plan("shared"))
   hold(one, each(Control.all), comes_back: true)
@@ -71,7 +71,7 @@ test "any control that's put back where it was leaves its tab following the othe
   for tab in [one, other] { expect plan_in(tab) == planned }
 }
 
-test "each act keeps its own plan, even with two tabs at work" {
+test "each act keeps its own plan, even with two windows at work" {
   (one, other) = (open_tab("/"), open_tab("/"))
   open_act(other, "Staircase")
   one.type("Starting spin", "16")

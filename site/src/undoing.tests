@@ -1,4 +1,4 @@
-// Each act has its own Undo and Redo, in each browser tab.
+// Each act has its own Undo and Redo, in each window.
 import random
 import test_tabs { BrowserTab, open_tab }
 import ./helpers/controls { open_act, perform, plan_in }
@@ -33,7 +33,7 @@ test "a look at another act keeps the way back from Olga's advice" {
   expect plan_in(tab) == advised and spin_in(tab) == "14"
 }
 
-test "another tab's plan ends just that act's history, though it isn't showing" {
+test "another window's plan ends just that act's history, though it isn't showing" {
   (one, other) = (open_tab("/"), open_tab("/"))
   one.type("Starting spin", "16")
   open_act(one, "Staircase")
@@ -46,7 +46,7 @@ test "another tab's plan ends just that act's history, though it isn't showing" 
   expect spin_in(one) == "18" and one.is_disabled("Undo") and one.is_disabled("Redo")
 }
 
-test "neither Undo nor Redo erases a plan that this tab hasn't yet heard of" {
+test "neither Undo nor Redo erases a plan that this window hasn't yet heard of" {
   tab = open_tab("/")
   for spin in ["16", "17"] { tab.type("Starting spin", spin) }
   tab.click("Undo")
@@ -58,7 +58,7 @@ test "neither Undo nor Redo erases a plan that this tab hasn't yet heard of" {
   expect spin_in(tab) == "18" and tab.is_disabled("Undo") and tab.is_disabled("Redo")
 }
 
-test "a plan that only comes to light as this tab saves still ends that act's history" {
+test "a plan that only comes to light as this window saves still ends that act's history" {
   tab = open_tab("/")
   tab.type("Starting spin", "16")
   saved = saved_text(tab)
@@ -129,7 +129,7 @@ fn Model.play(edit self, who: Int, step: Step) {
   }
 }
 
-test "whatever two tabs do, each act's history lasts until the other changes its plan" {
+test "whatever two windows do, each act's history lasts until the other changes its plan" {
   set_time_limit(120s)
   var rng = random.new(each(1, 2, 3))
   var model = Model { players: [Player { tab: open_tab("/") }, Player { tab: open_tab("/") }] }

@@ -130,7 +130,7 @@ test "in any window, word of a damaged save is in the clear, even after a reload
   expect_stage_in_view(tab, height)
 }
 
-test "in any window, seven tabs and Own Act fit, and word of a bad link is in the clear" {
+test "in any window, the tabs of seven acts and Own Act fit, and word of a bad link is in the clear" {
   set_time_limit(120s)
   (width, height) = each(windows)
   tab = open_tab(first_link)
@@ -146,7 +146,7 @@ test "in any window, seven tabs and Own Act fit, and word of a bad link is in th
   expect_stage_in_view(tab, height)
 }
 
-test "on a phone, every tab can be tapped, and an act can be built, shared and replaced" {
+test "on a phone, every act's tab can be tapped, and an act can be built, shared and replaced" {
   set_time_limit(120s)
   tab = open_blank_tab()
   tab.add_touch_screen()

@@ -9,7 +9,7 @@ import ../rules/trip { Trip }
 import ../sound/score
 import ../sound/speaker
 
-// A hidden tab gets no frames, and shouldn't miss the act when it comes back.
+// A hidden window gets no frames, and shouldn't miss the act when it comes back.
 const longest_frame_seconds = 0.25
 
 pub var showing: Show? = none

@@ -4,16 +4,15 @@ import ../state/draft
 // A slider for part of the plan. The browser moves one to wherever a finger lands, even a finger
 // that's only scrolling, so a touch counts just while it's still a press.
 pub view Slider(setting: Int, on.slide: Int, ...input) {
-  // A finger is on the slider, whether it's sliding or scrolling. Touch events go on until it
-  // lifts.
+  // A finger is on the slider, whether it's sliding or scrolling.
   var is_touched = false
 
   // A pointer is down on the slider, and the browser hasn't taken it for a scroll. Once it does, it
   // cancels the pointer.
   var is_pressed = false
 
-  // The browser moves the slider for such a finger too. Any other move counts, and that includes
-  // one by the keys, which neither touch nor press.
+  // A finger that's there but no longer pressing is scrolling, so its moves are ignored. It
+  // wouldn't do to ask for a press, since the keys move a slider with neither a press nor a touch.
   live is_scrolling = @is_touched and not @is_pressed
 
   fn land(touch: TouchEvent) {
